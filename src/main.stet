@@ -1,0 +1,71 @@
+// feeder-trace --listen HOST:PORT --snapshot FILE
+//
+// A UDP server that says what feeds a section of power line, and who would lose supply if certain
+// switches changed.
+
+import cli
+import cores
+import io
+import json
+import net
+import serving
+import tasks
+import ./network { Network }
+import ./protocol
+import ./snapshot { Snapshot }
+
+data Options is cli.Cli {
+  listen: net.Address,  // where displays send their requests
+  snapshot: cli.File,   // the network to trace, as JSON
+}
+
+data Datagram { sender: net.Peer, bytes: List<u8> }
+
+fn next_datagram(socket: net.Socket) -> tasks.Next<Datagram> {
+  var bytes = List<u8>()
+  match Udp.receive(socket, edit bytes, protocol.max_datagram_size) {
+    :ok(_, sender) => :ok(Datagram { sender, bytes })
+    :refused | :timed_out => :not_yet
+    :closed | :canceled | :malformed => :done
+  }
+}
+
+fn handle_datagram(socket: net.Socket, network: Network, datagram: Datagram) {
+  id = protocol.request_id(datagram.bytes) else return
+  reply = cores.compute(() => protocol.respond(network, id, datagram.bytes)) else return
+
+  // A display asks again if its reply is lost.
+  _ = Udp.reply(socket, datagram.sender, reply)
+}
+
+// Gives each datagram a task of its own. Returns true if it was canceled, and false if the socket
+// failed.
+fn serve(socket: net.Socket, network: Network) -> Bool {
+  tasks.workers<Datagram>(
+    limits: tasks.request_limits,
+    () => next_datagram(socket),
+    datagram => handle_datagram(socket, network, datagram),
+  )
+  tasks.is_canceled()
+}
+
+fn load(path: Path) -> Network { Network.new(json.decode_strict<Snapshot>(io.read(path))) }
+
+// The exit code is 2 for a bad option or snapshot, and 1 if the socket fails.
+fn main() -> u8 {
+  options = cli.read<Options>("feeder-trace") catch e { return cli.report(e) }
+  network = load(options.snapshot.path()) catch e {
+    return io.report(2, "feeder-trace: can't load the snapshot: {e}")
+  }
+
+  _serving = serving.begin()
+  socket = net.listen_udp(options.listen.host, options.listen.port) catch e {
+    return io.report(1, "feeder-trace: {e}")
+  }
+
+  port = LocalPort.of_socket(socket) else panic("a listening UDP socket has a port")
+  Console.line("listening on {options.listen.line_with_port(port)}")
+  was_told_to_stop =
+    tasks.cancel_when(() => serve(socket, network), () => { _ = Signal.wait_for_term() })
+  if was_told_to_stop { 0 } else { io.report(1, "feeder-trace: the socket failed") }
+}

@@ -1,0 +1,63 @@
+// These tests run the real main on a simulated network and clock.
+import server/scenarios { checkpoint, run_command, send_sigterm, udp_connect_to, write_bytes }
+
+with scenarios
+
+const town = `{"name":"town","sections":[{"id":"high-st"},{"id":"farm-spur","phases":"B"}]}`
+
+fn with_server(scenario: fn()) {
+  scenarios.run(
+    main,
+    settings: ["--listen", "127.0.0.1:8090", "--snapshot", "town.json"],
+    files: [("town.json", town)],
+    scenario,
+  )
+}
+
+// Sends one datagram from the named display, and returns the reply, which is empty if none came.
+fn ask(display: Str, request: Str) -> Text {
+  udp_connect_to(display, 8090)
+  write_bytes(display, request, 1s).bytes().utf8_lossy()
+}
+
+test "a display gets its answer in one datagram" {
+  with_server(() => {
+    expect ask("desk", `{"id":"1","section":"farm-spur"}`)
+      == `{"reply_to":"1","snapshot":"town","section":"farm-spur","phases":"B"}`
+    expect ask("desk", `{"id":"2","section":"low-st"}`)
+      == `{"reply_to":"2","error":"unknown_section","detail":"low-st"}`
+  })
+}
+
+test "a datagram that isn't a request gets no reply, and nor does a reply" {
+  with_server(() => {
+    reply = ask("desk", `{"id":"1","section":"high-st"}`)
+    for text in [reply, "hello", "\{", "[]", `{"id":7}`, `{"section":"high-st"}`] {
+      expect ask("desk", text) == ""
+    }
+
+    expect ask("desk", `{"id":"1","section":"high-st"}`) == reply
+  })
+}
+
+test "the server doesn't start without a good snapshot" {
+  files: List<(Str, [u8])> = [
+    ("cut.json", town[..20]),
+    ("twice.json", `{"name":"town","sections":[{"id":"a"},{"id":"a"}]}`),
+  ]
+  scenarios.run(main, autostart: false, files: files, () => {
+    for name in ["missing.json", "cut.json", "twice.json"] {
+      ended = run_command("--listen 127.0.0.1:8090 --snapshot {name}")
+      expect ended.exit_code == 2 and ended.stdout == ""
+      expect ended.stderr.contains("can't load the snapshot")
+    }
+  })
+}
+
+test "the server stops promptly when it's told to" {
+  with_server(() => {
+    since = checkpoint()
+    send_sigterm()
+    expect since.exit_codes() == [0] and checkpoint().at - since.at < 1000
+  })
+}

@@ -1,0 +1,42 @@
+// The three conductors that carry supply, and sets of them.
+
+pub table Phase | letter: Str {
+  a             | "A"
+  b             | "B"
+  c             | "C"
+}
+
+// A set of phases. It's written as their letters, as in "AC".
+pub data Phases { a: Bool = false, b: Bool = false, c: Bool = false }
+
+pub const all_phases = Phases { a: true, b: true, c: true }
+
+pub fn Phases.has(self, phase: Phase) -> Bool {
+  match phase {
+    :a => @a
+    :b => @b
+    :c => @c
+  }
+}
+
+pub fn Phases.list(self) -> List<Phase> { Phase.all.filter(phase => @has(phase)) }
+
+pub Phases is Shown {
+  fn text(self) -> Text { @list().map(phase => phase.letter).join("") }
+}
+
+pub Phases is FromText {
+  misfit = "must be one or more of the letters A, B and C"
+
+  fn read(text: Str) -> Phases? {
+    phases = Phases { a: text.has('A'), b: text.has('B'), c: text.has('C') }
+    if not text.is_empty() and text.size == phases.list().size { phases } else { none }
+  }
+}
+
+expect Phases.read("CA") == Phases { a: true, c: true }
+expect "{all_phases}" == "ABC"
+
+test "only distinct letters of phases are read" {
+  expect Phases.read(each("", "AA", "a", "AD", "A B", "ABCA")) is none
+}
