@@ -1,0 +1,113 @@
+part of wiring
+
+spec fn is_sound(links: [Link], conducts: [Bool], starts: [Size], is_reached: [Bool]) -> Bool {
+  every node in 0..is_reached.size {
+    if is_reached[node] { is_joined(links, conducts, starts, node) }
+  }
+}
+
+// The queue has just the nodes that have been reached.
+spec fn is_queued(is_reached: [Bool], queue: [Size]) -> Bool {
+  (every node in queue { node < is_reached.size and is_reached[node] })
+    and every node in 0..is_reached.size {
+      if is_reached[node] {
+        any queued in queue { queued == node }
+      }
+    }
+}
+
+// The search has followed every link at `node` that conducts.
+spec fn has_spread(links: [Link], conducts: [Bool], is_reached: [Bool], node: Int) -> Bool {
+  every i, link in links {
+    if i < conducts.size and conducts[i] and (link.from == node or link.to == node) {
+      link.from < is_reached.size
+        and is_reached[link.from]
+        and link.to < is_reached.size
+        and is_reached[link.to]
+    }
+  }
+}
+
+// The starts are marked, and no link that conducts leads out of what's marked.
+spec fn is_settled(links: [Link], conducts: [Bool], starts: [Size], marks: [Bool]) -> Bool {
+  (every start in starts { start < marks.size and marks[start] }) and every i, link in links {
+    link.from < marks.size
+      and link.to < marks.size
+      and if i < conducts.size and conducts[i] { marks[link.from] == marks[link.to] }
+  }
+}
+
+pub proof fn within_is_joined(
+  links: [Link],
+  conducts: [Bool],
+  starts: [Size],
+  node: Int,
+  steps: Steps,
+) {
+  require is_within(links, conducts, starts, node, steps.count)
+  claim is_joined(links, conducts, starts, node)
+}
+
+pub proof fn start_is_joined(links: [Link], conducts: [Bool], starts: [Size], at: Int) {
+  require 0 <= at < starts.size
+  claim is_joined(links, conducts, starts, starts[at])
+
+  within_is_joined(links, conducts, starts, starts[at], Steps { count: 0 })
+}
+
+pub proof fn link_joins(links: [Link], conducts: [Bool], starts: [Size], i: Int) {
+  require 0 <= i < links.size, i < conducts.size, conducts[i]
+  claim is_joined(links, conducts, starts, links[i].from)
+    == is_joined(links, conducts, starts, links[i].to)
+
+  link = links[i]
+  prove every steps: Steps {
+    if is_within(links, conducts, starts, link.from, steps.count) {
+      is_joined(links, conducts, starts, link.to)
+    }
+  } by {
+    within_is_joined(links, conducts, starts, link.to, Steps { count: max(steps.count, 0) + 1 })
+  }
+
+  prove every steps: Steps {
+    if is_within(links, conducts, starts, link.to, steps.count) {
+      is_joined(links, conducts, starts, link.from)
+    }
+  } by {
+    within_is_joined(links, conducts, starts, link.from, Steps { count: max(steps.count, 0) + 1 })
+  }
+}
+
+proof fn settled_has_all_within(
+  links: [Link],
+  conducts: [Bool],
+  starts: [Size],
+  marks: [Bool],
+  steps: Int,
+) {
+  require is_settled(links, conducts, starts, marks)
+  claim every node in 0..marks.size {
+    if is_within(links, conducts, starts, node, steps) { marks[node] }
+  }
+
+  decreases steps
+
+  if steps > 0 {
+    settled_has_all_within(links, conducts, starts, marks, steps - 1)
+  }
+}
+
+proof fn settled_has_all_joined(links: [Link], conducts: [Bool], starts: [Size], marks: [Bool]) {
+  require is_settled(links, conducts, starts, marks)
+  claim every node in 0..marks.size {
+    if is_joined(links, conducts, starts, node) { marks[node] }
+  }
+
+  prove every steps: Steps {
+    every node in 0..marks.size {
+      if is_within(links, conducts, starts, node, steps.count) { marks[node] }
+    }
+  } by {
+    settled_has_all_within(links, conducts, starts, marks, steps.count)
+  }
+}

@@ -1,0 +1,116 @@
+// Which nodes are wired to which, and the one search that every trace is made of.
+part proofs/wiring
+
+// Power can flow along a link in either direction.
+pub data Link { from: Size, to: Size }
+
+pub type Wiring { pub readonly links: List<Link>, pub readonly links_at: List<List<Size>> }
+  // Each link is listed at both of its ends, and nowhere else.
+  claim every i, link in @links {
+    link.from < @links_at.size
+      and link.to < @links_at.size
+      and @links_at[link.from].has(i)
+      and @links_at[link.to].has(i)
+  }
+  claim every node, listed in @links_at {
+    every i in listed {
+      i < @links.size and (@links[i].from == node or @links[i].to == node)
+    }
+  }
+
+pub fn Wiring.new(node_count: Size) -> Wiring {
+  claim result.node_count() == node_count and result.links.is_empty()
+
+  Wiring { links: [], links_at: List.filled(node_count, List<Size>()) }
+}
+
+pub fn Wiring.node_count(self) -> Size { @links_at.size }
+
+pub fn Wiring.add(edit self, link: Link) {
+  require link.from < @node_count(), link.to < @node_count()
+  claim @links == old @links + [link] and @node_count() == (old self).node_count()
+
+  @links_at[link.from].push(@links.size)
+  @links_at[link.to].push(@links.size)
+  @links.push(link)
+}
+
+pub fn Link.other_end(self, node: Size) -> Size {
+  if node == @from { @to } else { @from }
+}
+
+// Whether a walk of at most `steps` links, which all conduct, leads from a start to `node`.
+pub spec fn is_within(
+  links: [Link],
+  conducts: [Bool],
+  starts: [Size],
+  node: Int,
+  steps: Int,
+) -> Bool {
+  decreases steps
+
+  if steps <= 0 {
+    return any start in starts { start == node }
+  }
+
+  is_within(links, conducts, starts, node, steps - 1) or any i, link in links {
+    i < conducts.size
+      and conducts[i]
+      and (link.to == node and is_within(links, conducts, starts, link.from, steps - 1)
+        or link.from == node and is_within(links, conducts, starts, link.to, steps - 1))
+  }
+}
+
+pub spec data Steps { count: Int }
+
+// The same, for a walk of any length.
+pub spec fn is_joined(links: [Link], conducts: [Bool], starts: [Size], node: Int) -> Bool {
+  any steps: Steps { is_within(links, conducts, starts, node, steps.count) }
+}
+
+// Returns a flag for each node, which is set if links that conduct join it to one of `starts`.
+pub fn Wiring.reached(self, conducts: [Bool], starts: [Size]) -> List<Bool> {
+  require conducts.size == @links.size, starts.all(start => start < @node_count())
+  claim result.size == @node_count()
+  claim every node, is_reached in result { is_reached == is_joined(@links, conducts, starts, node) }
+
+  var is_reached = List.filled(@node_count(), false), queue = List<Size>(), done: Size = 0
+  for at, start in starts {
+    invariant every k in 0..at { is_reached[starts[k]] }
+    invariant is_sound(@links, conducts, starts, is_reached) and is_queued(is_reached, queue)
+
+    proof start_is_joined(@links, conducts, starts, at)
+    is_reached[start] = true
+    queue.push(start)
+  }
+
+  while done < queue.size {
+    invariant done <= queue.size and every start in starts { is_reached[start] }
+    invariant is_sound(@links, conducts, starts, is_reached) and is_queued(is_reached, queue)
+    invariant every k in 0..done { has_spread(@links, conducts, is_reached, queue[k]) }
+
+    node = queue[done]
+    for at, i in @links_at[node] {
+      invariant done < queue.size and queue[done] == node
+      invariant every start in starts { is_reached[start] }
+      invariant is_sound(@links, conducts, starts, is_reached) and is_queued(is_reached, queue)
+      invariant every k in 0..done { has_spread(@links, conducts, is_reached, queue[k]) }
+      invariant every k in 0..at {
+        j = @links_at[node][k]
+        if conducts[j] { is_reached[@links[j].from] and is_reached[@links[j].to] }
+      }
+
+      next = @links[i].other_end(node)
+      if conducts[i] and not is_reached[next] {
+        proof link_joins(@links, conducts, starts, i)
+        is_reached[next] = true
+        queue.push(next)
+      }
+    }
+
+    done += 1
+  }
+
+  proof settled_has_all_joined(@links, conducts, starts, is_reached)
+  is_reached
+}
