@@ -3,7 +3,9 @@ import server/scenarios { checkpoint, run_command, send_sigterm, udp_connect_to,
 
 with scenarios
 
-const town = `{"name":"town","sections":[{"id":"high-st"},{"id":"farm-spur","phases":"B"}]}`
+const town = `{"name":"town","sections":[{"id":"high-st"},{"id":"farm-spur","phases":"B"}],`
+  + `"sources":[{"id":"north","section":"high-st"}],`
+  + `"switches":[{"id":"fuse","from":"high-st","to":"farm-spur","position":"unknown"}]}`
 
 fn with_server(scenario: fn()) {
   scenarios.run(
@@ -23,7 +25,8 @@ fn ask(display: Str, request: Str) -> Text {
 test "a display gets its answer in one datagram" {
   with_server(() => {
     expect ask("desk", `{"id":"1","section":"farm-spur"}`)
-      == `{"reply_to":"1","snapshot":"town","section":"farm-spur","phases":"B"}`
+      == `{"reply_to":"1","snapshot":"town","section":"farm-spur",`
+        + `"phases":[{"phase":"B","supply":"uncertain"}]}`
     expect ask("desk", `{"id":"2","section":"low-st"}`)
       == `{"reply_to":"2","error":"unknown_section","detail":"low-st"}`
   })
@@ -43,7 +46,7 @@ test "a datagram that isn't a request gets no reply, and nor does a reply" {
 test "the server doesn't start without a good snapshot" {
   files: List<(Str, [u8])> = [
     ("cut.json", town[..20]),
-    ("twice.json", `{"name":"town","sections":[{"id":"a"},{"id":"a"}]}`),
+    ("twice.json", `{"name":"town","sections":[{"id":"a"},{"id":"a"}],"sources":[]}`),
   ]
   scenarios.run(main, autostart: false, files: files, () => {
     for name in ["missing.json", "cut.json", "twice.json"] {

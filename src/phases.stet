@@ -1,9 +1,16 @@
 // The three conductors that carry supply, and sets of them.
+import json { Json }
 
 pub table Phase | letter: Str {
   a             | "A"
   b             | "B"
   c             | "C"
+}
+
+pub Phase is Json {
+  a as "A"
+  b as "B"
+  c as "C"
 }
 
 // A set of phases. It's written as their letters, as in "AC".
@@ -20,6 +27,12 @@ pub fn Phases.has(self, phase: Phase) -> Bool {
 }
 
 pub fn Phases.list(self) -> List<Phase> { Phase.all.filter(phase => @has(phase)) }
+
+pub fn Phases.shared_with(self, other: Phases) -> Phases {
+  Phases { a: @a and other.a, b: @b and other.b, c: @c and other.c }
+}
+
+pub fn Phases.includes(self, other: Phases) -> Bool { @shared_with(other) == other }
 
 pub Phases is Shown {
   fn text(self) -> Text { @list().map(phase => phase.letter).join("") }

@@ -1,8 +1,9 @@
 // Turns one request's datagram into its reply. Both are JSON, as README.md describes.
 import json { Json }
-import ./network { Network }
-import ./phases { Phases }
+import ./network { Network, grid }
+import ./phases { Phase }
 import ./snapshot { Name }
+import ./supply { Supply, trace_from }
 
 // The most that one UDP datagram holds over IPv4.
 pub const max_datagram_size = 65_507
@@ -10,7 +11,8 @@ pub const max_datagram_size = 65_507
 data Envelope is Json { id: Name }
 data Request is Json { id: Name, section: Name }
 
-data Reply is Json { reply_to: Name, snapshot: Text, section: Name, phases: Phases }
+data Reply is Json { reply_to: Name, snapshot: Text, section: Name, phases: List<PhaseReply> }
+data PhaseReply { phase: Phase, supply: Supply }
 
 type ErrorCode = bad_request | unknown_section
 data ErrorReply is Json { reply_to: Name, error: ErrorCode, detail: Text }
@@ -31,10 +33,12 @@ pub fn respond(network: Network, id: Name, datagram: [u8]) -> Text uses nothing 
 
   section =
     network.section(request.section) else return error_reply(id, :unknown_section, request.section)
-  json.encode(Reply {
-    reply_to: id,
-    snapshot: network.name,
-    section: request.section,
-    phases: section.phases,
+  phases = section.phases.list().map(phase => {
+    PhaseReply {
+      phase,
+      supply: trace_from(network.wiring, network.positions(phase), grid)[section.node],
+    }
   })
+
+  json.encode(Reply { reply_to: id, snapshot: network.name, section: request.section, phases })
 }

@@ -1,0 +1,77 @@
+import json
+
+// Loads three sections, which carry ABC, AB and C, with these other lists.
+fn load(sources: Str = "", switches: Str = "", joints: Str = "") -> Network {
+  sections = `{"id":"abc"},{"id":"ab","phases":"AB"},{"id":"c","phases":"C"}`
+  lists = `"sections":[`
+    + sections
+    + `],"sources":[`
+    + sources
+    + `],"switches":[`
+    + switches
+    + `],"joints":[`
+    + joints
+    + "]"
+  Network.new(json.decode_strict<Snapshot>(`{"name":"test",` + lists + "}"))
+}
+
+test "a link is open on the phases that it doesn't have, and a pole can differ from its switch" {
+  network = load(
+    sources: `{"id":"g","section":"abc","phases":"AC"}`,
+    switches: `{"id":"s","from":"abc","to":"ab","position":"closed","poles":{"B":"unknown"}}`,
+    joints: `{"from":"c","to":"abc"}`,
+  )
+  expect network.positions(:a) == [:closed, :closed, :open]
+  expect network.positions(:b) == [:open, :unknown, :open]
+  expect network.positions(:c) == [:closed, :open, :closed]
+}
+
+test "a source that doesn't fit is refused" {
+  expect load(sources: `{"id":"g","section":"x"}`) fails BadSnapshot { fault: :unknown_section, .. }
+  expect load(sources: `{"id":"g","section":"c","phases":"A"}`) fails BadSnapshot {
+    fault: :missing_phase,
+    ..,
+  }
+
+  expect load(sources: `{"id":"g","section":"c"},{"id":"g","section":"ab"}`) fails BadSnapshot {
+    list: "sources",
+    index: 1,
+    fault: :repeated_id,
+  }
+}
+
+test "a switch that doesn't fit is refused" {
+  switch = `{"id":"s","from":"abc","to":"ab","position":"open"}`
+  expect load(switches: "{switch},{switch}") fails BadSnapshot {
+    list: "switches",
+    index: 1,
+    fault: :repeated_id,
+  }
+
+  expect load(switches: switch.replace("}", `,"phases":"ABC"}`)) fails BadSnapshot {
+    fault: :missing_phase,
+    ..,
+  }
+
+  expect load(switches: switch.replace("}", `,"poles":{"C":"closed"}}`)) fails BadSnapshot {
+    fault: :missing_pole,
+    ..,
+  }
+}
+
+test "a switch's position is never guessed" {
+  expect load(switches: `{"id":"s","from":"abc","to":"ab"}`) fails json.Error { .. }
+  expect load(switches: `{"id":"s","from":"abc","to":"ab","position":"ajar"}`) fails json.Error {
+    ..,
+  }
+}
+
+test "a joint that doesn't fit is refused" {
+  expect load(joints: each(`{"from":"x","to":"c"}`, `{"from":"c","to":"x"}`)) fails BadSnapshot {
+    fault: :unknown_section,
+    ..,
+  }
+
+  expect load(joints: `{"from":"c","to":"c"}`) fails BadSnapshot { fault: :same_ends, .. }
+  expect load(joints: `{"from":"ab","to":"c"}`) fails BadSnapshot { fault: :missing_phase, .. }
+}
