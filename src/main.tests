@@ -26,7 +26,7 @@ test "a display gets its answer in one datagram" {
   with_server(() => {
     expect ask("desk", `{"id":"1","section":"farm-spur"}`)
       == `{"reply_to":"1","snapshot":"town","section":"farm-spur",`
-        + `"phases":[{"phase":"B","supply":"uncertain"}]}`
+        + `"phases":[{"phase":"B","feed":{"supply":"uncertain","sources":[],"possible_sources":["north"]}}]}`
     expect ask("desk", `{"id":"2","section":"low-st"}`)
       == `{"reply_to":"2","error":"unknown_section","detail":"low-st"}`
   })

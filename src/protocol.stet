@@ -1,9 +1,8 @@
 // Turns one request's datagram into its reply. Both are JSON, as README.md describes.
 import json { Json }
-import ./network { Network, grid }
-import ./phases { Phase }
+import ./network { Network }
 import ./snapshot { Name }
-import ./supply { Supply, trace_from }
+import ./study { PhaseAnswer }
 
 // The most that one UDP datagram holds over IPv4.
 pub const max_datagram_size = 65_507
@@ -11,8 +10,7 @@ pub const max_datagram_size = 65_507
 data Envelope is Json { id: Name }
 data Request is Json { id: Name, section: Name }
 
-data Reply is Json { reply_to: Name, snapshot: Text, section: Name, phases: List<PhaseReply> }
-data PhaseReply { phase: Phase, supply: Supply }
+data Reply is Json { reply_to: Name, snapshot: Text, section: Name, phases: List<PhaseAnswer> }
 
 type ErrorCode = bad_request | unknown_section
 data ErrorReply is Json { reply_to: Name, error: ErrorCode, detail: Text }
@@ -33,12 +31,11 @@ pub fn respond(network: Network, id: Name, datagram: [u8]) -> Text uses nothing 
 
   section =
     network.section(request.section) else return error_reply(id, :unknown_section, request.section)
-  phases = section.phases.list().map(phase => {
-    PhaseReply {
-      phase,
-      supply: trace_from(network.wiring, network.positions(phase), grid)[section.node],
-    }
+  answer = study.answer(network, section)
+  json.encode(Reply {
+    reply_to: id,
+    snapshot: network.name,
+    section: request.section,
+    phases: answer.phases,
   })
-
-  json.encode(Reply { reply_to: id, snapshot: network.name, section: request.section, phases })
 }
