@@ -1,17 +1,15 @@
 // These tests run the real main on a simulated network and clock.
+import tasks
 import server/scenarios { checkpoint, run_command, send_sigterm, udp_connect_to, write_bytes }
+import ./helpers { town_json }
 
 with scenarios
-
-const town = `{"name":"town","sections":[{"id":"high-st"},{"id":"farm-spur","phases":"B"}],`
-  + `"sources":[{"id":"north","section":"high-st"}],`
-  + `"switches":[{"id":"fuse","from":"high-st","to":"farm-spur","position":"unknown"}]}`
 
 fn with_server(scenario: fn()) {
   scenarios.run(
     main,
     settings: ["--listen", "127.0.0.1:8090", "--snapshot", "town.json"],
-    files: [("town.json", town)],
+    files: [("town.json", town_json)],
     scenario,
   )
 }
@@ -22,13 +20,37 @@ fn ask(display: Str, request: Str) -> Text {
   write_bytes(display, request, 1s).bytes().utf8_lossy()
 }
 
+const open_fuse = `{"id":"1","section":"farm-spur","changes":[{"switch":"F1","action":"open"}]}`
+
 test "a display gets its answer in one datagram" {
   with_server(() => {
-    expect ask("desk", `{"id":"1","section":"farm-spur"}`)
-      == `{"reply_to":"1","snapshot":"town","section":"farm-spur",`
-        + `"phases":[{"phase":"B","feed":{"supply":"uncertain","sources":[],"possible_sources":["north"]}}]}`
+    expect ask("desk", open_fuse)
+      == `{"reply_to":"1","snapshot":"town-0600","section":"farm-spur","phases":[{"phase":"B",`
+        + `"before":{"supply":"live","sources":["north"],"possible_sources":[]},`
+        + `"after":{"supply":"disconnected","sources":[],"possible_sources":[]}}]}`
+  })
+}
+
+test "a request that can't be answered is told why" {
+  with_server(() => {
     expect ask("desk", `{"id":"2","section":"low-st"}`)
       == `{"reply_to":"2","error":"unknown_section","detail":"low-st"}`
+    expect ask("desk", open_fuse.replace("changes", "chnages"))
+      .starts_with(`{"reply_to":"1","error":"bad_request"`)
+  })
+}
+
+test "displays that ask at once each get the answer that they would alone" {
+  requests = [
+    `{"id":"0","section":"market"}`,
+    `{"id":"1","section":"market","changes":[{"switch":"N1","action":"open"}]}`,
+    `{"id":"2","section":"market","changes":[{"switch":"TIE","action":"close"}]}`,
+  ]
+  with_server(() => {
+    alone = requests.map(request => ask("desk", request))
+    expect alone.all(reply => reply.contains(`"before":{"supply":"live","sources":["north"],`))
+    expect simulate(only: [], () => tasks.map_index(3, i => ask("desk-{i}", requests[i]))) == alone
+    expect ask("desk", requests[0]) == alone[0]
   })
 }
 
@@ -45,7 +67,7 @@ test "a datagram that isn't a request gets no reply, and nor does a reply" {
 
 test "the server doesn't start without a good snapshot" {
   files: List<(Str, [u8])> = [
-    ("cut.json", town[..20]),
+    ("cut.json", town_json[..20]),
     ("twice.json", `{"name":"town","sections":[{"id":"a"},{"id":"a"}],"sources":[]}`),
   ]
   scenarios.run(main, autostart: false, files: files, () => {

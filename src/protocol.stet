@@ -1,6 +1,7 @@
 // Turns one request's datagram into its reply. Both are JSON, as README.md describes.
 import json { Json }
 import ./network { Network }
+import ./question { Question, Reason, Request }
 import ./snapshot { Name }
 import ./study { PhaseAnswer }
 
@@ -8,18 +9,15 @@ import ./study { PhaseAnswer }
 pub const max_datagram_size = 65_507
 
 data Envelope is Json { id: Name }
-data Request is Json { id: Name, section: Name }
-
 data Reply is Json { reply_to: Name, snapshot: Text, section: Name, phases: List<PhaseAnswer> }
 
-type ErrorCode = bad_request | unknown_section
-data ErrorReply is Json { reply_to: Name, error: ErrorCode, detail: Text }
+data ErrorReply is Json { reply_to: Name, error: Reason, detail: Text }
 
 // Returns none if the datagram isn't a request. No reply has an `id`, so two servers can't be made
 // to answer each other forever.
 pub fn request_id(datagram: [u8]) -> Name? { json.try_decode<Envelope>(try datagram.utf8())?.id }
 
-fn error_reply(id: Name, error: ErrorCode, detail: Str) -> Text {
+fn error_reply(id: Name, error: Reason, detail: Str) -> Text {
   json.encode(ErrorReply { reply_to: id, error, detail: detail.first_bytes(200) })
 }
 
@@ -29,9 +27,11 @@ pub fn respond(network: Network, id: Name, datagram: [u8]) -> Text uses nothing 
     return error_reply(id, :bad_request, "{e}")
   }
 
-  section =
-    network.section(request.section) else return error_reply(id, :unknown_section, request.section)
-  answer = study.answer(network, section)
+  question = Question.new(network, request) catch refusal {
+    return error_reply(id, refusal.reason, refusal.detail)
+  }
+
+  answer = study.answer(network, question)
   json.encode(Reply {
     reply_to: id,
     snapshot: network.name,

@@ -1,11 +1,13 @@
 // Answers a dispatcher's question about the network, one phase at a time.
-import ./network { Network, Section, grid }
+import ./changes { imagine, imagined }
+import ./network { Network, grid }
 import ./phases { Phase }
+import ./question { Question }
 import ./snapshot { Name }
 import ./supply { Position, Supply, supply_at, trace_from }
 
 pub data Answer { phases: List<PhaseAnswer> }
-pub data PhaseAnswer { phase: Phase, feed: Feed }
+pub data PhaseAnswer { phase: Phase, before: Feed, after: Feed }
 
 // `possible_sources` are those that feed the section only if some unknown switch is closed.
 pub data Feed { supply: Supply, sources: List<Name>, possible_sources: List<Name> }
@@ -33,17 +35,25 @@ fn feed_of(network: Network, positions: [Position], node: Size, supply: Supply) 
   feed
 }
 
-pub fn answer(network: Network, section: Section) -> Answer uses nothing {
+pub fn answer(network: Network, question: Question) -> Answer uses nothing {
+  claim result.phases.map(given => given.phase) == question.section.phases.list()
   claim every given in result.phases {
-    given.feed.supply
-      == supply_at(network.wiring.links, network.positions(given.phase), grid, section.node)
+    before = network.positions(given.phase)
+    after = imagined(before, given.phase, question.changes)
+    given.before.supply == supply_at(network.wiring.links, before, grid, question.section.node)
+      and given.after.supply == supply_at(network.wiring.links, after, grid, question.section.node)
   }
 
+  node = question.section.node
   var phases = List<PhaseAnswer>()
-  for phase in section.phases.list() {
-    positions = network.positions(phase)
-    supply = trace_from(network.wiring, positions, grid)[section.node]
-    phases.push(PhaseAnswer { phase, feed: feed_of(network, positions, section.node, supply) })
+  for phase in question.section.phases.list() {
+    before = network.positions(phase)
+    after = imagine(before, phase, question.changes)
+    phases.push(PhaseAnswer {
+      phase,
+      before: feed_of(network, before, node, trace_from(network.wiring, before, grid)[node]),
+      after: feed_of(network, after, node, trace_from(network.wiring, after, grid)[node]),
+    })
   }
 
   Answer { phases }

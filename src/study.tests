@@ -1,21 +1,8 @@
-import json
-import ./snapshot { Snapshot }
+import ./helpers { close, open, town }
+import ./question { ChangeRequest, Request }
 
-const town_json: Str = embed "../demo/town.json"
-
-// Loads the demo's town, after replacing some of its text.
-fn town(edits: [(Str, Str)] = []) -> Network {
-  var text = copy town_json
-  for (old_text, new_text) in edits {
-    expect text.contains(old_text)
-    text = text.replace(old_text, new_text)
-  }
-
-  Network.new(json.decode_strict<Snapshot>(text))
-}
-
-fn ask(network: Network, section: Str) -> Answer {
-  answer(network, network.section(section) else panic("no such section"))
+fn ask(network: Network, section: Name, changes: [ChangeRequest] = []) -> Answer {
+  answer(network, Question.new(network, Request { id: "1", section, changes: copy changes }))
 }
 
 fn live_from(sources: [Name]) -> Feed {
@@ -25,8 +12,8 @@ fn live_from(sources: [Name]) -> Feed {
 const no_feed = Feed { supply: :disconnected, sources: [], possible_sources: [] }
 
 test "a section's source is named, and not the others on the grid" {
-  expect ask(town(), "market").phases.map(given => given.feed) == [live_from(["north"]); 3]
-  expect ask(town(), "pier").phases[0].feed == live_from(["south"])
+  expect ask(town(), "market").phases.map(given => given.before) == [live_from(["north"]); 3]
+  expect ask(town(), "pier").phases[0].before == live_from(["south"])
 }
 
 test "only the phases that a section carries are answered" {
@@ -34,13 +21,13 @@ test "only the phases that a section carries are answered" {
 }
 
 test "a source beyond an unknown switch is a possible one" {
-  expect ask(town(), "quarry").phases[0].feed
+  expect ask(town(), "quarry").phases[0].before
     == Feed { supply: :uncertain, sources: [], possible_sources: ["north"] }
 }
 
 test "each phase has its own sources" {
   network = town([(`"open"`, `"open", "poles": {"B": "closed", "C": "unknown"}`)])
-  expect ask(network, "market").phases.map(given => given.feed) == [
+  expect ask(network, "market").phases.map(given => given.before) == [
     live_from(["north"]),
     live_from(["north", "south"]),
     Feed { supply: :live, sources: ["north"], possible_sources: ["south"] },
@@ -49,6 +36,26 @@ test "each phase has its own sources" {
 
 test "a source feeds only its own phases" {
   network = town([(`"section": "south-bus"`, `"section": "south-bus", "phases": "C"`)])
-  expect ask(network, "pier").phases.map(given => given.feed)
+  expect ask(network, "pier").phases.map(given => given.before)
     == [no_feed, no_feed, live_from(["south"])]
+}
+
+test "a section can be moved to another source" {
+  given = ask(town(), "market", [open("N2"), close("TIE")]).phases[0]
+  expect given.before == live_from(["north"]) and given.after == live_from(["south"])
+}
+
+test "opening one pole cuts off one phase" {
+  expect ask(town(), "market", [open("N1", "B")]).phases.map(given => given.after)
+    == [live_from(["north"]), no_feed, live_from(["north"])]
+}
+
+test "a change settles an unknown switch" {
+  expect ask(town(), "quarry", [open("Q1")]).phases[0].after == no_feed
+  expect ask(town(), "quarry", [close("Q1")]).phases[0].after == live_from(["north"])
+}
+
+test "a section that an unknown switch could feed from behind isn't called disconnected" {
+  expect ask(town([(`"open"`, `"unknown"`)]), "high-st", [open("N1")]).phases[0].after
+    == Feed { supply: :uncertain, sources: [], possible_sources: ["south"] }
 }

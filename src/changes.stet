@@ -1,0 +1,49 @@
+// Imagined switch changes. They're only ever made to a request's own copy of the positions.
+import ./phases { Phase, Phases }
+import ./supply { Position }
+
+pub table Action | position: Position {
+  open           | :open
+  close          | :closed
+}
+
+pub data Change { link: Size, phases: Phases, action: Action }
+
+pub fn Change.moves(self, link: Int, phase: Phase) -> Bool { @link == link and @phases.has(phase) }
+
+pub spec fn position_after(
+  before: Position,
+  link: Int,
+  phase: Phase,
+  changes: [Change],
+) -> Position {
+  last = changes.last() else return before
+  if last.moves(link, phase) { return last.action.position }
+  position_after(before, link, phase, changes[..changes.size - 1])
+}
+
+pub spec fn imagined(positions: [Position], phase: Phase, changes: [Change]) -> [Position] {
+  range_list(0, positions.size).map(link => position_after(positions[link], link, phase, changes))
+}
+
+// Returns one phase's positions as they would be after the changes.
+pub fn imagine(positions: [Position], phase: Phase, changes: [Change]) -> List<Position> {
+  claim result == imagined(positions, phase, changes)
+
+  var after = copy positions
+  for at, change in changes {
+    invariant after.size == positions.size and every link in 0..after.size {
+      after[link] == position_after(positions[link], link, phase, changes[..at])
+    }
+
+    if change.phases.has(phase) { after[change.link] = change.action.position }
+  }
+
+  after
+}
+
+test "a change moves only its own switch, on its own phases" {
+  changes = [Change { link: 1, phases: Phases { b: true }, action: :close }]
+  expect imagine([:unknown, :unknown, :open], :b, changes) == [:unknown, :closed, :open]
+  expect imagine([:unknown, :unknown, :open], :a, changes) == [:unknown, :unknown, :open]
+}
