@@ -24,5 +24,14 @@
   ],
   "joints": [
     {"from": "harbour", "to": "pier"}
+  ],
+  "customers": [
+    {"id": "bakery", "section": "high-st", "phases": "ABC"},
+    {"id": "flat", "section": "market", "phases": "A"},
+    {"id": "farm", "section": "farm-spur", "phases": "B"},
+    {"id": "crusher", "section": "quarry", "phases": "ABC"},
+    {"id": "clinic", "section": "market", "phases": "A"},
+    {"id": "clinic", "section": "high-st", "phases": "BC"},
+    {"id": "ice-house", "section": "pier", "phases": "ABC"}
   ]
 }

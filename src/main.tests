@@ -27,7 +27,8 @@ test "a display gets its answer in one datagram" {
     expect ask("desk", open_fuse)
       == `{"reply_to":"1","snapshot":"town-0600","section":"farm-spur","phases":[{"phase":"B",`
         + `"before":{"supply":"live","sources":["north"],"possible_sources":[]},`
-        + `"after":{"supply":"disconnected","sources":[],"possible_sources":[]}}]}`
+        + `"after":{"supply":"disconnected","sources":[],"possible_sources":[]}}],`
+        + `"customers":{"affected":1,"will_lose":1,"may_lose":0}}`
   })
 }
 
@@ -68,7 +69,10 @@ test "a datagram that isn't a request gets no reply, and nor does a reply" {
 test "the server doesn't start without a good snapshot" {
   files: List<(Str, [u8])> = [
     ("cut.json", town_json[..20]),
-    ("twice.json", `{"name":"town","sections":[{"id":"a"},{"id":"a"}],"sources":[]}`),
+    (
+      "twice.json",
+      `{"name":"town","sections":[{"id":"a"},{"id":"a"}],"sources":[],"customers":[]}`,
+    ),
   ]
   scenarios.run(main, autostart: false, files: files, () => {
     for name in ["missing.json", "cut.json", "twice.json"] {

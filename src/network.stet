@@ -1,6 +1,7 @@
 // A snapshot that has been checked and numbered for tracing. Nothing changes it once it's loaded.
 //
 // Each section is a node. So is the grid behind the sources, and each source is a link from there.
+import ./customers { Customers, Service }
 import ./phases { Phase, Phases }
 import ./snapshot { Name, Poles, Snapshot }
 import ./supply { Position }
@@ -12,6 +13,7 @@ pub type Network {
   pub readonly name: Text,
   pub readonly wiring: Wiring,
   pub readonly devices: List<Device> = [],  // what each link is
+  pub readonly customers: Customers = Customers {},
   sections: Map<Text, Section> = Map(),
   switches: Map<Text, Switch> = Map(),
 
@@ -73,7 +75,22 @@ pub fn Network.new(snapshot: Snapshot) -> Network {
     network.add_joint(joint) catch fault { fail BadSnapshot { list: "joints", index, fault } }
   }
 
+  var numbers = Map<Text, Size>()
+  for index, customer in snapshot.customers {
+    network.add_customer(customer, edit numbers) catch fault {
+      fail BadSnapshot { list: "customers", index, fault }
+    }
+  }
+
   network
+}
+
+fn Network.add_customer(edit self, customer: snapshot.Customer, edit numbers: Map<Text, Size>) {
+  section = @section(customer.section) else fail Fault.unknown_section
+  phases = chosen_phases(customer.phases, section.phases)
+  number = numbers.get_or_insert(customer.id, @customers.count)
+  @customers.services.push(Service { customer: number, node: section.node, phases })
+  @customers.count = numbers.size
 }
 
 fn Network.add_source(edit self, source: snapshot.Source) {

@@ -1,7 +1,7 @@
 import json
 
 // Loads three sections, which carry ABC, AB and C, with these other lists.
-fn load(sources: Str = "", switches: Str = "", joints: Str = "") -> Network {
+fn load(sources: Str = "", switches: Str = "", joints: Str = "", customers: Str = "") -> Network {
   sections = `{"id":"abc"},{"id":"ab","phases":"AB"},{"id":"c","phases":"C"}`
   lists = `"sections":[`
     + sections
@@ -11,6 +11,8 @@ fn load(sources: Str = "", switches: Str = "", joints: Str = "") -> Network {
     + switches
     + `],"joints":[`
     + joints
+    + `],"customers":[`
+    + customers
     + "]"
   Network.new(json.decode_strict<Snapshot>(`{"name":"test",` + lists + "}"))
 }
@@ -74,4 +76,17 @@ test "a joint that doesn't fit is refused" {
 
   expect load(joints: `{"from":"c","to":"c"}`) fails BadSnapshot { fault: :same_ends, .. }
   expect load(joints: `{"from":"ab","to":"c"}`) fails BadSnapshot { fault: :missing_phase, .. }
+}
+
+test "a customer that doesn't fit is refused" {
+  expect load(customers: `{"id":"ann","section":"x","phases":"A"}`) fails BadSnapshot {
+    list: "customers",
+    fault: :unknown_section,
+    ..,
+  }
+
+  expect load(customers: `{"id":"ann","section":"c","phases":"AC"}`) fails BadSnapshot {
+    fault: :missing_phase,
+    ..,
+  }
 }

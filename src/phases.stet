@@ -32,6 +32,13 @@ pub fn Phases.shared_with(self, other: Phases) -> Phases {
   Phases { a: @a and other.a, b: @b and other.b, c: @c and other.c }
 }
 
+pub fn Phases.overlaps(self, other: Phases) -> Bool {
+  claim result == any phase: Phase { @has(phase) and other.has(phase) }
+
+  prove @has(:a) == @a and @has(:b) == @b and @has(:c) == @c
+  @shared_with(other) != Phases {}
+}
+
 pub fn Phases.includes(self, other: Phases) -> Bool { @shared_with(other) == other }
 
 pub Phases is Shown {

@@ -3,13 +3,20 @@ import json { Json }
 import ./network { Network }
 import ./question { Question, Reason, Request }
 import ./snapshot { Name }
-import ./study { PhaseAnswer }
+import ./study { Counts, PhaseAnswer }
 
 // The most that one UDP datagram holds over IPv4.
 pub const max_datagram_size = 65_507
 
 data Envelope is Json { id: Name }
-data Reply is Json { reply_to: Name, snapshot: Text, section: Name, phases: List<PhaseAnswer> }
+
+data Reply is Json {
+  reply_to: Name,
+  snapshot: Text,
+  section: Name,
+  phases: List<PhaseAnswer>,
+  customers: Counts,
+}
 
 data ErrorReply is Json { reply_to: Name, error: Reason, detail: Text }
 
@@ -37,5 +44,6 @@ pub fn respond(network: Network, id: Name, datagram: [u8]) -> Text uses nothing 
     snapshot: network.name,
     section: request.section,
     phases: answer.phases,
+    customers: answer.customers,
   })
 }

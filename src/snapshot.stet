@@ -14,6 +14,7 @@ pub data Snapshot is Json {
   sources: List<Source>,
   switches: List<Switch> = [],
   joints: List<Joint> = [],
+  customers: List<Customer>,
 }
 
 pub data Section { id: Name, phases: Phases = all_phases }
@@ -49,3 +50,6 @@ pub fn Poles.get(self, phase: Phase) -> Position? {
 
 // A permanent connection between two sections.
 pub data Joint { from: Name, to: Name, phases: Phases? = none }
+
+// Rows with the same id are one customer, who takes supply in several places or on several phases.
+pub data Customer { id: Name, section: Name, phases: Phases }

@@ -1,16 +1,23 @@
 // Answers a dispatcher's question about the network, one phase at a time.
-import ./changes { imagine, imagined }
+part study_terms, proofs/study
+
+import ./changes { Change, imagine, imagined }
+import ./customers { has_hit }
+import ./loss { Outlook, Reality, Risk, is_outlook, is_possible, loses_supply }
 import ./network { Network, grid }
-import ./phases { Phase }
+import ./phases { Phase, Phases }
 import ./question { Question }
 import ./snapshot { Name }
 import ./supply { Position, Supply, supply_at, trace_from }
 
-pub data Answer { phases: List<PhaseAnswer> }
+pub data Answer { phases: List<PhaseAnswer>, customers: Counts }
 pub data PhaseAnswer { phase: Phase, before: Feed, after: Feed }
 
 // `possible_sources` are those that feed the section only if some unknown switch is closed.
 pub data Feed { supply: Supply, sources: List<Name>, possible_sources: List<Name> }
+
+// Each affected customer is in just one of the other two counts.
+pub data Counts { affected: Size, will_lose: Size, may_lose: Size }
 
 fn feed_of(network: Network, positions: [Position], node: Size, supply: Supply) -> Feed {
   claim result.supply == supply
@@ -35,26 +42,106 @@ fn feed_of(network: Network, positions: [Position], node: Size, supply: Supply) 
   feed
 }
 
+// Each node's outlook, on each phase.
+data Outlooks { a: List<Outlook>, b: List<Outlook>, c: List<Outlook> }
+
+fn Outlooks.on(self, phase: Phase) -> [Outlook] {
+  match phase {
+    :a => @a
+    :b => @b
+    :c => @c
+  }
+}
+
+fn outlooks_on(network: Network, changes: [Change], phase: Phase) -> List<Outlook> {
+  claim are_outlooks(network, changes, phase, result)
+
+  before = network.positions(phase)
+  loss.outlooks(network.wiring, before, imagine(before, phase, changes), grid)
+}
+
+// Returns the phases at each node whose risk is one of `risks`.
+fn Outlooks.phases_at(self, risks: [Risk]) -> List<Phases> {
+  require @b.size == @a.size, @c.size == @a.size
+  claim result.size == @a.size and every node, phases in result {
+    every phase: Phase { phases.has(phase) == risks.has(@on(phase)[node].risk) }
+  }
+
+  List.filled_by(@a.size, node => Phases {
+    a: risks.has(@a[node].risk),
+    b: risks.has(@b[node].risk),
+    c: risks.has(@c[node].risk),
+  })
+}
+
+fn count_customers(network: Network, changes: ProofOnly<[Change]>, outlooks: Outlooks) -> Counts {
+  proved require every phase: Phase { are_outlooks(network, changes, phase, outlooks.on(phase)) }
+  claim are_counts(network, changes, result)
+
+  at_risk = outlooks.phases_at([:will_lose, :may_lose])
+  lost = outlooks.phases_at([:will_lose])
+  affected = network.customers.count_hit(at_risk)
+  will_lose = network.customers.count_hit(lost)
+  prove will_lose == surely_losing(network, changes) by {
+    flags_count_no_more(
+      network,
+      lost,
+      (phase, node) => is_surely_lost(network, changes, phase, node),
+    )
+    flags_count_no_fewer(
+      network,
+      lost,
+      (phase, node) => is_surely_lost(network, changes, phase, node),
+    )
+  }
+
+  prove affected <= not_surely_safe(network, changes) by {
+    flags_count_no_more(
+      network,
+      at_risk,
+      (phase, node) => is_not_surely_safe(network, changes, phase, node),
+    )
+  }
+
+  prove every real: Realities {
+    if are_possible(real, network, changes) { affected >= really_losing(network, real) }
+  } by {
+    flags_count_no_fewer(
+      network,
+      at_risk,
+      (phase, node) => loses_supply(network.wiring.links, real.on(phase), grid, node),
+    )
+  }
+
+  Counts { affected, will_lose, may_lose: affected - will_lose }
+}
+
 pub fn answer(network: Network, question: Question) -> Answer uses nothing {
+  claim are_counts(network, question.changes, result.customers)
   claim result.phases.map(given => given.phase) == question.section.phases.list()
   claim every given in result.phases {
-    before = network.positions(given.phase)
-    after = imagined(before, given.phase, question.changes)
-    given.before.supply == supply_at(network.wiring.links, before, grid, question.section.node)
-      and given.after.supply == supply_at(network.wiring.links, after, grid, question.section.node)
+    given.before.supply == supply_before(network, given.phase, question.section.node)
+      and given.after.supply
+        == supply_after(network, question.changes, given.phase, question.section.node)
+  }
+
+  outlooks = Outlooks {
+    a: outlooks_on(network, question.changes, :a),
+    b: outlooks_on(network, question.changes, :b),
+    c: outlooks_on(network, question.changes, :c),
   }
 
   node = question.section.node
   var phases = List<PhaseAnswer>()
   for phase in question.section.phases.list() {
-    before = network.positions(phase)
-    after = imagine(before, phase, question.changes)
+    positions = network.positions(phase)
+    outlook = outlooks.on(phase)[node]
     phases.push(PhaseAnswer {
       phase,
-      before: feed_of(network, before, node, trace_from(network.wiring, before, grid)[node]),
-      after: feed_of(network, after, node, trace_from(network.wiring, after, grid)[node]),
+      before: feed_of(network, positions, node, outlook.before),
+      after: feed_of(network, imagine(positions, phase, question.changes), node, outlook.after),
     })
   }
 
-  Answer { phases }
+  Answer { phases, customers: count_customers(network, proof_only(question.changes), outlooks) }
 }

@@ -59,3 +59,35 @@ test "a section that an unknown switch could feed from behind isn't called disco
   expect ask(town([(`"open"`, `"unknown"`)]), "high-st", [open("N1")]).phases[0].after
     == Feed { supply: :uncertain, sources: [], possible_sources: ["south"] }
 }
+
+// Returns how many customers will lose supply, and how many more may.
+fn losses(network: Network, changes: [ChangeRequest]) -> (Size, Size) {
+  counts = ask(network, "market", changes).customers
+  expect counts.affected == counts.will_lose + counts.may_lose
+  (counts.will_lose, counts.may_lose)
+}
+
+test "a customer is counted once, however many phases and sections they use" {
+  expect losses(town(), [open("N1")]) == (4, 1)
+}
+
+test "only the customers who take a lost phase are counted" {
+  expect losses(town(), [open("N1", "A")]) == (3, 1)
+  expect losses(town(), [open("N1", "C")]) == (2, 1)
+  expect losses(town(), [open("N2", "C")]) == (0, 1)
+}
+
+test "customers are counted wherever they are, and not just at the section asked about" {
+  expect losses(town(), [open("S1")]) == (1, 0)
+}
+
+test "a customer who will lose one phase and may lose another is counted as one who will" {
+  network = town([(`"unknown"`, `"unknown", "poles": {"C": "closed"}`)])
+  expect losses(network, [open("Q1")]) == (1, 0)
+}
+
+test "nobody is affected by no change, by a transfer, or if they had no supply" {
+  expect losses(town(), []) == (0, 0)
+  expect losses(town(), [open("N1"), close("TIE")]) == (0, 0)
+  expect losses(town([(`"unknown"`, `"open"`)]), [open("N2", "B")]) == (0, 0)
+}

@@ -7,7 +7,7 @@ import tasks
 fn main() {
   program = Env.get("PROGRAM") else panic("PROGRAM isn't set")
   port = settings.port("PORT") else panic("PORT isn't set")
-  io.save("town.json", `{"name":"town","sections":[{"id":"high-st"}],"sources":[]}`)
+  io.save("town.json", `{"name":"town","sections":[{"id":"high-st"}],"sources":[],"customers":[]}`)
   command = exec.any_program(program, ["--listen", "127.0.0.1:{port}", "--snapshot", "town.json"])
   :started(server) = exec.start(command, exec.Start { output: :pipe, error: :inherit })
     else panic("the server didn't start")

@@ -1,0 +1,32 @@
+// Counts customers, who may each take several phases, from several sections.
+import ./phases { Phase, Phases }
+
+// One place where a customer takes supply. Customers are numbered from 0.
+pub data Service { customer: Size, node: Size, phases: Phases }
+
+pub data Customers { count: Size = 0, services: List<Service> = [] }
+
+// Returns how many customers take some phase at a node where `is_hit` flags it.
+pub fn Customers.count_hit(self, is_hit: [Phases]) -> Size {
+  claim result == range_list(0, @count).count(customer => has_hit(@services, is_hit, customer))
+
+  var is_counted = List.filled(@count, false)
+  for at, service in @services {
+    invariant is_counted.size == @count and every customer in 0..@count {
+      is_counted[customer] == has_hit(@services[..at], is_hit, customer)
+    }
+
+    if service.phases.overlaps(is_hit[service.node]) { is_counted[service.customer] = true }
+  }
+
+  prove is_counted == range_list(0, @count).map(customer => has_hit(@services, is_hit, customer))
+  is_counted.count(flag => flag)
+}
+
+pub spec fn has_hit(services: [Service], is_hit: [Phases], customer: Int) -> Bool {
+  any service in services {
+    service.customer == customer and service.node < is_hit.size and any phase: Phase {
+      service.phases.has(phase) and is_hit[service.node].has(phase)
+    }
+  }
+}

@@ -1,0 +1,28 @@
+part of study
+
+spec fn flagged(network: Network, flags: [Phases]) -> Int {
+  range_list(0, network.customers.count)
+    .count(customer => has_hit(network.customers.services, flags, customer))
+}
+
+proof fn flags_count_no_more(network: Network, flags: [Phases], is_hit: fn(Phase, Int) -> Bool) {
+  require flags.size == network.wiring.node_count()
+  require every node in 0..flags.size {
+    every phase: Phase {
+      if flags[node].has(phase) { is_hit(phase, node) }
+    }
+  }
+
+  claim flagged(network, flags) <= customers_where(network, is_hit)
+}
+
+proof fn flags_count_no_fewer(network: Network, flags: [Phases], is_hit: fn(Phase, Int) -> Bool) {
+  require flags.size == network.wiring.node_count()
+  require every node in 0..flags.size {
+    every phase: Phase {
+      if is_hit(phase, node) { flags[node].has(phase) }
+    }
+  }
+
+  claim flagged(network, flags) >= customers_where(network, is_hit)
+}

@@ -1,0 +1,88 @@
+// The terms in which study.stet's claims say what a right answer is.
+part of study
+
+spec fn are_outlooks(
+  network: Network,
+  changes: [Change],
+  phase: Phase,
+  outlooks: [Outlook],
+) -> Bool {
+  before = network.positions(phase)
+  outlooks.size == network.wiring.node_count() and every node, outlook in outlooks {
+    is_outlook(network.wiring.links, before, imagined(before, phase, changes), grid, node, outlook)
+  }
+}
+
+// How many customers take a phase at a node where `is_hit` holds.
+spec fn customers_where(network: Network, is_hit: fn(Phase, Int) -> Bool) -> Int {
+  range_list(0, network.customers.count)
+    .count(customer => any service in network.customers.services {
+      service.customer == customer
+        and service.node < network.wiring.node_count()
+        and any phase: Phase { service.phases.has(phase) and is_hit(phase, service.node) }
+    })
+}
+
+spec fn supply_before(network: Network, phase: Phase, node: Int) -> Supply {
+  supply_at(network.wiring.links, network.positions(phase), grid, node)
+}
+
+spec fn supply_after(network: Network, changes: [Change], phase: Phase, node: Int) -> Supply {
+  supply_at(network.wiring.links, imagined(network.positions(phase), phase, changes), grid, node)
+}
+
+// The real state of the switches, on each phase.
+spec data Realities { a: Reality, b: Reality, c: Reality }
+
+spec fn Realities.on(self, phase: Phase) -> Reality {
+  match phase {
+    :a => @a
+    :b => @b
+    :c => @c
+  }
+}
+
+spec fn are_possible(real: Realities, network: Network, changes: [Change]) -> Bool {
+  every phase: Phase {
+    is_possible(
+      real.on(phase),
+      network.positions(phase),
+      imagined(network.positions(phase), phase, changes),
+    )
+  }
+}
+
+spec fn really_losing(network: Network, real: Realities) -> Int {
+  customers_where(
+    network,
+    (phase, node) => loses_supply(network.wiring.links, real.on(phase), grid, node),
+  )
+}
+
+spec fn is_surely_lost(network: Network, changes: [Change], phase: Phase, node: Int) -> Bool {
+  supply_before(network, phase, node) == :live
+    and supply_after(network, changes, phase, node) == :disconnected
+}
+
+spec fn surely_losing(network: Network, changes: [Change]) -> Int {
+  customers_where(network, (phase, node) => is_surely_lost(network, changes, phase, node))
+}
+
+// Whether a node may have supply now, and wouldn't be sure of it after the changes.
+spec fn is_not_surely_safe(network: Network, changes: [Change], phase: Phase, node: Int) -> Bool {
+  supply_before(network, phase, node) != :disconnected
+    and supply_after(network, changes, phase, node) != :live
+}
+
+spec fn not_surely_safe(network: Network, changes: [Change]) -> Int {
+  customers_where(network, (phase, node) => is_not_surely_safe(network, changes, phase, node))
+}
+
+spec fn are_counts(network: Network, changes: [Change], counts: Counts) -> Bool {
+  counts.will_lose == surely_losing(network, changes)
+    and counts.affected == counts.will_lose + counts.may_lose
+    and counts.affected <= not_surely_safe(network, changes)
+    and every real: Realities {
+      if are_possible(real, network, changes) { counts.affected >= really_losing(network, real) }
+    }
+}
