@@ -11,6 +11,11 @@ pub data Change { link: Size, phases: Phases, action: Action }
 
 pub fn Change.moves(self, link: Int, phase: Phase) -> Bool { @link == link and @phases.has(phase) }
 
+// Whether this closes a pole that isn't known to be closed already.
+pub fn Change.closes(self, before: [Position], phase: Phase) -> Bool {
+  @action == :close and @phases.has(phase) and before[@link] != :closed
+}
+
 pub spec fn position_after(
   before: Position,
   link: Int,

@@ -28,7 +28,7 @@ test "a display gets its answer in one datagram" {
       == `{"reply_to":"1","snapshot":"town-0600","section":"farm-spur","phases":[{"phase":"B",`
         + `"before":{"supply":"live","sources":["north"],"possible_sources":[]},`
         + `"after":{"supply":"disconnected","sources":[],"possible_sources":[]}}],`
-        + `"customers":{"affected":1,"will_lose":1,"may_lose":0}}`
+        + `"loops":[],"customers":{"affected":1,"will_lose":1,"may_lose":0}}`
   })
 }
 

@@ -26,6 +26,14 @@ pub fn Phases.has(self, phase: Phase) -> Bool {
   }
 }
 
+pub fn Phases.add(edit self, phase: Phase) {
+  match phase {
+    :a => @a = true
+    :b => @b = true
+    :c => @c = true
+  }
+}
+
 pub fn Phases.list(self) -> List<Phase> { Phase.all.filter(phase => @has(phase)) }
 
 pub fn Phases.shared_with(self, other: Phases) -> Phases {

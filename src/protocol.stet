@@ -3,7 +3,7 @@ import json { Json }
 import ./network { Network }
 import ./question { Question, Reason, Request }
 import ./snapshot { Name }
-import ./study { Counts, PhaseAnswer }
+import ./study { Counts, NewLoop, PhaseAnswer }
 
 // The most that one UDP datagram holds over IPv4.
 pub const max_datagram_size = 65_507
@@ -15,6 +15,7 @@ data Reply is Json {
   snapshot: Text,
   section: Name,
   phases: List<PhaseAnswer>,
+  loops: List<NewLoop>,
   customers: Counts,
 }
 
@@ -44,6 +45,7 @@ pub fn respond(network: Network, id: Name, datagram: [u8]) -> Text uses nothing 
     snapshot: network.name,
     section: request.section,
     phases: answer.phases,
+    loops: answer.loops,
     customers: answer.customers,
   })
 }

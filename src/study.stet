@@ -3,6 +3,7 @@ part study_terms, proofs/study
 
 import ./changes { Change, imagine, imagined }
 import ./customers { has_hit }
+import ./loops { Loop, loops_made }
 import ./loss { Outlook, Reality, Risk, is_outlook, is_possible, loses_supply }
 import ./network { Network, grid }
 import ./phases { Phase, Phases }
@@ -10,11 +11,20 @@ import ./question { Question }
 import ./snapshot { Name }
 import ./supply { Position, Supply, supply_at, trace_from }
 
-pub data Answer { phases: List<PhaseAnswer>, customers: Counts }
+pub data Answer { phases: List<PhaseAnswer>, loops: List<NewLoop>, customers: Counts }
 pub data PhaseAnswer { phase: Phase, before: Feed, after: Feed }
 
 // `possible_sources` are those that feed the section only if some unknown switch is closed.
 pub data Feed { supply: Supply, sources: List<Name>, possible_sources: List<Name> }
+
+// `switches` are the loop's others, in order around it. It has `sources` if it joins two of them.
+pub data NewLoop {
+  closed_by: Name,
+  phases: Phases,
+  is_certain: Bool,
+  sources: List<Name> = [],
+  switches: List<Name> = [],
+}
 
 // Each affected customer is in just one of the other two counts.
 pub data Counts { affected: Size, will_lose: Size, may_lose: Size }
@@ -40,6 +50,37 @@ fn feed_of(network: Network, positions: [Position], node: Size, supply: Supply) 
   }
 
   feed
+}
+
+fn named_loop(network: Network, closing: Size, found: Loop) -> NewLoop {
+  :switch(closed_by) = network.devices[closing] else panic("only switches are changed")
+  var named = NewLoop { closed_by, phases: Phases {}, is_certain: found.is_certain }
+  for link in found.route {
+    match network.devices[link] {
+      :source(name) => named.sources.push(name)
+      :switch(name) => named.switches.push(name)
+      :joint => {}
+    }
+  }
+
+  named
+}
+
+// Lists a loop once if it's the same on several phases.
+fn new_loops(network: Network, changes: [Change]) -> List<NewLoop> {
+  var phases_of = Map<(Size, Loop), Phases>()
+  for phase in Phase.all {
+    before = network.positions(phase)
+    closings = changes.filter(change => change.closes(before, phase)).map(change => change.link)
+    for turn, found in loops_made(network.wiring, imagine(before, phase, changes), closings) {
+      phases_of.get_or_insert((closings[turn], found else continue), Phases {}).add(phase)
+    }
+  }
+
+  phases_of.map(((closing, found), phases) => NewLoop {
+    ..named_loop(network, closing, found),
+    phases,
+  })
 }
 
 // Each node's outlook, on each phase.
@@ -143,5 +184,9 @@ pub fn answer(network: Network, question: Question) -> Answer uses nothing {
     })
   }
 
-  Answer { phases, customers: count_customers(network, proof_only(question.changes), outlooks) }
+  Answer {
+    phases,
+    loops: new_loops(network, question.changes),
+    customers: count_customers(network, proof_only(question.changes), outlooks),
+  }
 }

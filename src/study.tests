@@ -91,3 +91,45 @@ test "nobody is affected by no change, by a transfer, or if they had no supply" 
   expect losses(town(), [open("N1"), close("TIE")]) == (0, 0)
   expect losses(town([(`"unknown"`, `"open"`)]), [open("N2", "B")]) == (0, 0)
 }
+
+// Describes each loop that the changes make.
+fn loops_of(network: Network, changes: [ChangeRequest]) -> List<Text> {
+  ask(network, "farm-spur", changes).loops.map(made => {
+    doubt = if made.is_certain { "" } else { "?" }
+    "{made.closed_by}{doubt} {made.phases}: {(made.switches + made.sources).join(" ")}"
+  })
+}
+
+test "closing a tie between two sources makes a loop, on the phases that are closed" {
+  expect loops_of(town(), [close("TIE")]) == ["TIE ABC: N2 N1 S1 north south"]
+  expect loops_of(town(), [close("TIE"), open("S1", "B")]) == ["TIE AC: N2 N1 S1 north south"]
+}
+
+test "a transfer, a spur and a switch that's already closed make no loop" {
+  expect loops_of(town(), [close("TIE"), open("N2")]).is_empty()
+  expect loops_of(town(), [close("Q1")]).is_empty()
+  expect loops_of(town([(`"open"`, `"closed"`)]), [close("TIE")]).is_empty()
+}
+
+fn town_with_tie_at_quarry() -> Network {
+  town([(`"TIE", "from": "market"`, `"TIE", "from": "quarry"`)])
+}
+
+test "a loop through an unknown switch isn't certain" {
+  expect loops_of(town_with_tie_at_quarry(), [close("TIE"), close("Q1", "A")])
+    == ["Q1 A: N2 N1 S1 TIE north south", "TIE? BC: Q1 N2 N1 S1 north south"]
+}
+
+test "a loop through two closed switches is listed once" {
+  expect loops_of(town_with_tie_at_quarry(), [close("Q1"), close("TIE")])
+    == ["TIE ABC: Q1 N2 N1 S1 north south"]
+}
+
+test "a loop within one feeder has no sources, and is listed even if it has no supply" {
+  network = town([(`"market", "to": "harbour"`, `"market", "to": "north-bus"`)])
+  expect loops_of(network, [close("TIE")]) == ["TIE ABC: N2 N1"]
+  expect loops_of(town([(`"market", "to": "harbour"`, `"pier", "to": "harbour"`)]), [
+    open("S1"),
+    close("TIE"),
+  ]) == ["TIE ABC: "]
+}

@@ -114,3 +114,31 @@ pub fn Wiring.reached(self, conducts: [Bool], starts: [Size]) -> List<Bool> {
   proof settled_has_all_joined(@links, conducts, starts, is_reached)
   is_reached
 }
+
+// Returns the links of a shortest way from `from` to `to`, in order, using only links that conduct.
+pub fn Wiring.route(self, conducts: [Bool], from: Size, to: Size) -> List<Size>? {
+  require conducts.size == @links.size
+
+  // The search starts at `to`, so each node learns which link leads on toward there.
+  var onward = Map<Size, Size>(), queue: List<Size> = [to], done: Size = 0
+  while from != to and not onward.has(from) {
+    node = try queue.get(done)
+    for i in @links_at[node] {
+      next = @links[i].other_end(node)
+      if conducts[i] and next != to and not onward.has(next) {
+        onward[next] = i
+        queue.push(next)
+      }
+    }
+
+    done += 1
+  }
+
+  var route = List<Size>(), node = from
+  while onward.get(node) is some(i) {
+    route.push(i)
+    node = @links[i].other_end(node)
+  }
+
+  route
+}

@@ -18,3 +18,10 @@ test "a search can have several starts, or none" {
   expect sample().reached([false; 5], [4, 1, 4]) == [false, true, false, false, true]
   expect sample().reached([true; 5], []) == [false; 5]
 }
+
+test "a route is a shortest one among the links that conduct" {
+  expect sample().route([true; 5], 0, 3) == [2, 3]
+  expect sample().route([true, true, false, false, true], 0, 3) == [0, 1, 4]
+  expect sample().route([true; 5], 1, 1) == []
+  expect sample().route([true; 5], 0, 4) is none
+}

@@ -1,0 +1,76 @@
+// Finds the loops that closing switches would make on one phase.
+import ./supply { Position, Supply, supply_at, trace_from }
+import ./wiring { Link, Wiring }
+
+// `route` is the rest of the loop: the links that already join the closed switch's two ends. A loop
+// isn't certain if it needs an unknown switch to be closed.
+pub data Loop { is_certain: Bool, route: List<Size> }
+
+// How the ends of the switch `closings[turn]` are joined while it and the later ones are still
+// open.
+pub spec fn tie_at_turn(links: [Link], after: [Position], closings: [Size], turn: Int) -> Supply {
+  closing = closings.get(turn) else return :disconnected
+  link = links.get(closing) else return :disconnected
+  supply_at(links, positions_at_turn(after, closings, turn), link.from, link.to)
+}
+
+spec fn positions_at_turn(after: [Position], closings: [Size], turn: Int) -> [Position] {
+  range_list(0, after.size).map(link => {
+    if any later in max(turn, 0)..closings.size { closings[later] == link } {
+      Position.open
+    } else {
+      after[link]
+    }
+  })
+}
+
+pub spec fn is_right_loop(tie: Supply, found: Loop?) -> Bool {
+  if found is some(made) {
+    tie != :disconnected and made.is_certain == (tie == :live)
+  } else {
+    tie == :disconnected
+  }
+}
+
+fn loop_made_by(wiring: Wiring, positions: [Position], link: Link) -> Loop? {
+  claim is_right_loop(supply_at(wiring.links, positions, link.from, link.to), result)
+
+  tie = trace_from(wiring, positions, link.from)[link.to]
+  if tie == :disconnected { return none }
+  conducts =
+    positions.map(position => position == :closed or position == :unknown and tie == :uncertain)
+  route = wiring.route(conducts, link.from, link.to) else panic("the trace found these ends joined")
+  Loop { is_certain: tie == :live, route }
+}
+
+// Returns the loop, if any, that each of `closings` makes. `after` has the positions once all the
+// changes are made. The switches are closed one at a time, so that a loop through two of them is
+// only found once.
+pub fn loops_made(wiring: Wiring, after: [Position], closings: [Size]) -> List<Loop?> {
+  claim result.size == closings.size
+  claim every turn, found in result {
+    is_right_loop(tie_at_turn(wiring.links, after, closings, turn), found)
+  }
+
+  var loops = List<Loop?>()
+  for turn, link in closings {
+    invariant loops.size == turn and every k in 0..turn {
+      is_right_loop(tie_at_turn(wiring.links, after, closings, k), loops[k])
+    }
+
+    var positions = copy after
+    for later in turn..closings.size {
+      invariant positions.size == after.size and every i in 0..after.size {
+        positions[i]
+          == if any k in turn..later { closings[k] == i } { Position.open } else { after[i] }
+      }
+
+      positions[closings[later]] = :open
+    }
+
+    prove positions == positions_at_turn(after, closings, turn)
+    loops.push(loop_made_by(wiring, positions, wiring.links[link]))
+  }
+
+  loops
+}
