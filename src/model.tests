@@ -1,0 +1,262 @@
+// Compares answers with a slow model that tries every state of the unknown switches. The model
+// works from the snapshot's names, and calls none of the tracing code.
+import random
+import ./changes { Action }
+import ./network { Network }
+import ./phases { Phase, Phases }
+import ./question { ChangeRequest, Question, Request }
+import ./snapshot { Customer, Joint, Poles, Section, Snapshot, Source, Switch }
+import ./study { Answer, Feed }
+import ./supply { Position }
+
+// A conductor on one phase. A joint has no name.
+data Wire { name: Text, from: Text, to: Text, before: Position, after: Position }
+
+// The wires that really conduct.
+data World { before: List<Wire>, after: List<Wire> }
+
+fn carries(listed: Phases?, phase: Phase) -> Bool { listed?.has(phase) else true }
+
+fn wires_on(plan: Snapshot, changes: [ChangeRequest], phase: Phase) -> List<Wire> {
+  var wires = List<Wire>()
+  for source in plan.sources.filter(source => carries(source.phases, phase)) {
+    wires.push(Wire {
+      name: source.id,
+      from: "grid",
+      to: source.section,
+      before: :closed,
+      after: :closed,
+    })
+  }
+
+  for joint in plan.joints.filter(joint => carries(joint.phases, phase)) {
+    wires.push(Wire { name: "", from: joint.from, to: joint.to, before: :closed, after: :closed })
+  }
+
+  for switch in plan.switches.filter(switch => carries(switch.phases, phase)) {
+    before = switch.poles.get(phase) else switch.position
+    var after = before
+    for change in changes {
+      if change.switch == switch.id and carries(change.phases, phase) {
+        after = if change.action == :open { :open } else { :closed }
+      }
+    }
+
+    wires.push(Wire { name: switch.id, from: switch.from, to: switch.to, before, after })
+  }
+
+  wires
+}
+
+fn worlds_of(wires: [Wire]) -> List<World> {
+  var worlds: List<World> = [World { before: [], after: [] }]
+  for wire in wires {
+    guesses: List<Position> = if wire.before == :unknown { [:open, :closed] } else { [wire.before] }
+    var extended = List<World>()
+    for world in worlds {
+      for real in guesses {
+        var next = copy world
+        if real == :closed { next.before.push(wire) }
+        if wire.after == :closed or wire.after == :unknown and real == :closed {
+          next.after.push(wire)
+        }
+
+        extended.push(next)
+      }
+    }
+
+    worlds = extended
+  }
+
+  worlds
+}
+
+fn is_joined(wires: [Wire], from: Str, to: Str) -> Bool {
+  var seen = Set<Text>(), count = 0
+  seen.add(from)
+  while count != seen.size {
+    count = seen.size
+    for wire in wires {
+      if seen.has(wire.from) { seen.add(wire.to) }
+      if seen.has(wire.to) { seen.add(wire.from) }
+    }
+  }
+
+  seen.has(to)
+}
+
+fn expected_feed(plan: Snapshot, states: [List<Wire>], section: Str) -> Feed {
+  fed = states.count(wires => is_joined(wires, "grid", section))
+  var feed = Feed {
+    supply: if fed == states.size { :live } else if fed > 0 { :uncertain } else { :disconnected },
+    sources: [],
+    possible_sources: [],
+  }
+
+  for source in plan.sources {
+    fed_by_it = states.count(wires => {
+      is_joined(
+        wires.filter(wire => wire.from != "grid" or wire.name == source.id),
+        "grid",
+        section,
+      )
+    })
+
+    if fed_by_it == states.size {
+      feed.sources.push(source.id)
+    } else if fed_by_it > 0 {
+      feed.possible_sources.push(source.id)
+    }
+  }
+
+  feed
+}
+
+// How many wires would have to be cut to leave no loop.
+fn loop_count(wires: [Wire]) -> Int {
+  var count = 0
+  for i, wire in wires { count += Int(is_joined(wires[..i], wire.from, wire.to)) }
+  count
+}
+
+fn added_loop_count(wires: [Wire]) -> Int {
+  loop_count(wires) - loop_count(wires.filter(wire => wire.before == wire.after))
+}
+
+fn check_loops(answer: Answer, wires: [Wire], phase: Phase) {
+  loops = answer.loops.filter(made => made.phases.has(phase))
+  expect loops.size == added_loop_count(wires.filter(wire => wire.after != :open))
+  expect loops.count(made => made.is_certain)
+    == added_loop_count(wires.filter(wire => wire.after == :closed))
+  for made in loops {
+    closed = wires.first_where(wire => wire.name == made.closed_by) else panic("no such switch")
+    rest = wires.filter(wire => {
+      is_listed = wire.name == "" or (made.switches + made.sources).has(wire.name)
+      is_listed and wire.after != :open and (wire.after == :closed or not made.is_certain)
+    })
+
+    expect not made.switches.has(made.closed_by) and is_joined(rest, closed.from, closed.to)
+  }
+}
+
+fn check(plan: Snapshot, request: Request) {
+  network = Network.new(plan)
+  answer = study.answer(network, Question.new(network, request))
+  var will_lose = Set<Text>(), could_lose = Set<Text>(), is_radial = true
+  for i, phase in Phase.all {
+    wires = wires_on(plan, request.changes, phase)
+    worlds = worlds_of(wires)
+    expect answer.phases[i].before
+      == expected_feed(plan, worlds.map(world => copy world.before), request.section)
+    expect answer.phases[i].after
+      == expected_feed(plan, worlds.map(world => copy world.after), request.section)
+    check_loops(answer, wires, phase)
+    if loop_count(wires.filter(wire => wire.before != :open or wire.after != :open)) > 0 {
+      is_radial = false
+    }
+
+    for customer in plan.customers.filter(customer => customer.phases.has(phase)) {
+      losses = worlds.count(world => {
+        is_joined(world.before, "grid", customer.section)
+          and not is_joined(world.after, "grid", customer.section)
+      })
+
+      if losses == worlds.size { will_lose.add(customer.id) }
+      if losses > 0 { could_lose.add(customer.id) }
+    }
+  }
+
+  expect answer.customers.will_lose == will_lose.size
+  expect answer.customers.affected >= could_lose.size
+  if is_radial or request.changes.all(change => change.action == :close) {
+    expect answer.customers.affected == could_lose.size
+  }
+}
+
+const section_count = 6
+
+fn some_phases(edit rng: random.Rng) -> Phases {
+  bits = 1 + rng.below(7)
+  Phases { a: (bits & 1) != 0, b: (bits & 2) != 0, c: (bits & 4) != 0 }
+}
+
+fn maybe_phases(edit rng: random.Rng) -> Phases? {
+  if rng.below(4) == 0 { some_phases(edit rng) } else { none }
+}
+
+fn some_position(edit rng: random.Rng) -> Position {
+  [Position.open, :closed, :closed, :unknown][rng.below(4)]
+}
+
+// The first links make a tree, so that most sections can be fed, and any more make rings.
+fn some_plan(edit rng: random.Rng) -> Snapshot {
+  var plan = Snapshot {
+    name: "model",
+    sections: List.filled_by(section_count, i => Section { id: "n{i}" }),
+    sources: [],
+    customers: [],
+  }
+
+  for i in 0..1 + rng.below(2) {
+    plan.sources.push(Source {
+      id: "g{i}",
+      section: "n{rng.below(section_count)}",
+      phases: maybe_phases(edit rng),
+    })
+  }
+
+  for i in 1..section_count + rng.below(4) {
+    from = if i < section_count { i } else { 1 + rng.below(section_count - 1) }
+    (a, b) = ("n{from}", "n{rng.below(from)}")
+    phases = maybe_phases(edit rng)
+    if rng.below(6) == 0 {
+      plan.joints.push(Joint { from: a, to: b, phases })
+    } else {
+      poles = if phases is none and rng.below(3) == 0 {
+        Poles { b: some_position(edit rng) }
+      } else {
+        Poles {}
+      }
+
+      plan.switches.push(Switch {
+        id: "s{i}",
+        from: a,
+        to: b,
+        position: some_position(edit rng),
+        phases,
+        poles,
+      })
+    }
+  }
+
+  for _ in 0..10 {
+    plan.customers.push(Customer {
+      id: "c{rng.below(8)}",
+      section: "n{rng.below(section_count)}",
+      phases: some_phases(edit rng),
+    })
+  }
+
+  plan
+}
+
+fn some_request(edit rng: random.Rng, plan: Snapshot) -> Request {
+  var changes = List<ChangeRequest>()
+  for switch in plan.switches {
+    if rng.below(3) != 0 { continue }
+    phases = if switch.phases is none { maybe_phases(edit rng) } else { none }
+    changes.push(ChangeRequest { switch: switch.id, action: Action.all[rng.below(2)], phases })
+  }
+
+  rng.shuffle(edit changes)
+  Request { id: "1", section: "n{rng.below(section_count)}", changes }
+}
+
+test "answers agree with a model that tries every state of the unknown switches" {
+  set_time_limit(120s)
+  for seed in 0..3000 {
+    var rng = random.new(seed)
+    plan = some_plan(edit rng)
+    check(plan, some_request(edit rng, plan))
+  }
+}
