@@ -102,9 +102,8 @@ fn exposed_ends(
 }
 
 // A node that's uncertain both before and after may still lose supply, if it had two possible feeds
-// and only the one that's cut was real. This flags all such nodes. It can flag a few more on a ring
-// that lies behind an unknown switch, since an exact answer would try every state of those
-// switches.
+// and only the one that's cut was real. This flags all such nodes. It can flag more where they
+// have a second route, since an exact answer would mean trying every state of the unknown switches.
 fn exposed_nodes(
   wiring: Wiring,
   before: [Position],
@@ -119,7 +118,8 @@ fn exposed_nodes(
   ends = exposed_ends(wiring, before, after, origin, supply_after)
   spreads = List.filled_by(after.size, i => {
     link = wiring.links[i]
-    after[i] != :open
+    before[i] != :open
+      and after[i] != :open
       and supply_after[link.from] == :uncertain
       and supply_after[link.to] == :uncertain
   })

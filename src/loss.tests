@@ -31,3 +31,11 @@ test "nodes that are uncertain before and after may lose supply, if one possible
 test "a second closed feed keeps a node safe" {
   expect risks([(0, 1, :closed), (1, 2, :closed), (2, 0, :closed)], opened: 0) == [:safe; 4]
 }
+
+test "moving nodes onto another uncertain feeder doesn't put that feeder's own at risk" {
+  var wiring = Wiring.new(4)
+  for (from, to) in [(0, 1), (1, 2), (2, 3), (3, 0)] { wiring.add(Link { from, to }) }
+  moved =
+    outlooks(wiring, [:unknown, :closed, :open, :unknown], [:unknown, :open, :closed, :unknown], 0)
+  expect moved.map(outlook => outlook.risk) == [:safe, :safe, :may_lose, :safe]
+}

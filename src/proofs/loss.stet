@@ -45,21 +45,25 @@ spec fn is_exposure(
   supply_after: [Supply],
   is_exposed: [Bool],
 ) -> Bool {
-  after.size == links.size and is_exposed.size == supply_after.size and every i, link in links {
-    link.from < is_exposed.size
-      and link.to < is_exposed.size
-      and (if is_exposed_end(links, before, after, origin, supply_after, i, link.to, link.from) {
-        is_exposed[link.to]
-      })
-      and (if is_exposed_end(links, before, after, origin, supply_after, i, link.from, link.to) {
-        is_exposed[link.from]
-      })
-      and (if after[i] != :open
-          and supply_after[link.from] == :uncertain
-          and supply_after[link.to] == :uncertain {
-            is_exposed[link.from] == is_exposed[link.to]
-          })
-  }
+  before.size == links.size
+    and after.size == links.size
+    and is_exposed.size == supply_after.size
+    and every i, link in links {
+      link.from < is_exposed.size
+        and link.to < is_exposed.size
+        and (if is_exposed_end(links, before, after, origin, supply_after, i, link.to, link.from) {
+          is_exposed[link.to]
+        })
+        and (if is_exposed_end(links, before, after, origin, supply_after, i, link.from, link.to) {
+          is_exposed[link.from]
+        })
+        and (if before[i] != :open
+            and after[i] != :open
+            and supply_after[link.from] == :uncertain
+            and supply_after[link.to] == :uncertain {
+              is_exposed[link.from] == is_exposed[link.to]
+            })
+    }
 }
 
 spec fn is_trace(links: [Link], positions: [Position], origin: Size, supplies: [Supply]) -> Bool {
