@@ -3,7 +3,7 @@ import json { Json }
 import ./network { Network }
 import ./question { Question, Reason, Request }
 import ./snapshot { Name }
-import ./study { Counts, NewLoop, PhaseAnswer }
+import ./study { Counts, Feed, NewLoop, PhaseAnswer }
 
 // The most that one UDP datagram holds over IPv4.
 pub const max_datagram_size = 65_507
@@ -17,6 +17,7 @@ data Reply is Json {
   phases: List<PhaseAnswer>,
   loops: List<NewLoop>,
   customers: Counts,
+  lists_cut_to: Size? = none,
 }
 
 data ErrorReply is Json { reply_to: Name, error: Reason, detail: Text }
@@ -24,6 +25,38 @@ data ErrorReply is Json { reply_to: Name, error: Reason, detail: Text }
 // Returns none if the datagram isn't a request. No reply has an `id`, so two servers can't be made
 // to answer each other forever.
 pub fn request_id(datagram: [u8]) -> Name? { json.try_decode<Envelope>(try datagram.utf8())?.id }
+
+fn cut_sources(edit feed: Feed, size: Size) {
+  feed.sources.truncate(size)
+  feed.possible_sources.truncate(size)
+}
+
+fn Reply.cut_lists(edit self, size: Size) {
+  @lists_cut_to = size
+  for edit given in @phases {
+    cut_sources(edit given.before, size)
+    cut_sources(edit given.after, size)
+  }
+
+  for edit made in @loops {
+    made.sources.truncate(size)
+    made.switches.truncate(size)
+  }
+}
+
+// Shortens the lists of names until the reply fits in a datagram. It keeps each phase's supply,
+// each loop and the counts.
+fn Reply.encoded_to_fit(take self) -> Text {
+  var reply = self, text = json.encode(reply)
+  for size in [256, 64, 16, 4, 0] {
+    if text.size <= max_datagram_size { break }
+    reply.cut_lists(size)
+    text = json.encode(reply)
+  }
+
+  if text.size > max_datagram_size { panic("the limits on names and changes make a reply fit") }
+  text
+}
 
 fn error_reply(id: Name, error: Reason, detail: Str) -> Text {
   json.encode(ErrorReply { reply_to: id, error, detail: detail.first_bytes(200) })
@@ -40,12 +73,14 @@ pub fn respond(network: Network, id: Name, datagram: [u8]) -> Text uses nothing 
   }
 
   answer = study.answer(network, question)
-  json.encode(Reply {
+  reply = Reply {
     reply_to: id,
     snapshot: network.name,
     section: request.section,
     phases: answer.phases,
     loops: answer.loops,
     customers: answer.customers,
-  })
+  }
+
+  reply.encoded_to_fit()
 }

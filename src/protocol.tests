@@ -1,0 +1,57 @@
+import ./helpers { town }
+import ./phases { Phases }
+import ./question { max_changes }
+import ./study { PhaseAnswer }
+
+// The longest that a name can be in JSON.
+const long_name: Name = "\"".repeat(64)
+
+// A reply with as many loops as there can be, and lists of `size` names.
+fn large_reply(size: Size) -> Reply {
+  names = List.filled(size, long_name)
+  feed = Feed { supply: :disconnected, sources: names, possible_sources: names }
+  made = NewLoop {
+    closed_by: long_name,
+    phases: Phases { a: true },
+    is_certain: false,
+    sources: [long_name, long_name],
+    switches: names,
+  }
+
+  most = Size.max_items()
+  Reply {
+    reply_to: long_name,
+    snapshot: long_name,
+    section: long_name,
+    phases: List.filled(3, PhaseAnswer { phase: :a, before: feed, after: feed }),
+    loops: List.filled(3 * max_changes, made),
+    customers: Counts { affected: most, will_lose: most, may_lose: most },
+  }
+}
+
+test "the largest reply fits in a datagram, with every loop and count" {
+  whole = large_reply(300)
+  text = whole.encoded_to_fit()
+  cut = json.decode<Reply>(text)
+  expect text.size <= max_datagram_size and cut.lists_cut_to == 0
+  expect cut.loops.size == whole.loops.size and cut.customers == whole.customers
+}
+
+test "lists are only cut if they have to be, and the reply says so" {
+  var reply = large_reply(20)
+  reply.loops.truncate(1)
+  expect json.decode<Reply>(reply.encoded_to_fit()) == reply
+
+  reply.loops[0].switches = List.filled(1000, long_name)
+  cut = json.decode<Reply>(reply.encoded_to_fit())
+  expect cut.lists_cut_to == 64 and cut.loops[0].switches.size == 64 and cut.phases == reply.phases
+}
+
+test "a damaged request gets a reply that isn't itself a request" (at: u8, byte: u8) {
+  var datagram = copy `{"id":"1","section":"market","changes":[{"switch":"N1","action":"open","phases":"AB"}]}`.bytes
+  datagram[at % datagram.size] = byte
+  if request_id(datagram) is some(id) {
+    reply = respond(town(), id, datagram)
+    expect reply.starts_with(`{"reply_to":`) and request_id(reply) is none
+  }
+}
