@@ -30,9 +30,20 @@ fn next_datagram(socket: net.Socket) -> tasks.Next<Datagram> {
   }
 }
 
+fn is_on_this_machine(sender: net.Peer) -> Bool {
+  sender.endpoint() is some(endpoint) and endpoint.address.unmapped().scope() == :loopback
+}
+
 fn handle_datagram(socket: net.Socket, network: Network, datagram: Datagram) {
+  claim before Udp.reply(_, to, bytes) {
+    is_on_this_machine(to) or bytes.size <= 3 * datagram.bytes.size
+  }
+
   id = protocol.request_id(datagram.bytes) else return
-  reply = cores.compute(() => protocol.respond(network, id, datagram.bytes)) else return
+  var reply = cores.compute(() => protocol.respond(network, id, datagram.bytes)) else return
+  if not is_on_this_machine(datagram.sender) {
+    reply = protocol.limit_growth(reply, id, datagram.bytes.size) else return
+  }
 
   // A display asks again if its reply is lost.
   _ = Udp.reply(socket, datagram.sender, reply)

@@ -1,6 +1,6 @@
 // These tests run the real main on a simulated network and clock.
 import tasks
-import server/scenarios { checkpoint, run_command, send_sigterm, udp_connect_to, write_bytes }
+import server/scenarios { checkpoint, host, run_command, send_sigterm, udp_connect_to, write_bytes }
 import ./helpers { town_json }
 
 with scenarios
@@ -8,7 +8,7 @@ with scenarios
 fn with_server(scenario: fn()) {
   scenarios.run(
     main,
-    settings: ["--listen", "127.0.0.1:8090", "--snapshot", "town.json"],
+    settings: ["--listen", "0.0.0.0:8090", "--snapshot", "town.json"],
     files: [("town.json", town_json)],
     scenario,
   )
@@ -52,6 +52,23 @@ test "displays that ask at once each get the answer that they would alone" {
     expect alone.all(reply => reply.contains(`"before":{"supply":"live","sources":["north"],`))
     expect simulate(only: [], () => tasks.map_index(3, i => ask("desk-{i}", requests[i]))) == alone
     expect ask("desk", requests[0]) == alone[0]
+  })
+}
+
+fn ask_from_elsewhere(request: Str) -> Text {
+  host("desk").run_function(() => {
+    :ok(socket) = Udp.connect("10.0.0.1", 8090) else panic("no socket")
+    _ = Udp.write(socket, request)
+    var reply = List<u8>()
+    _ = tasks.limit_waits(1s, () => Udp.receive(socket, edit reply, protocol.max_datagram_size))
+    reply.utf8_lossy()
+  })
+}
+
+test "a display on another machine has to pad a short request" {
+  with_server(() => {
+    expect ask_from_elsewhere(open_fuse).contains(`"error":"needs_padding"`)
+    expect ask_from_elsewhere(open_fuse.pad_end(1200)) == ask("desk", open_fuse)
   })
 }
 

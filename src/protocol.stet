@@ -84,3 +84,20 @@ pub fn respond(network: Network, id: Name, datagram: [u8]) -> Text uses nothing 
 
   reply.encoded_to_fit()
 }
+
+// A sender's address can be forged, so a server whose replies are much larger than its requests can
+// be used to flood someone else.
+pub const max_growth = 3
+
+data PaddingReply is Json { reply_to: Name, error: Text = "needs_padding", min_size: Int }
+
+// Returns what may be sent to another machine for a request of this size. That's the reply if it's
+// small enough, and otherwise a note of how large the request has to be.
+pub fn limit_growth(take reply: Text, id: Name, request_size: Size) -> Text? {
+  claim if result is some(text) { text.size <= max_growth * request_size }
+  claim if reply.size <= max_growth * request_size { result == reply }
+
+  if reply.size <= max_growth * request_size { return reply }
+  note = json.encode(PaddingReply { reply_to: id, min_size: reply.size.ceil_div(max_growth) })
+  if note.size <= max_growth * request_size { note } else { none }
+}
