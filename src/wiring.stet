@@ -120,12 +120,12 @@ pub fn Wiring.route(self, conducts: [Bool], from: Size, to: Size) -> List<Size>?
   require conducts.size == @links.size
 
   // The search starts at `to`, so each node learns which link leads on toward there.
-  var onward = Map<Size, Size>(), queue: List<Size> = [to], done: Size = 0
-  while from != to and not onward.has(from) {
+  var onward = List<Size?>.filled(@node_count(), none), queue: List<Size> = [to], done: Size = 0
+  while from != to and onward[from] is none {
     node = try queue.get(done)
     for i in @links_at[node] {
       next = @links[i].other_end(node)
-      if conducts[i] and next != to and not onward.has(next) {
+      if conducts[i] and next != to and onward[next] is none {
         onward[next] = i
         queue.push(next)
       }
@@ -135,7 +135,7 @@ pub fn Wiring.route(self, conducts: [Bool], from: Size, to: Size) -> List<Size>?
   }
 
   var route = List<Size>(), node = from
-  while onward.get(node) is some(i) {
+  while onward[node] is some(i) {
     route.push(i)
     node = @links[i].other_end(node)
   }
