@@ -13,6 +13,10 @@ import tasks
 import ./network { Network }
 import ./protocol
 import ./snapshot { Snapshot }
+import ./turns { Turns, in_turn }
+
+// A request that isn't answered by then is told that the server is busy.
+const time_limit = 30s
 
 data Options is cli.Cli {
   listen: net.Address,  // where displays send their requests
@@ -40,7 +44,15 @@ fn handle_datagram(socket: net.Socket, network: Network, datagram: Datagram) {
   }
 
   id = protocol.request_id(datagram.bytes) else return
-  var reply = cores.compute(() => protocol.respond(network, id, datagram.bytes)) else return
+  endpoint = datagram.sender.endpoint() else panic("a UDP sender has an address")
+  answer = tasks.limit_waits(time_limit, () => {
+    in_turn(
+      endpoint.address,
+      () => cores.compute(() => protocol.respond(network, id, datagram.bytes)),
+    )
+  })
+
+  var reply = answer else protocol.busy_reply(id)
   if not is_on_this_machine(datagram.sender) {
     reply = protocol.limit_growth(reply, id, datagram.bytes.size) else return
   }
@@ -52,11 +64,14 @@ fn handle_datagram(socket: net.Socket, network: Network, datagram: Datagram) {
 // Gives each datagram a task of its own. Returns true if it was canceled, and false if the socket
 // failed.
 fn serve(socket: net.Socket, network: Network) -> Bool {
-  tasks.workers<Datagram>(
-    limits: tasks.request_limits,
-    () => next_datagram(socket),
-    datagram => handle_datagram(socket, network, datagram),
-  )
+  with Turns = turns.new() {
+    tasks.workers<Datagram>(
+      limits: tasks.request_limits,
+      () => next_datagram(socket),
+      datagram => handle_datagram(socket, network, datagram),
+    )
+  }
+
   tasks.is_canceled()
 }
 

@@ -62,6 +62,8 @@ fn error_reply(id: Name, error: Reason, detail: Str) -> Text {
   json.encode(ErrorReply { reply_to: id, error, detail: detail.first_bytes(200) })
 }
 
+pub fn busy_reply(id: Name) -> Text { error_reply(id, :busy, "ask again later") }
+
 pub fn respond(network: Network, id: Name, datagram: [u8]) -> Text uses nothing {
   // A misspelled field is refused, since skipping it would answer a different question.
   request = json.decode_strict<Request>(datagram) catch e {

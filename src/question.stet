@@ -24,6 +24,7 @@ pub type Reason =
   | unknown_switch
   | unknown_pole
   | repeated_pole
+  | busy
 
 // One bad change refuses the whole request, since the rest would be a different plan.
 pub fn Question.new(network: Network, request: Request) -> Question {
