@@ -1,23 +1,113 @@
-// Runs the built server on a real socket.
+// Runs the built server on real sockets, with 200,000 sections and a million customers.
 import exec
 import io
+import json
+import net
 import settings
 import tasks
+
+const feeder_count = 500
+const feeder_length = 400
+const customers_per_section = 5
+
+// Each feeder is a chain of switches from its own source, with an open tie to the next feeder's far
+// end. The first switch of each odd feeder is unknown.
+fn large_snapshot() -> Text {
+  var sections = List<Text>()
+  var sources = List<Text>()
+  var switches = List<Text>()
+  var customers = List<Text>()
+  for feeder in 0..feeder_count {
+    sources.push(json.object().put("id", "g{feeder}").put("section", "n{feeder}-0").finish())
+    for i in 0..feeder_length {
+      section = "n{feeder}-{i}"
+      sections.push(json.object().put("id", section).finish())
+      for k in 0..customers_per_section {
+        customers.push(
+          json.object()
+            .put("id", "{section}-{k}")
+            .put("section", section)
+            .put("phases", "ABC")
+            .finish()
+        )
+      }
+
+      if i == 0 { continue }
+      position = if i == 1 and feeder % 2 == 1 { "unknown" } else { "closed" }
+      switches.push(switch("s{feeder}-{i}", "n{feeder}-{i - 1}", section, position))
+    }
+
+    last = feeder_length - 1
+    switches.push(
+      switch("t{feeder}", "n{feeder}-{last}", "n{(feeder + 1) % feeder_count}-{last}", "open")
+    )
+  }
+
+  lists = [
+    ("sections", sections),
+    ("sources", sources),
+    ("switches", switches),
+    ("customers", customers),
+  ]
+  `{"name":"large",`
+    + lists.map(((name, items)) => "\"{name}\":[{items.join(",")}]").join(",")
+    + "}"
+}
+
+fn switch(id: Str, from: Str, to: Str, position: Str) -> Text {
+  json.object().put("id", id).put("from", from).put("to", to).put("position", position).finish()
+}
+
+fn request(action: Str, switches: [Text]) -> Text {
+  changes = switches.map(id => json.object().put("switch", id).put("action", action).finish())
+  `{"id":"1","section":"n0-300","changes":[` + changes.join(",") + "]}"
+}
+
+fn receive(socket: net.Socket) -> Text {
+  var reply = List<u8>()
+  _ = tasks.limit_waits(40s, () => Udp.receive(socket, edit reply, 65_507))
+  reply.utf8_lossy()
+}
+
+fn ask(socket: net.Socket, text: Str) -> Text {
+  if Udp.write(socket, text) is not :sent { panic("the request wasn't sent") }
+  receive(socket)
+}
 
 fn main() {
   program = Env.get("PROGRAM") else panic("PROGRAM isn't set")
   port = settings.port("PORT") else panic("PORT isn't set")
-  io.save("town.json", `{"name":"town","sections":[{"id":"high-st"}],"sources":[],"customers":[]}`)
-  command = exec.any_program(program, ["--listen", "127.0.0.1:{port}", "--snapshot", "town.json"])
+  io.save("large.json", large_snapshot())
+  command = exec.any_program(program, ["--listen", "127.0.0.1:{port}", "--snapshot", "large.json"])
   :started(server) = exec.start(command, exec.Start { output: :pipe, error: :inherit })
     else panic("the server didn't start")
   if Exec.stream(server, :output)?.next() is none { panic("the server didn't start") }
+  :ok(display) = Udp.connect("127.0.0.1", port) else panic("no socket")
 
-  :ok(socket) = Udp.connect("127.0.0.1", port) else panic("no socket")
-  _ = Udp.write(socket, `{"id":"1","section":"high-st"}`)
-  var reply = List<u8>()
-  _ = tasks.limit_waits(30s, () => Udp.receive(socket, edit reply, 65_507))
-  if not reply.starts_with(`{"reply_to":"1","snapshot":"town"`) { panic("a wrong reply") }
+  // The largest request opens 64 switches, each with 300 sections beyond it.
+  openings = request("open", List.filled_by(64, feeder => "s{feeder}-100")).pad_end(65_507)
+  counts = `"customers":{"affected":96000,"will_lose":48000,"may_lose":48000}`
+  if not ask(display, openings).contains(counts) { panic("wrong counts") }
+
+  // The slowest one closes 64 ties. Each loop has 798 other switches, which can't all be listed.
+  closings = request("close", List.filled_by(64, feeder => "t{feeder}"))
+  reply = ask(display, closings)
+  if reply.count("closed_by") != 64 or not reply.contains("lists_cut_to") { panic("wrong loops") }
+
+  // Another address floods the server with those, until it's turned away.
+  :ok(flooder) = Udp.listen("127.0.0.2", 0) else panic("no socket")
+  for _ in 0..200 {
+    _ = Udp.send(flooder, "127.0.0.1", port, closings)
+    _ = tasks.sleep(1ms)
+  }
+
+  loop {
+    told = receive(flooder)
+    if told.is_empty() { panic("the flood was never turned away") }
+    if told.contains(`"error":"busy"`) { break }
+  }
+
+  if not ask(display, openings).contains(counts) { panic("no answer during a flood") }
 
   if exec.stop(server, :term, 10s) is not :exited(0) { panic("the server didn't stop cleanly") }
 }
