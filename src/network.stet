@@ -1,6 +1,7 @@
 // A snapshot that has been checked and numbered for tracing. Nothing changes it once it's loaded.
 //
 // Each section is a node. So is the grid behind the sources, and each source is a link from there.
+import system
 import ./customers { Customers, Service }
 import ./phases { Phase, Phases }
 import ./snapshot { Name, Poles, Snapshot }
@@ -43,7 +44,7 @@ table describe(fault: Fault) -> LogLine {
 }
 
 pub BadSnapshot is Shown {
-  fn text(self) -> LogLine { "item {@index} of {@list} {describe(@fault)}" }
+  fn text(self) -> LogLine { "{system.unquoted_line(@list)}[{@index}] {describe(@fault)}" }
 }
 
 // Refuses a snapshot whose parts don't fit together, since a part that was skipped could be the one
