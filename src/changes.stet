@@ -36,11 +36,7 @@ pub fn imagine(positions: [Position], phase: Phase, changes: [Change]) -> List<P
   claim result == imagined(positions, phase, changes)
 
   var after = copy positions
-  for at, change in changes {
-    invariant after.size == positions.size and every link in 0..after.size {
-      after[link] == position_after(positions[link], link, phase, changes[..at])
-    }
-
+  for change in changes {
     if change.phases.has(phase) { after[change.link] = change.action.position }
   }
 

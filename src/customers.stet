@@ -19,7 +19,6 @@ pub fn Customers.count_hit(self, is_hit: [Phases]) -> Size {
     if service.phases.overlaps(is_hit[service.node]) { is_counted[service.customer] = true }
   }
 
-  prove is_counted == range_list(0, @count).map(customer => has_hit(@services, is_hit, customer))
   is_counted.count(flag => flag)
 }
 

@@ -54,10 +54,6 @@ pub fn loops_made(wiring: Wiring, after: [Position], closings: [Size]) -> List<L
 
   var loops = List<Loop?>()
   for turn, link in closings {
-    invariant loops.size == turn and every k in 0..turn {
-      is_right_loop(tie_at_turn(wiring.links, after, closings, k), loops[k])
-    }
-
     var positions = copy after
     for later in turn..closings.size {
       invariant positions.size == after.size and every i in 0..after.size {
@@ -68,7 +64,6 @@ pub fn loops_made(wiring: Wiring, after: [Position], closings: [Size]) -> List<L
       positions[closings[later]] = :open
     }
 
-    prove positions == positions_at_turn(after, closings, turn)
     loops.push(loop_made_by(wiring, positions, wiring.links[link]))
   }
 

@@ -82,17 +82,12 @@ fn exposed_ends(
 
   var ends = List<Size>()
   for i, link in wiring.links {
-    invariant every k in 0..i {
-      has_exposed_ends(wiring.links, before, after, origin, supply_after, k, ends)
-    }
-
     if not may_break(before[i], after[i]) { continue }
     if supply_after[link.from] != :uncertain and supply_after[link.to] != :uncertain { continue }
 
     // A link can only feed one end if power could reach the other end without it.
     var others = before.map(position => position != :open)
     others[i] = false
-    prove others == not_open(before).with_item_at(i, false)
     is_reached = wiring.reached(others, [origin])
     if is_reached[link.from] { ends.push(link.to) }
     if is_reached[link.to] { ends.push(link.from) }
@@ -124,9 +119,7 @@ fn exposed_nodes(
       and supply_after[link.to] == :uncertain
   })
 
-  prove every at in 0..ends.size { is_joined(wiring.links, spreads, ends, ends[at]) } by {
-    start_is_joined(wiring.links, spreads, ends, at)
-  }
+  prove every at in 0..ends.size { is_joined(wiring.links, spreads, ends, ends[at]) }
 
   prove every i, link in wiring.links {
     if spreads[i] {

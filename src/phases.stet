@@ -43,7 +43,6 @@ pub fn Phases.shared_with(self, other: Phases) -> Phases {
 pub fn Phases.overlaps(self, other: Phases) -> Bool {
   claim result == any phase: Phase { @has(phase) and other.has(phase) }
 
-  prove @has(:a) == @a and @has(:b) == @b and @has(:c) == @c
   @shared_with(other) != Phases {}
 }
 

@@ -58,6 +58,9 @@ pub proof fn supply_never_misleads(
     supply_at(links, positions, origin, node) != :live
   }
 
+  // What's closed really conducts.
   closing_keeps_joined(links, closed(positions), conducts, [origin], node)
+
+  // What really conducts isn't open.
   closing_keeps_joined(links, conducts, not_open(positions), [origin], node)
 }

@@ -75,24 +75,17 @@ pub fn Wiring.reached(self, conducts: [Bool], starts: [Size]) -> List<Bool> {
   claim every node, is_reached in result { is_reached == is_joined(@links, conducts, starts, node) }
 
   var is_reached = List.filled(@node_count(), false), queue = List<Size>(), done: Size = 0
-  for at, start in starts {
-    invariant every k in 0..at { is_reached[starts[k]] }
-    invariant is_sound(@links, conducts, starts, is_reached) and is_queued(is_reached, queue)
-
-    proof start_is_joined(@links, conducts, starts, at)
+  for start in starts {
     is_reached[start] = true
     queue.push(start)
   }
 
   while done < queue.size {
-    invariant done <= queue.size and every start in starts { is_reached[start] }
+    // Only joined nodes are flagged, and each waits in the queue until its links are followed.
     invariant is_sound(@links, conducts, starts, is_reached) and is_queued(is_reached, queue)
-    invariant every k in 0..done { has_spread(@links, conducts, is_reached, queue[k]) }
 
     node = queue[done]
     for at, i in @links_at[node] {
-      invariant done < queue.size and queue[done] == node
-      invariant every start in starts { is_reached[start] }
       invariant is_sound(@links, conducts, starts, is_reached) and is_queued(is_reached, queue)
       invariant every k in 0..done { has_spread(@links, conducts, is_reached, queue[k]) }
       invariant every k in 0..at {

@@ -104,7 +104,6 @@ proof fn last_link_could_feed(
   claim is_joined(links, not_open(before).with_item_at(i, false), [origin], other)
 
   short_walks_avoid(links, conducts, [origin], i, steps)
-  within_is_joined(links, conducts.with_item_at(i, false), [origin], other, Steps { count: steps })
   closing_keeps_joined(
     links,
     conducts.with_item_at(i, false),
@@ -135,8 +134,8 @@ proof fn losses_are_flagged(
     or is_exposed[node]
   decreases steps
 
-  supply_never_misleads(links, after, real.after, origin, node)
   if steps <= 0 {
+    // The node is the origin, which always has supply.
     start_is_joined(links, real.after, [origin], 0)
   } else if is_within(links, real.before, [origin], node, steps - 1) {
     losses_are_flagged(
@@ -178,7 +177,6 @@ proof fn losses_are_flagged(
         link_joins(links, real.after, [origin], i)
         link_joins(links, not_open(after), [origin], i)
         supply_never_misleads(links, after, real.after, origin, other)
-        closing_keeps_joined(links, closed(after), not_open(after), [origin], node)
       }
     }
   }
@@ -213,8 +211,6 @@ proof fn risk_is_right(
         and (supply_after[node] == :disconnected or is_exposed[node])
     }
   } by {
-    supply_never_misleads(links, before, real.before, origin, node)
-    supply_never_misleads(links, after, real.after, origin, node)
     prove every steps: Steps {
       if is_within(links, real.before, [origin], node, steps.count) {
         supply_after[node] == :disconnected or is_exposed[node]

@@ -51,8 +51,6 @@ pub proof fn within_is_joined(
 pub proof fn start_is_joined(links: [Link], conducts: [Bool], starts: [Size], at: Int) {
   require 0 <= at < starts.size
   claim is_joined(links, conducts, starts, starts[at])
-
-  within_is_joined(links, conducts, starts, starts[at], Steps { count: 0 })
 }
 
 pub proof fn link_joins(links: [Link], conducts: [Bool], starts: [Size], i: Int) {
