@@ -14,3 +14,22 @@
 4. Each affected customer is counted once, however many phases they use.
 5. Closing a switch between two points that are already joined is always reported as a loop.
 6. An imagined change never alters another request's answer, and never operates equipment.
+
+## Other rules
+- A request's changes are made together, so an outage partway through a switching sequence isn't
+  counted. To check a sequence, ask about each of its steps along with those before it.
+- A customer is affected if they lose any phase at any of their sections, even if they have it at
+  another. One who had no supply there isn't.
+- A loop through several switches that are being closed is listed once, under the last of them in
+  the request. Its route is a shortest one, and uses only closed switches if the loop is certain.
+- Closing an unknown switch can make a loop. Closing one that's already closed makes none.
+- A loop is listed even if it has no supply. One that's the same on several phases is listed once.
+- One bad change, or a field that isn't known, refuses the whole request. A request may move each
+  pole only once.
+- The server doesn't start if the snapshot has an unknown field, repeats the id of a section, a
+  source or a switch, names a section that isn't listed, links a section to itself, or uses a phase
+  or a pole that isn't there.
+- Each address has two requests worked on at a time. A request gets `busy` if its address already
+  has 100 in progress, if it waits 5 seconds for its turn, if it takes 30 seconds in all, or if the
+  whole server has too much work waiting.
+- A request from another machine that's too short even for `needs_padding` gets no reply.

@@ -1,4 +1,94 @@
 # Feeder Supply Trace
 
-A UDP server that tells control room displays what feeds a stretch of power line, and who would lose
-supply if certain switches changed.
+A UDP server that tells control room displays what feeds a section of power line, and who would lose
+supply if certain switches changed. It traces a snapshot of the network separately for phases A, B
+and C. Its answers are for planning, and it operates no equipment.
+
+    stet build
+    tmp/main --listen 127.0.0.1:7400 --snapshot demo/town.json
+
+The snapshot is read once, so restart the server to load another. SIGTERM stops it. It exits with 2
+for a bad option or snapshot, and 1 if the socket fails. There's no sign-in or encryption, so listen
+only on a network that you trust.
+
+## Asking
+A request is one datagram of JSON, and so is its reply. In bash:
+
+    exec 3<>/dev/udp/127.0.0.1/7400
+    echo '{"id":"7","section":"farm-spur","changes":[{"switch":"N1","action":"open","phases":"B"},
+      {"switch":"TIE","action":"close","phases":"A"}]}' | dd bs=64k iflag=fullblock status=none >&3
+    dd bs=64k count=1 status=none <&3
+
+The reply, with line breaks added:
+
+    {"reply_to":"7","snapshot":"town-0600","section":"farm-spur",
+     "phases":[{"phase":"B",
+       "before":{"supply":"live","sources":["north"],"possible_sources":[]},
+       "after":{"supply":"disconnected","sources":[],"possible_sources":[]}}],
+     "loops":[{"closed_by":"TIE","phases":"A","is_certain":true,
+       "sources":["north","south"],"switches":["N2","N1","S1"]}],
+     "customers":{"affected":4,"will_lose":3,"may_lose":1}}
+
+A request may have up to 64 `changes`, or none. Each `action` is `open` or `close`, and without
+`phases` it moves all of the switch's poles. If no reply comes, it's safe to ask again.
+
+| In the reply | Meaning |
+|-|-|
+| `phases` | Each phase that the section carries, `before` the changes and `after` them |
+| `supply` | `live`, `disconnected`, or `uncertain` if it depends on a switch of unknown position |
+| `possible_sources` | The sources that feed it only if some unknown switch is closed |
+| `loops` | The loops that the changes make, anywhere in the network, with each one's other `switches`, and its `sources` if it joins two. One that needs an unknown switch has `"is_certain":false` |
+| `will_lose` | Customers, anywhere in the network, with a phase that's live and would be disconnected |
+| `may_lose` | Other customers who could lose a phase, depending on unknown switches. It can be too high where they have a second route, but is never too low |
+| `affected` | Those two added together |
+| `lists_cut_to` | Only there if the reply wouldn't fit in a datagram. Each list of names then has at most this many. The counts are whole, and every loop is still there |
+
+A refusal looks like `{"reply_to":"7","error":"unknown_switch","detail":"N9"}`. The other errors are
+`bad_request`, `unknown_section`, `unknown_pole`, `repeated_pole`, `too_many_changes` and `busy`. A
+datagram gets no reply unless it's a JSON object whose `id` is a name, as defined below.
+
+**A display on another machine should pad its requests with spaces,** to 1,200 bytes or so. It's
+never sent more than three times what it sent, so that a forged address can't be used for a flood. A
+request that's too short gets `{"reply_to":"7","error":"needs_padding","min_size":132}`.
+
+## The snapshot
+[demo/town.json](demo/town.json) is a sample. A name or id is 1 to 64 bytes of text with no control
+characters, and `phases` is some of the letters `ABC`. Fields in brackets are optional.
+
+| Field | What it holds |
+|-|-|
+| `name` | A label, which every answer repeats |
+| `sections` | `id`, [`phases`], which are all three by default |
+| `sources` | `id`, `section`, [`phases`], which are the section's by default |
+| [`switches`] | `id`, `from`, `to`, `position` (`open`, `closed` or `unknown`), [`phases`], which by default are all that both ends carry, and [`poles`] for those that differ, as in `{"B":"open"}` |
+| [`joints`] | Permanent connections: `from`, `to`, [`phases`] |
+| `customers` | `id`, `section`, `phases`. Rows with the same id are one customer |
+
+With 200,000 sections and a million customers, it starts in under a second and uses 280 MB at its
+peak. A usual request then takes about 80 ms, and one that makes 64 loops takes 2 to 3 seconds.
+
+## What's proved, and what's tested
+These are proved for any loaded network and any accepted changes:
+- A phase is called live exactly when closed switches join it to a source, and disconnected exactly
+  when no source would reach it even if every unknown switch were closed.
+- However the unknown switches really stand, `affected` is at least the number of customers who
+  would lose supply. It's at most the number with a phase that may be fed now and wouldn't be live.
+- `will_lose` is exact. Both counts are of customers, so nobody is counted twice for their phases.
+- Given the switches being closed on a phase, a loop is found for just those whose ends are already
+  joined, and is called certain exactly when closed switches join them.
+- No reply to another machine is more than three times the size of its request.
+
+The compiler checks that working out an answer only reads the network, and can't reach anything
+outside, so one request can't alter another's answer. A test also has displays ask at once.
+
+The rest is only tested: reading the snapshot (including merging a customer's rows), reading requests
+and writing replies, naming the sources, picking out the switches being closed, listing their loops
+and routes, keeping `may_lose` from being needlessly high, and taking turns under load. Answers on
+3,000 small random networks are compared with a model that tries every state of the unknown switches.
+It isn't proved that every request gets an answer. One that meets a bug gets none, and the server
+carries on.
+
+## The code
+In src/, wiring.stet has the search, and supply.stet, loss.stet and loops.stet use it on one phase.
+study.stet puts the three phases together. network.stet loads a snapshot, question.stet and
+protocol.stet read requests and write replies, and main.stet and turns.stet serve them.
