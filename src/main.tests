@@ -83,6 +83,16 @@ test "a datagram that isn't a request gets no reply, and nor does a reply" {
   })
 }
 
+test "a datagram whose id has a control character gets no reply" {
+  with_server(() => {
+    for id in [`\u001f`, `\u007f`, `\u0085`, "\u{7f}", "\u{85}"] {
+      expect ask("desk", `{"id":"` + id + `","section":"high-st"}`) == ""
+    }
+
+    expect ask("desk", `{"id":"é","section":"high-st"}`).starts_with(`{"reply_to":"é","snapshot"`)
+  })
+}
+
 test "the server doesn't start without a good snapshot" {
   files: List<(Str, [u8])> = [
     ("cut.json", town_json[..20]),

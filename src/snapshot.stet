@@ -5,7 +5,7 @@ import ./supply { Position }
 
 // These limits keep a name short in JSON too, so that a reply has room for it.
 pub type Name = Text
-  where 1 <= it.size <= 64 and it.bytes.all(byte => byte >= ' '),
+  where 1 <= it.size <= 64 and not it.has_controls(),
     "must be 1 to 64 bytes, with no control characters"
 
 pub data Snapshot is Json {
