@@ -3,9 +3,9 @@
 import random
 import ./changes { Action }
 import ./network { Network }
-import ./phases { Phase, Phases }
+import ./phases { Phase, Phases, all_phases }
 import ./question { ChangeRequest, Question, Request }
-import ./snapshot { Customer, Joint, Poles, Section, Snapshot, Source, Switch }
+import ./snapshot { Customer, Joint, Name, Poles, Section, Snapshot, Source, Switch }
 import ./study { Answer, Feed }
 import ./supply { Position }
 
@@ -16,6 +16,10 @@ data Wire { name: Text, from: Text, to: Text, before: Position, after: Position 
 data World { before: List<Wire>, after: List<Wire> }
 
 fn carries(listed: Phases?, phase: Phase) -> Bool { listed?.has(phase) else true }
+
+fn is_carried(plan: Snapshot, id: Str, phase: Phase) -> Bool {
+  plan.sections.any(section => section.id == id and section.phases.has(phase))
+}
 
 fn wires_on(plan: Snapshot, changes: [ChangeRequest], phase: Phase) -> List<Wire> {
   var wires = List<Wire>()
@@ -34,7 +38,7 @@ fn wires_on(plan: Snapshot, changes: [ChangeRequest], phase: Phase) -> List<Wire
   }
 
   for switch in plan.switches.filter(switch => carries(switch.phases, phase)) {
-    before = switch.poles.get(phase) else switch.position
+    before = [switch.poles.a, switch.poles.b, switch.poles.c][Int(phase)] else switch.position
     var after = before
     for change in changes {
       if change.switch == switch.id and carries(change.phases, phase) {
@@ -45,7 +49,9 @@ fn wires_on(plan: Snapshot, changes: [ChangeRequest], phase: Phase) -> List<Wire
     wires.push(Wire { name: switch.id, from: switch.from, to: switch.to, before, after })
   }
 
-  wires
+  wires.filter(wire => {
+    (wire.from == "grid" or is_carried(plan, wire.from, phase)) and is_carried(plan, wire.to, phase)
+  })
 }
 
 fn worlds_of(wires: [Wire]) -> List<World> {
@@ -143,13 +149,18 @@ fn check(plan: Snapshot, request: Request) {
   network = Network.new(plan)
   answer = study.answer(network, Question.new(network, request))
   var will_lose = Set<Text>(), could_lose = Set<Text>(), is_radial = true
-  for i, phase in Phase.all {
+  expect answer.phases.map(given => given.phase)
+    == Phase.all.filter(phase => is_carried(plan, request.section, phase))
+  for phase in Phase.all {
     wires = wires_on(plan, request.changes, phase)
     worlds = worlds_of(wires)
-    expect answer.phases[i].before
-      == expected_feed(plan, worlds.map(world => copy world.before), request.section)
-    expect answer.phases[i].after
-      == expected_feed(plan, worlds.map(world => copy world.after), request.section)
+    if answer.phases.first_where(given => given.phase == phase) is some(given) {
+      expect given.before
+        == expected_feed(plan, worlds.map(world => copy world.before), request.section)
+      expect given.after
+        == expected_feed(plan, worlds.map(world => copy world.after), request.section)
+    }
+
     check_loops(answer, wires, phase)
     if loop_count(wires.filter(wire => wire.before != :open or wire.after != :open)) > 0 {
       is_radial = false
@@ -175,77 +186,105 @@ fn check(plan: Snapshot, request: Request) {
 
 const section_count = 6
 
-fn some_phases(edit rng: random.Rng) -> Phases {
-  bits = 1 + rng.below(7)
-  Phases { a: (bits & 1) != 0, b: (bits & 2) != 0, c: (bits & 4) != 0 }
+// One or more of these phases.
+fn some_phases(edit rng: random.Rng, among: Phases) -> Phases {
+  loop {
+    bits = rng.below(8)
+    phases = Phases {
+      a: among.a and (bits & 1) != 0,
+      b: among.b and (bits & 2) != 0,
+      c: among.c and (bits & 4) != 0,
+    }
+
+    if phases != Phases {} { return phases }
+  }
 }
 
-fn maybe_phases(edit rng: random.Rng) -> Phases? {
-  if rng.below(4) == 0 { some_phases(edit rng) } else { none }
+fn maybe_phases(edit rng: random.Rng, among: Phases) -> Phases? {
+  if rng.below(4) == 0 { some_phases(edit rng, among) } else { none }
 }
 
 fn some_position(edit rng: random.Rng) -> Position {
   [Position.open, :closed, :closed, :unknown][rng.below(4)]
 }
 
-// The first links make a tree, so that most sections can be fed, and any more make rings.
-fn some_plan(edit rng: random.Rng) -> Snapshot {
-  var plan = Snapshot {
-    name: "model",
-    sections: List.filled_by(section_count, i => Section { id: "n{i}" }),
-    sources: [],
-    customers: [],
+fn maybe_position(edit rng: random.Rng, has_pole: Bool) -> Position? {
+  if has_pole and rng.below(4) == 0 { some_position(edit rng) } else { none }
+}
+
+fn phases_between(plan: Snapshot, from: Str, to: Str) -> Phases {
+  [a, b, c] = Phase.all.map(phase => is_carried(plan, from, phase) and is_carried(plan, to, phase))
+    else panic("there are three phases")
+  Phases { a, b, c }
+}
+
+fn add_some_link(edit rng: random.Rng, edit plan: Snapshot, id: Name, from: Name, to: Name) {
+  shared = phases_between(plan, from, to)
+  if shared == Phases {} { return }
+  phases = maybe_phases(edit rng, shared)
+  if rng.below(6) == 0 { return plan.joints.push(Joint { from, to, phases }) }
+  has = phases else shared
+  poles = Poles {
+    a: maybe_position(edit rng, has.a),
+    b: maybe_position(edit rng, has.b),
+    c: maybe_position(edit rng, has.c),
   }
 
-  for i in 0..1 + rng.below(2) {
-    plan.sources.push(Source {
-      id: "g{i}",
-      section: "n{rng.below(section_count)}",
-      phases: maybe_phases(edit rng),
-    })
+  plan.switches.push(Switch { id, from, to, position: some_position(edit rng), phases, poles })
+}
+
+// The first links make a tree, so that most sections can be fed, and any more make rings.
+fn some_plan(edit rng: random.Rng) -> Snapshot {
+  var plan = Snapshot { name: "model", sections: [], sources: [], customers: [] }
+  for i in 0..section_count {
+    phases = maybe_phases(edit rng, all_phases) else all_phases
+    plan.sections.push(Section { id: "n{i}", phases })
+  }
+
+  for i in 0..1 + rng.below(3) {
+    section = plan.sections[rng.below(section_count)]
+    phases = maybe_phases(edit rng, section.phases)
+    plan.sources.push(Source { id: "g{i}", section: section.id, phases })
   }
 
   for i in 1..section_count + rng.below(4) {
     from = if i < section_count { i } else { 1 + rng.below(section_count - 1) }
-    (a, b) = ("n{from}", "n{rng.below(from)}")
-    phases = maybe_phases(edit rng)
-    if rng.below(6) == 0 {
-      plan.joints.push(Joint { from: a, to: b, phases })
-    } else {
-      poles = if phases is none and rng.below(3) == 0 {
-        Poles { b: some_position(edit rng) }
-      } else {
-        Poles {}
-      }
-
-      plan.switches.push(Switch {
-        id: "s{i}",
-        from: a,
-        to: b,
-        position: some_position(edit rng),
-        phases,
-        poles,
-      })
-    }
+    ends: [Name; 2] = ["n{from}", "n{rng.below(from)}"]
+    first = rng.below(2)
+    add_some_link(edit rng, edit plan, "s{i}", ends[first], ends[1 - first])
   }
 
   for _ in 0..10 {
-    plan.customers.push(Customer {
-      id: "c{rng.below(8)}",
-      section: "n{rng.below(section_count)}",
-      phases: some_phases(edit rng),
-    })
+    section = plan.sections[rng.below(section_count)]
+    phases = some_phases(edit rng, section.phases)
+    plan.customers.push(Customer { id: "c{rng.below(8)}", section: section.id, phases })
   }
 
+  rng.shuffle(edit plan.sections)
   plan
 }
 
+// A switch's poles may be moved by one change, or by as many as three.
 fn some_request(edit rng: random.Rng, plan: Snapshot) -> Request {
   var changes = List<ChangeRequest>()
   for switch in plan.switches {
     if rng.below(3) != 0 { continue }
-    phases = if switch.phases is none { maybe_phases(edit rng) } else { none }
-    changes.push(ChangeRequest { switch: switch.id, action: Action.all[rng.below(2)], phases })
+    if rng.below(2) == 0 {
+      changes.push(ChangeRequest { switch: switch.id, action: Action.all[rng.below(2)] })
+      continue
+    }
+
+    var left = switch.phases else phases_between(plan, switch.from, switch.to)
+    while left != Phases {} {
+      phases = some_phases(edit rng, left)
+      changes.push(ChangeRequest { switch: switch.id, action: Action.all[rng.below(2)], phases })
+      if rng.below(3) == 0 { break }
+      left = Phases {
+        a: left.a and not phases.a,
+        b: left.b and not phases.b,
+        c: left.c and not phases.c,
+      }
+    }
   }
 
   rng.shuffle(edit changes)
