@@ -1,13 +1,108 @@
-// Compares answers with a slow model that tries every state of the unknown switches. The model
-// works from the snapshot's names, and calls none of the tracing code.
+// Compares replies with a slow model that tries every state of the unknown switches. The model
+// works from the snapshot's names, and calls none of the tracing code. It writes and reads the JSON
+// in its own way, so that a field that the program misnames is noticed.
+import json { Json }
 import random
 import ./changes { Action }
 import ./network { Network }
 import ./phases { Phase, Phases, all_phases }
-import ./question { ChangeRequest, Question, Request }
+import ./protocol
+import ./question { ChangeRequest, Request }
 import ./snapshot { Customer, Joint, Name, Poles, Section, Snapshot, Source, Switch }
-import ./study { Answer, Feed }
 import ./supply { Position }
+
+// A reply, as README.md describes it.
+data Reply is Json {
+  reply_to: Text,
+  snapshot: Text,
+  section: Text,
+  phases: List<PhaseReply>,
+  loops: List<Loop>,
+  customers: Counts,
+}
+
+data PhaseReply { phase: Text, before: Feed, after: Feed }
+data Feed { supply: Text, sources: List<Text>, possible_sources: List<Text> }
+data Counts { affected: Int, will_lose: Int, may_lose: Int }
+
+data Loop {
+  closed_by: Text,
+  phases: Text,
+  is_certain: Bool,
+  sources: List<Text>,
+  switches: List<Text>,
+}
+
+fn letter(phase: Phase) -> Text { phase.name.upper_ascii() }
+
+fn letters(phases: Phases) -> Text {
+  Phase.all.filter(phase => phases.has(phase)).map(letter).join("")
+}
+
+// Writes an object whose members are text, leaving out those that are none. `more` is added as is.
+fn object(members: [(Str, Text?)], more: Str = "") -> Text {
+  written = members.filter_map(((name, value)) => value.map(text => "\"{name}\":\"{text}\""))
+  "\{{written.join(",")}{more}}"
+}
+
+fn list(name: Str, items: [Text]) -> Text { ",\"{name}\":[{items.join(",")}]" }
+
+fn switch_json(switch: Switch) -> Text {
+  poles = [("A", switch.poles.a), ("B", switch.poles.b), ("C", switch.poles.c)]
+  object(
+    [
+      ("id", switch.id),
+      ("from", switch.from),
+      ("to", switch.to),
+      ("position", switch.position.name),
+      ("phases", switch.phases.map(letters)),
+    ],
+    `,"poles":` + object(poles.map(((pole, position)) => (pole, position.map(it => copy it.name)))),
+  )
+}
+
+fn snapshot_json(plan: Snapshot) -> Text {
+  sections = plan.sections.map(section => object([
+    ("id", section.id),
+    ("phases", if section.phases == all_phases { none } else { letters(section.phases) }),
+  ]))
+  sources = plan.sources.map(source => {
+    object([("id", source.id), ("section", source.section), ("phases", source.phases.map(letters))])
+  })
+
+  joints = plan.joints.map(joint => {
+    object([("from", joint.from), ("to", joint.to), ("phases", joint.phases.map(letters))])
+  })
+
+  customers = plan.customers.map(row => {
+    object([("id", row.id), ("section", row.section), ("phases", letters(row.phases))])
+  })
+
+  object(
+    [("name", plan.name)],
+    list("sections", sections)
+      + list("sources", sources)
+      + list("switches", plan.switches.map(switch_json))
+      + list("joints", joints)
+      + list("customers", customers),
+  )
+}
+
+fn request_json(request: Request) -> Text {
+  changes = request.changes.map(change => object([
+    ("switch", change.switch),
+    ("action", change.action.name),
+    ("phases", change.phases.map(letters)),
+  ]))
+  object([("id", request.id), ("section", request.section)], list("changes", changes))
+}
+
+fn ask(plan: Snapshot, request: Request) -> Reply {
+  network = Network.new(json.decode_strict<Snapshot>(snapshot_json(plan)))
+  datagram = request_json(request)
+  id = protocol.request_id(datagram) else panic("the request got no reply")
+  json.decode_strict<Reply>(protocol.respond(network, id, datagram))
+}
 
 // A conductor on one phase. A joint has no name.
 data Wire { name: Text, from: Text, to: Text, before: Position, after: Position }
@@ -94,7 +189,13 @@ fn is_joined(wires: [Wire], from: Str, to: Str) -> Bool {
 fn expected_feed(plan: Snapshot, states: [List<Wire>], section: Str) -> Feed {
   fed = states.count(wires => is_joined(wires, "grid", section))
   var feed = Feed {
-    supply: if fed == states.size { :live } else if fed > 0 { :uncertain } else { :disconnected },
+    supply: if fed == states.size {
+      "live"
+    } else if fed > 0 {
+      "uncertain"
+    } else {
+      "disconnected"
+    },
     sources: [],
     possible_sources: [],
   }
@@ -129,8 +230,8 @@ fn added_loop_count(wires: [Wire]) -> Int {
   loop_count(wires) - loop_count(wires.filter(wire => wire.before == wire.after))
 }
 
-fn check_loops(answer: Answer, wires: [Wire], phase: Phase) {
-  loops = answer.loops.filter(made => made.phases.has(phase))
+fn check_loops(reply: Reply, wires: [Wire], phase: Phase) {
+  loops = reply.loops.filter(made => made.phases.contains(letter(phase)))
   expect loops.size == added_loop_count(wires.filter(wire => wire.after != :open))
   expect loops.count(made => made.is_certain)
     == added_loop_count(wires.filter(wire => wire.after == :closed))
@@ -146,22 +247,24 @@ fn check_loops(answer: Answer, wires: [Wire], phase: Phase) {
 }
 
 fn check(plan: Snapshot, request: Request) {
-  network = Network.new(plan)
-  answer = study.answer(network, Question.new(network, request))
+  reply = ask(plan, request)
+  expect reply.reply_to == request.id and reply.section == request.section
+  expect reply.snapshot == plan.name
+
   var will_lose = Set<Text>(), could_lose = Set<Text>(), is_radial = true
-  expect answer.phases.map(given => given.phase)
-    == Phase.all.filter(phase => is_carried(plan, request.section, phase))
+  expect reply.phases.map(given => given.phase)
+    == Phase.all.filter(phase => is_carried(plan, request.section, phase)).map(letter)
   for phase in Phase.all {
     wires = wires_on(plan, request.changes, phase)
     worlds = worlds_of(wires)
-    if answer.phases.first_where(given => given.phase == phase) is some(given) {
+    if reply.phases.first_where(given => given.phase == letter(phase)) is some(given) {
       expect given.before
         == expected_feed(plan, worlds.map(world => copy world.before), request.section)
       expect given.after
         == expected_feed(plan, worlds.map(world => copy world.after), request.section)
     }
 
-    check_loops(answer, wires, phase)
+    check_loops(reply, wires, phase)
     if loop_count(wires.filter(wire => wire.before != :open or wire.after != :open)) > 0 {
       is_radial = false
     }
@@ -177,10 +280,11 @@ fn check(plan: Snapshot, request: Request) {
     }
   }
 
-  expect answer.customers.will_lose == will_lose.size
-  expect answer.customers.affected >= could_lose.size
+  expect reply.customers.will_lose == will_lose.size
+  expect reply.customers.may_lose == reply.customers.affected - will_lose.size
+  expect reply.customers.affected >= could_lose.size
   if is_radial or request.changes.all(change => change.action == :close) {
-    expect answer.customers.affected == could_lose.size
+    expect reply.customers.affected == could_lose.size
   }
 }
 
@@ -291,7 +395,7 @@ fn some_request(edit rng: random.Rng, plan: Snapshot) -> Request {
   Request { id: "1", section: "n{rng.below(section_count)}", changes }
 }
 
-test "answers agree with a model that tries every state of the unknown switches" {
+test "replies agree with a model that tries every state of the unknown switches" {
   set_time_limit(120s)
   for seed in 0..3000 {
     var rng = random.new(seed)
