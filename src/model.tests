@@ -230,19 +230,69 @@ fn added_loop_count(wires: [Wire]) -> Int {
   loop_count(wires) - loop_count(wires.filter(wire => wire.before == wire.after))
 }
 
-fn check_loops(reply: Reply, wires: [Wire], phase: Phase) {
+// The fewest wires that lead from one point to the other.
+fn distance(wires: [Wire], from: Str, to: Str) -> Int? {
+  var seen = Set<Text>()
+  seen.add(from)
+  for steps in 0..=wires.size {
+    if seen.has(to) { return steps }
+    for wire in wires.filter(wire => seen.has(wire.from) or seen.has(wire.to)) {
+      seen.add(wire.from)
+      seen.add(wire.to)
+    }
+  }
+
+  none
+}
+
+// The loop's names have to lie along a shortest route between the ends of `closed`, in order.
+fn check_route(made: Loop, closed: Wire, usable: [Wire]) {
+  listed = usable.filter(wire => {
+    wire.name == ""
+      or (if wire.from == "grid" { made.sources } else { made.switches }).has(wire.name)
+  })
+
+  length = distance(usable, closed.from, closed.to) else panic("the loop's ends aren't joined")
+  expect distance(listed, closed.from, closed.to) == length
+  for names in [made.sources, made.switches] {
+    var last_place = -1
+    for name in names {
+      wire = listed.first_where(wire => wire.name == name) else panic("{name} can't conduct")
+      place = [wire.from, wire.to].filter_map(end => distance(listed, closed.from, end)).min()
+      rest = [wire.from, wire.to].filter_map(end => distance(listed, end, closed.to)).min()
+      expect place is some(at) and at > last_place and rest == length - at - 1
+      last_place = place else panic("{name} is nowhere near the loop")
+    }
+  }
+}
+
+fn check_loops(reply: Reply, changes: [ChangeRequest], wires: [Wire], phase: Phase) {
   loops = reply.loops.filter(made => made.phases.contains(letter(phase)))
   expect loops.size == added_loop_count(wires.filter(wire => wire.after != :open))
   expect loops.count(made => made.is_certain)
     == added_loop_count(wires.filter(wire => wire.after == :closed))
+  moved = changes.filter(change => carries(change.phases, phase)).map(change => copy change.switch)
   for made in loops {
     closed = wires.first_where(wire => wire.name == made.closed_by) else panic("no such switch")
-    rest = wires.filter(wire => {
-      is_listed = wire.name == "" or (made.switches + made.sources).has(wire.name)
-      is_listed and wire.after != :open and (wire.after == :closed or not made.is_certain)
-    })
+    expect closed.before != :closed and closed.after == :closed
+    expect loops.count(other => other.closed_by == made.closed_by) == 1
 
-    expect not made.switches.has(made.closed_by) and is_joined(rest, closed.from, closed.to)
+    // A loop is listed under the last of its switches that the request closes.
+    turn = moved.find_where(name => name == made.closed_by) else panic("it wasn't moved")
+    check_route(made, closed, wires.filter(wire => {
+      is_closed_later = wire.before != :closed and moved[turn..].any(name => name == wire.name)
+      not is_closed_later
+        and (wire.after == :closed or wire.after == :unknown and not made.is_certain)
+    }))
+  }
+}
+
+// Two loops only look alike if they run through different joints, which have no names.
+fn check_listed_once(plan: Snapshot, loops: [Loop]) {
+  expect loops.all(made => not made.phases.is_empty())
+  if not plan.joints.is_empty() { return }
+  for i, made in loops {
+    expect loops[..i].all(other => Loop { ..other, phases: made.phases } != made)
   }
 }
 
@@ -250,6 +300,7 @@ fn check(plan: Snapshot, request: Request) {
   reply = ask(plan, request)
   expect reply.reply_to == request.id and reply.section == request.section
   expect reply.snapshot == plan.name
+  check_listed_once(plan, reply.loops)
 
   var will_lose = Set<Text>(), could_lose = Set<Text>(), is_radial = true
   expect reply.phases.map(given => given.phase)
@@ -264,7 +315,7 @@ fn check(plan: Snapshot, request: Request) {
         == expected_feed(plan, worlds.map(world => copy world.after), request.section)
     }
 
-    check_loops(reply, wires, phase)
+    check_loops(reply, request.changes, wires, phase)
     if loop_count(wires.filter(wire => wire.before != :open or wire.after != :open)) > 0 {
       is_radial = false
     }
