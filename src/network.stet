@@ -21,6 +21,24 @@ pub type Network {
   // For each phase, the position of each link. A link is open on a phase that it doesn't have.
   positions_by_phase: [List<Position>; 3] = [[], [], []],
 }
+  claim @wiring.node_count() > grid and @devices.size == @wiring.links.size
+  claim every positions in @positions_by_phase { positions.size == @devices.size }
+
+  // Power comes in only through the sources, whose state is always known.
+  claim every i, link in @wiring.links {
+    link.to != grid and (link.from == grid) == (@devices[i] is :source(_))
+  }
+  claim every positions in @positions_by_phase {
+    every i, device in @devices {
+      if device is :source(_) { positions[i] != :unknown }
+    }
+  }
+
+  // An id leads to a section of this network, or to the switch that has that id.
+  claim every _, section in @sections { grid < section.node < @wiring.node_count() }
+  claim every id, switch in @switches {
+    switch.link < @devices.size and @devices[switch.link] is :switch(name) and name == id
+  }
 
 pub type Device = source(Name) | switch(Name) | joint
 pub data Section { node: Size, phases: Phases }
@@ -107,8 +125,8 @@ fn Network.add_switch(edit self, switch: snapshot.Switch) {
     fail Fault.missing_pole
   }
 
-  @switches[switch.id] = Switch { link: @wiring.links.size, phases }
   @add_link(:switch(switch.id), link, phases, switch.position, switch.poles)
+  @switches[switch.id] = Switch { link: @wiring.links.size - 1, phases }
 }
 
 fn Network.add_joint(edit self, joint: snapshot.Joint) {
@@ -137,6 +155,10 @@ fn Network.add_link(
   position: Position,
   poles: Poles = Poles {},
 ) {
+  proved require link.to != grid, (link.from == grid) == (device is :source(_))
+  proved require if device is :source(_) { position == :closed and poles == Poles {} }
+  claim @devices == old @devices + [device]
+
   @wiring.add(link)
   @devices.push(device)
   for phase in Phase.all {
