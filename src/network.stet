@@ -1,6 +1,8 @@
 // A snapshot that has been checked and numbered for tracing. Nothing changes it once it's loaded.
 //
 // Each section is a node. So is the grid behind the sources, and each source is a link from there.
+part network_terms
+
 import system
 import ./customers { Customers, Service }
 import ./phases { Phase, Phases }
@@ -68,31 +70,21 @@ pub BadSnapshot is Shown {
 // Refuses a snapshot whose parts don't fit together, since a part that was skipped could be the one
 // that makes a line live.
 pub fn Network.new(snapshot: Snapshot) -> Network {
-  var network = Network { name: snapshot.name, wiring: Wiring.new(snapshot.sections.size + 1) }
-  for index, section in snapshot.sections {
-    if network.sections.has(section.id) {
-      fail BadSnapshot { list: "sections", index, fault: :repeated_id }
-    }
-
-    network.sections[section.id] = Section { node: index + 1, phases: section.phases }
+  claim if succeeds {
+    result.name == snapshot.name and has_sections(result.sections, snapshot.sections)
   }
 
-  var source_ids = Set<Text>()
-  for index, source in snapshot.sources {
-    if not source_ids.add(source.id) {
-      fail BadSnapshot { list: "sources", index, fault: :repeated_id }
-    }
+  claim if succeeds { has_links(result, snapshot) }
 
-    network.add_source(source) catch fault { fail BadSnapshot { list: "sources", index, fault } }
+  var network = Network {
+    name: snapshot.name,
+    wiring: Wiring.new(snapshot.sections.size + 1),
+    sections: numbered_sections(snapshot.sections),
   }
 
-  for index, switch in snapshot.switches {
-    network.add_switch(switch) catch fault { fail BadSnapshot { list: "switches", index, fault } }
-  }
-
-  for index, joint in snapshot.joints {
-    network.add_joint(joint) catch fault { fail BadSnapshot { list: "joints", index, fault } }
-  }
+  network.add_sources(snapshot.sources)
+  network.add_switches(snapshot.switches)
+  network.add_joints(snapshot.joints)
 
   var numbers = Map<Text, Size>()
   for index, customer in snapshot.customers {
@@ -104,6 +96,67 @@ pub fn Network.new(snapshot: Snapshot) -> Network {
   network
 }
 
+fn numbered_sections(sections: [snapshot.Section]) -> Map<Text, Section> {
+  claim if succeeds { has_sections(result, sections) }
+
+  var by_id = Map<Text, Section>()
+  for index, section in sections {
+    invariant has_sections(by_id, sections[..index])
+
+    if by_id.has(section.id) {
+      fail BadSnapshot { list: "sections", index, fault: :repeated_id }
+    }
+
+    by_id[section.id] = Section { node: index + 1, phases: section.phases }
+  }
+
+  by_id
+}
+
+fn Network.add_sources(edit self, sources: [snapshot.Source]) {
+  claim if succeeds {
+    @wires() == (old self).wires() + sources.map(source => source_wire(@sections, source))
+  }
+
+  var ids = Set<Text>()
+  for index, source in sources {
+    invariant @wires()
+      == (old self).wires() + sources[..index].map(source => source_wire(@sections, source))
+
+    if not ids.add(source.id) {
+      fail BadSnapshot { list: "sources", index, fault: :repeated_id }
+    }
+
+    @add_source(source) catch fault { fail BadSnapshot { list: "sources", index, fault } }
+  }
+}
+
+fn Network.add_switches(edit self, switches: [snapshot.Switch]) {
+  claim if succeeds {
+    @wires() == (old self).wires() + switches.map(switch => switch_wire(@sections, switch))
+  }
+
+  for index, switch in switches {
+    invariant @wires()
+      == (old self).wires() + switches[..index].map(switch => switch_wire(@sections, switch))
+
+    @add_switch(switch) catch fault { fail BadSnapshot { list: "switches", index, fault } }
+  }
+}
+
+fn Network.add_joints(edit self, joints: [snapshot.Joint]) {
+  claim if succeeds {
+    @wires() == (old self).wires() + joints.map(joint => joint_wire(@sections, joint))
+  }
+
+  for index, joint in joints {
+    invariant @wires()
+      == (old self).wires() + joints[..index].map(joint => joint_wire(@sections, joint))
+
+    @add_joint(joint) catch fault { fail BadSnapshot { list: "joints", index, fault } }
+  }
+}
+
 fn Network.add_customer(edit self, customer: snapshot.Customer, edit numbers: Map<Text, Size>) {
   section = @section(customer.section) else fail Fault.unknown_section
   phases = chosen_phases(customer.phases, section.phases)
@@ -113,12 +166,20 @@ fn Network.add_customer(edit self, customer: snapshot.Customer, edit numbers: Ma
 }
 
 fn Network.add_source(edit self, source: snapshot.Source) {
+  claim if succeeds {
+    @wires() == (old self).wires() + [source_wire(@sections, source)]
+  }
+
   section = @section(source.section) else fail Fault.unknown_section
   phases = chosen_phases(source.phases, section.phases)
   @add_link(:source(source.id), Link { from: grid, to: section.node }, phases, :closed)
 }
 
 fn Network.add_switch(edit self, switch: snapshot.Switch) {
+  claim if succeeds {
+    @wires() == (old self).wires() + [switch_wire(@sections, switch)]
+  }
+
   if @switches.has(switch.id) { fail Fault.repeated_id }
   (link, phases) = @link_between(switch.from, switch.to, switch.phases)
   if Phase.all.any(phase => switch.poles.get(phase) is not none and not phases.has(phase)) {
@@ -130,6 +191,10 @@ fn Network.add_switch(edit self, switch: snapshot.Switch) {
 }
 
 fn Network.add_joint(edit self, joint: snapshot.Joint) {
+  claim if succeeds {
+    @wires() == (old self).wires() + [joint_wire(@sections, joint)]
+  }
+
   (link, phases) = @link_between(joint.from, joint.to, joint.phases)
   @add_link(:joint, link, phases, :closed)
 }
@@ -158,6 +223,8 @@ fn Network.add_link(
   proved require link.to != grid, (link.from == grid) == (device is :source(_))
   proved require if device is :source(_) { position == :closed and poles == Poles {} }
   claim @devices == old @devices + [device]
+  claim @wires()
+    == (old self).wires() + [wire_of(device, link.from, link.to, phases, position, poles)]
 
   @wiring.add(link)
   @devices.push(device)
