@@ -75,6 +75,13 @@ pub fn Network.new(snapshot: Snapshot) -> Network {
   }
 
   claim if succeeds { has_links(result, snapshot) }
+  claim if succeeds {
+    has_switches(result, snapshot.sources.size, snapshot.switches)
+  }
+
+  claim if succeeds {
+    has_customers(result.customers, result.sections, snapshot.customers)
+  }
 
   var network = Network {
     name: snapshot.name,
@@ -85,14 +92,7 @@ pub fn Network.new(snapshot: Snapshot) -> Network {
   network.add_sources(snapshot.sources)
   network.add_switches(snapshot.switches)
   network.add_joints(snapshot.joints)
-
-  var numbers = Map<Text, Size>()
-  for index, customer in snapshot.customers {
-    network.add_customer(customer, edit numbers) catch fault {
-      fail BadSnapshot { list: "customers", index, fault }
-    }
-  }
-
+  network.customers = numbered_customers(network.sections, snapshot.customers)
   network
 }
 
@@ -132,11 +132,13 @@ fn Network.add_sources(edit self, sources: [snapshot.Source]) {
 }
 
 fn Network.add_switches(edit self, switches: [snapshot.Switch]) {
+  claim if succeeds { has_switches(self, old @devices.size, switches) }
   claim if succeeds {
     @wires() == (old self).wires() + switches.map(switch => switch_wire(@sections, switch))
   }
 
   for index, switch in switches {
+    invariant has_switches(self, old @devices.size, switches[..index])
     invariant @wires()
       == (old self).wires() + switches[..index].map(switch => switch_wire(@sections, switch))
 
@@ -157,12 +159,27 @@ fn Network.add_joints(edit self, joints: [snapshot.Joint]) {
   }
 }
 
-fn Network.add_customer(edit self, customer: snapshot.Customer, edit numbers: Map<Text, Size>) {
-  section = @section(customer.section) else fail Fault.unknown_section
-  phases = chosen_phases(customer.phases, section.phases)
-  number = numbers.get_or_insert(customer.id, @customers.count)
-  @customers.services.push(Service { customer: number, node: section.node, phases })
-  @customers.count = numbers.size
+fn numbered_customers(sections: Map<Text, Section>, rows: [snapshot.Customer]) -> Customers {
+  claim if succeeds { has_customers(result, sections, rows) }
+
+  var customers = Customers {}, numbers = Map<Text, Size>()
+  for index, row in rows {
+    invariant has_customers(customers, sections, rows[..index]) and customers.count == numbers.size
+    invariant every i in 0..index { numbers.get(rows[i].id) == customers.services[i].customer }
+    invariant every at, entry in numbers.entry_list() { entry.value == at }
+
+    section = sections.get(row.section)
+      else fail BadSnapshot { list: "customers", index, fault: :unknown_section }
+    phases = chosen_phases(row.phases, section.phases) catch fault {
+      fail BadSnapshot { list: "customers", index, fault }
+    }
+
+    customer = numbers.get_or_insert(row.id, customers.count)
+    customers.services.push(Service { customer, node: section.node, phases })
+    customers.count = numbers.size
+  }
+
+  customers
 }
 
 fn Network.add_source(edit self, source: snapshot.Source) {

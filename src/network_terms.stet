@@ -83,3 +83,32 @@ spec fn has_links(network: Network, snapshot: Snapshot) -> Bool {
       + snapshot.switches.map(switch => switch_wire(network.sections, switch))
       + snapshot.joints.map(joint => joint_wire(network.sections, joint))
 }
+
+// Each switch is found by its id, with just the poles that it has. `first` is the first one's link.
+spec fn has_switches(network: Network, first: Int, switches: [snapshot.Switch]) -> Bool {
+  every i, listed in switches {
+    network.switches.get(listed.id) is some(switch)
+      and network.sections.get(listed.from) is some(from)
+      and network.sections.get(listed.to) is some(to)
+      and switch.link == first + i
+      and switch.phases == phases_between(from, to, listed.phases)
+  }
+}
+
+// Each row is a service, and two rows are the same customer's exactly when they have the same id.
+spec fn has_customers(
+  customers: Customers,
+  by_id: Map<Text, Section>,
+  rows: [snapshot.Customer],
+) -> Bool {
+  services = customers.services
+  services.size == rows.size and every i, row in rows {
+    services[i].customer < customers.count
+      and services[i].phases == row.phases
+      and by_id.get(row.section) is some(section)
+      and services[i].node == section.node
+      and every j in 0..i {
+        (services[j].customer == services[i].customer) == (rows[j].id == row.id)
+      }
+  }
+}
