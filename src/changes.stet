@@ -23,7 +23,10 @@ pub spec fn position_after(
   changes: [Change],
 ) -> Position {
   last = changes.last() else return before
-  if last.moves(link, phase) { return last.action.position }
+  if last.link == link and last.phases.has(phase) {
+    return if last.action == :open { :open } else { :closed }
+  }
+
   position_after(before, link, phase, changes[..changes.size - 1])
 }
 

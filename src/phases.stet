@@ -34,7 +34,11 @@ pub fn Phases.add(edit self, phase: Phase) {
   }
 }
 
-pub fn Phases.list(self) -> List<Phase> { Phase.all.filter(phase => @has(phase)) }
+pub fn Phases.list(self) -> List<Phase> {
+  claim every phase: Phase { result.has(phase) == @has(phase) }
+
+  Phase.all.filter(phase => @has(phase))
+}
 
 pub fn Phases.shared_with(self, other: Phases) -> Phases {
   Phases { a: @a and other.a, b: @b and other.b, c: @c and other.c }

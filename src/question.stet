@@ -2,7 +2,7 @@
 import json { Json }
 import ./changes { Action, Change }
 import ./network { Network, Section }
-import ./phases { Phases }
+import ./phases { Phase, Phases }
 import ./snapshot { Name }
 
 // Each change can cost a trace of the whole network, so this bounds a request's work.
@@ -26,8 +26,50 @@ pub type Reason =
   | repeated_pole
   | busy
 
+// Whether `asked` names this pole of its switch.
+pub spec fn names_pole(network: Network, asked: ChangeRequest, phase: Phase) -> Bool {
+  switch = network.switch(asked.switch) else return false
+  (asked.phases else switch.phases).has(phase)
+}
+
+// Whether the switch and poles that `asked` names are there, and `earlier` has none of those poles.
+spec fn can_make(network: Network, asked: ChangeRequest, earlier: [ChangeRequest]) -> Bool {
+  switch = network.switch(asked.switch) else return false
+  every phase: Phase {
+    if names_pole(network, asked, phase) {
+      switch.phases.has(phase) and every other in earlier {
+        not (other.switch == asked.switch and names_pole(network, other, phase))
+      }
+    }
+  }
+}
+
+pub spec fn can_answer(network: Network, request: Request) -> Bool {
+  network.section(request.section) is not none
+    and request.changes.size <= 64
+    and every i, asked in request.changes { can_make(network, asked, request.changes[..i]) }
+}
+
+spec fn is_change_for(network: Network, asked: ChangeRequest, change: Change) -> Bool {
+  network.switch(asked.switch) is some(switch)
+    and change.link == switch.link
+    and change.action == asked.action
+    and every phase: Phase {
+      change.phases.has(phase) == names_pole(network, asked, phase)
+    }
+}
+
+pub spec fn is_question_for(network: Network, request: Request, question: Question) -> Bool {
+  network.section(request.section) == question.section
+    and question.changes.size == request.changes.size
+    and every i, asked in request.changes { is_change_for(network, asked, question.changes[i]) }
+}
+
 // One bad change refuses the whole request, since the rest would be a different plan.
 pub fn Question.new(network: Network, request: Request) -> Question {
+  claim succeeds == can_answer(network, request)
+  claim if succeeds { is_question_for(network, request, result) }
+
   section = network.section(request.section)
     else fail Refusal { reason: :unknown_section, detail: request.section }
   if request.changes.size > max_changes {
@@ -35,7 +77,12 @@ pub fn Question.new(network: Network, request: Request) -> Question {
   }
 
   var changes = List<Change>()
-  for asked in request.changes {
+  for at, asked in request.changes {
+    invariant changes.size == at and every i in 0..at {
+      is_change_for(network, request.changes[i], changes[i])
+        and can_make(network, request.changes[i], request.changes[..i])
+    }
+
     change = look_up(network, asked, earlier: changes) catch reason {
       fail Refusal { reason, detail: asked.switch }
     }
@@ -47,6 +94,15 @@ pub fn Question.new(network: Network, request: Request) -> Question {
 }
 
 fn look_up(network: Network, asked: ChangeRequest, earlier: [Change]) -> Change {
+  claim if succeeds { is_change_for(network, asked, result) }
+  claim succeeds
+    == (network.switch(asked.switch) is some(switch) and every phase: Phase {
+      if names_pole(network, asked, phase) {
+        switch.phases.has(phase)
+          and every change in earlier { not change.moves(switch.link, phase) }
+      }
+    })
+
   switch = network.switch(asked.switch) else fail Reason.unknown_switch
   phases = asked.phases else switch.phases
   if not switch.phases.includes(phases) { fail Reason.unknown_pole }
