@@ -31,15 +31,36 @@ pub data Counts { affected: Size, will_lose: Size, may_lose: Size }
 
 fn feed_of(network: Network, positions: [Position], node: Size, supply: Supply) -> Feed {
   claim result.supply == supply
+  claim are_sources(network, positions, node, :live, result.sources)
+  claim are_sources(network, positions, node, :uncertain, result.possible_sources)
 
   // Trace back from the section with the sources open, or the grid would lead to all of them.
   source_links = network.wiring.links_at[grid]
   var without_sources = copy positions
-  for link in source_links { without_sources[link] = :open }
+  for at, link in source_links {
+    invariant without_sources.size == positions.size and every i in 0..positions.size {
+      without_sources[i] == if source_links[..at].has(i) { Position.open } else { positions[i] }
+    }
+
+    without_sources[link] = :open
+  }
+
+  prove without_sources == with_sources_open(network, positions)
   ties = trace_from(network.wiring, without_sources, node)
 
   var feed = Feed { supply, sources: [], possible_sources: [] }
-  for link in source_links {
+  for at, link in source_links {
+    invariant feed.supply == supply
+    invariant are_sources_among(network, source_links[..at], positions, node, :live, feed.sources)
+    invariant are_sources_among(
+      network,
+      source_links[..at],
+      positions,
+      node,
+      :uncertain,
+      feed.possible_sources,
+    )
+
     if positions[link] != :closed { continue }
     :source(name) = network.devices[link] else panic("only sources are linked to the grid")
     match ties[network.wiring.links[link].to] {
@@ -161,9 +182,14 @@ pub fn answer(network: Network, question: Question) -> Answer uses nothing {
   claim are_counts(network, question.changes, result.customers)
   claim result.phases.map(given => given.phase) == question.section.phases.list()
   claim every given in result.phases {
-    given.before.supply == supply_before(network, given.phase, question.section.node)
-      and given.after.supply
-        == supply_after(network, question.changes, given.phase, question.section.node)
+    before = network.positions(given.phase)
+    is_feed(network, before, question.section.node, given.before)
+      and is_feed(
+        network,
+        imagined(before, given.phase, question.changes),
+        question.section.node,
+        given.after,
+      )
   }
 
   outlooks = Outlooks {

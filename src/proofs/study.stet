@@ -26,3 +26,26 @@ proof fn flags_count_no_fewer(network: Network, flags: [Phases], is_hit: fn(Phas
 
   claim flagged(network, flags) >= customers_where(network, is_hit)
 }
+
+// Like `are_sources`, for just the sources at `links`.
+spec fn are_sources_among(
+  network: Network,
+  links: [Size],
+  positions: [Position],
+  node: Size,
+  supply: Supply,
+  names: [Name],
+) -> Bool {
+  (every link in links {
+    if network.devices.get(link) is some(:source(name))
+        and supply_from(network, positions, link, node) == supply {
+      names.has(name)
+    }
+  })
+    and every name in names {
+      any link in links {
+        network.devices.get(link) == :source(name)
+          and supply_from(network, positions, link, node) == supply
+      }
+    }
+}
