@@ -22,6 +22,8 @@ pub spec fn position_after(
   phase: Phase,
   changes: [Change],
 ) -> Position {
+  claim if result == :unknown { before == :unknown }
+
   last = changes.last() else return before
   if last.link == link and last.phases.has(phase) {
     return if last.action == :open { :open } else { :closed }

@@ -43,7 +43,7 @@ pub type Network {
   }
 
 pub type Device = source(Name) | switch(Name) | joint
-pub data Section { node: Size, phases: Phases }
+pub data Section { node: Size, phases: Phases } where node != grid
 pub data Switch { link: Size, phases: Phases }
 
 pub fn Network.section(self, id: Str) -> Section? { @sections.get(id) }

@@ -1,5 +1,5 @@
 // Answers a dispatcher's question about the network, one phase at a time.
-part study_terms, proofs/study
+part study_terms, proofs/sources, proofs/study
 
 import ./changes { Change, imagine, imagined }
 import ./customers { has_hit }
@@ -9,7 +9,8 @@ import ./network { Network, grid }
 import ./phases { Phase, Phases }
 import ./question { Question }
 import ./snapshot { Name }
-import ./supply { Position, Supply, supply_at, trace_from }
+import ./supply { Position, Supply, closed, not_open, supply_at, trace_from }
+import ./wiring { Link, Steps, is_joined, is_within, link_joins, start_is_joined }
 
 pub data Answer { phases: List<PhaseAnswer>, loops: List<NewLoop>, customers: Counts }
 pub data PhaseAnswer { phase: Phase, before: Feed, after: Feed }
@@ -190,6 +191,19 @@ pub fn answer(network: Network, question: Question) -> Answer uses nothing {
         question.section.node,
         given.after,
       )
+  }
+
+  claim every given in result.phases {
+    agrees_with_sources(given.before) and agrees_with_sources(given.after)
+  } by {
+    before = network.positions(given.phase)
+    sources_agree(network, before, question.section.node, given.before)
+    sources_agree(
+      network,
+      imagined(before, given.phase, question.changes),
+      question.section.node,
+      given.after,
+    )
   }
 
   outlooks = Outlooks {

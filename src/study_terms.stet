@@ -125,3 +125,13 @@ spec fn is_feed(network: Network, positions: [Position], node: Size, feed: Feed)
     and are_sources(network, positions, node, :live, feed.sources)
     and are_sources(network, positions, node, :uncertain, feed.possible_sources)
 }
+
+// A live phase has a source, an uncertain one has only possible sources, and a disconnected one has
+// neither.
+spec fn agrees_with_sources(feed: Feed) -> Bool {
+  match feed.supply {
+    :live => feed.sources.size > 0
+    :uncertain => feed.sources.size == 0 and feed.possible_sources.size > 0
+    :disconnected => feed.sources.size == 0 and feed.possible_sources.size == 0
+  }
+}
