@@ -1,9 +1,9 @@
 // Answers a dispatcher's question about the network, one phase at a time.
-part study_terms, proofs/sources, proofs/study
+part study_terms, proofs/loops, proofs/sources, proofs/study
 
 import ./changes { Change, imagine, imagined }
 import ./customers { has_hit }
-import ./loops { Loop, loops_made }
+import ./loops { Loop, is_right_loop, loops_made, tie_at_turn }
 import ./loss { Outlook, Reality, Risk, is_outlook, is_possible, loses_supply }
 import ./network { Network, grid }
 import ./phases { Phase, Phases }
@@ -75,6 +75,9 @@ fn feed_of(network: Network, positions: [Position], node: Size, supply: Supply) 
 }
 
 fn named_loop(network: Network, closing: Size, found: Loop) -> NewLoop {
+  claim network.devices[closing] == :switch(result.closed_by)
+    and result.is_certain == found.is_certain
+
   :switch(closed_by) = network.devices[closing] else panic("only switches are changed")
   var named = NewLoop { closed_by, phases: Phases {}, is_certain: found.is_certain }
   for link in found.route {
@@ -90,11 +93,28 @@ fn named_loop(network: Network, closing: Size, found: Loop) -> NewLoop {
 
 // Lists a loop once if it's the same on several phases.
 fn new_loops(network: Network, changes: [Change]) -> List<NewLoop> {
+  claim are_loops(network, changes, result)
+
   var phases_of = Map<(Size, Loop), Phases>()
-  for phase in Phase.all {
+  for done, phase in Phase.all {
+    invariant every other: Phase {
+      has_loops(network, changes, other, turns_taken(network, changes, other, done), phases_of)
+    }
+
     before = network.positions(phase)
     closings = changes.filter(change => change.closes(before, phase)).map(change => change.link)
+    prove closings == closings_on(network, changes, phase)
     for turn, found in loops_made(network.wiring, imagine(before, phase, changes), closings) {
+      invariant every other: Phase {
+        has_loops(
+          network,
+          changes,
+          other,
+          if other == phase { turn } else { turns_taken(network, changes, other, done) },
+          phases_of,
+        )
+      }
+
       phases_of.get_or_insert((closings[turn], found else continue), Phases {}).add(phase)
     }
   }
@@ -181,6 +201,7 @@ fn count_customers(network: Network, changes: ProofOnly<[Change]>, outlooks: Out
 
 pub fn answer(network: Network, question: Question) -> Answer uses nothing {
   claim are_counts(network, question.changes, result.customers)
+  claim are_loops(network, question.changes, result.loops)
   claim result.phases.map(given => given.phase) == question.section.phases.list()
   claim every given in result.phases {
     before = network.positions(given.phase)

@@ -135,3 +135,55 @@ spec fn agrees_with_sources(feed: Feed) -> Bool {
     :disconnected => feed.sources.size == 0 and feed.possible_sources.size == 0
   }
 }
+
+// Whether `change` closes a pole that isn't known to be closed already.
+spec fn is_closing(network: Network, change: Change, phase: Phase) -> Bool {
+  change.action == :close
+    and change.phases.has(phase)
+    and network.positions(phase).get(change.link) != :closed
+}
+
+// The links that are being closed on a phase, in the request's order.
+spec fn closings_on(network: Network, changes: [Change], phase: Phase) -> [Size] {
+  changes.filter(change => is_closing(network, change, phase)).map(change => change.link)
+}
+
+// How the ends of one of those are joined when its turn comes.
+spec fn tie_on(network: Network, changes: [Change], phase: Phase, turn: Int) -> Supply {
+  after = imagined(network.positions(phase), phase, changes)
+  tie_at_turn(network.wiring.links, after, closings_on(network, changes, phase), turn)
+}
+
+// Whether that closing makes a loop, and `made` tells of it.
+spec fn reports(
+  network: Network,
+  changes: [Change],
+  phase: Phase,
+  turn: Int,
+  made: NewLoop,
+) -> Bool {
+  closing = closings_on(network, changes, phase).get(turn) else return false
+  tie = tie_on(network, changes, phase, turn)
+  tie != :disconnected
+    and network.devices.get(closing) == :switch(made.closed_by)
+    and made.phases.has(phase)
+    and made.is_certain == (tie == :live)
+}
+
+// No loop is left out, and none is made up.
+spec fn are_loops(network: Network, changes: [Change], loops: [NewLoop]) -> Bool {
+  every phase: Phase {
+    turns = closings_on(network, changes, phase).size
+    (every turn in 0..turns {
+      if tie_on(network, changes, phase, turn) != :disconnected {
+        any made in loops { reports(network, changes, phase, turn, made) }
+      }
+    })
+      and every made in loops {
+        made.phases != Phases {}
+          and if made.phases.has(phase) {
+            any turn in 0..turns { reports(network, changes, phase, turn, made) }
+          }
+      }
+  }
+}
