@@ -22,7 +22,9 @@ pub spec fn position_after(
   phase: Phase,
   changes: [Change],
 ) -> Position {
-  claim if result == :unknown { before == :unknown }
+  claim if result == :unknown {
+    before == :unknown and every change in changes { not change.moves(link, phase) }
+  }
 
   last = changes.last() else return before
   if last.link == link and last.phases.has(phase) {

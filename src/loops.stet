@@ -14,7 +14,7 @@ pub spec fn tie_at_turn(links: [Link], after: [Position], closings: [Size], turn
   supply_at(links, positions_at_turn(after, closings, turn), link.from, link.to)
 }
 
-spec fn positions_at_turn(after: [Position], closings: [Size], turn: Int) -> [Position] {
+pub spec fn positions_at_turn(after: [Position], closings: [Size], turn: Int) -> [Position] {
   range_list(0, after.size).map(link => {
     if any later in max(turn, 0)..closings.size { closings[later] == link } {
       Position.open

@@ -3,13 +3,13 @@ part study_terms, proofs/loops, proofs/sources, proofs/study
 
 import ./changes { Change, imagine, imagined }
 import ./customers { has_hit }
-import ./loops { Loop, is_right_loop, loops_made, tie_at_turn }
+import ./loops { Loop, is_right_loop, loops_made, positions_at_turn, tie_at_turn }
 import ./loss { Outlook, Reality, Risk, is_outlook, is_possible, loses_supply }
 import ./network { Network, grid }
 import ./phases { Phase, Phases }
 import ./question { Question }
 import ./snapshot { Name }
-import ./supply { Position, Supply, closed, not_open, supply_at, trace_from }
+import ./supply { Position, Supply, closed, closing_keeps_joined, not_open, supply_at, trace_from }
 import ./wiring { Link, Steps, is_joined, is_within, link_joins, start_is_joined }
 
 pub data Answer { phases: List<PhaseAnswer>, loops: List<NewLoop>, customers: Counts }
@@ -202,6 +202,14 @@ fn count_customers(network: Network, changes: ProofOnly<[Change]>, outlooks: Out
 pub fn answer(network: Network, question: Question) -> Answer uses nothing {
   claim are_counts(network, question.changes, result.customers)
   claim are_loops(network, question.changes, result.loops)
+  claim every change in question.changes {
+    every phase: Phase {
+      warns_of(network, question.changes, change, phase, result.loops)
+    }
+  } by {
+    unmoved_links_join(network, question.changes, change, phase, result.loops)
+  }
+
   claim result.phases.map(given => given.phase) == question.section.phases.list()
   claim every given in result.phases {
     before = network.positions(given.phase)

@@ -187,3 +187,31 @@ spec fn are_loops(network: Network, changes: [Change], loops: [NewLoop]) -> Bool
       }
   }
 }
+
+// The positions that the changes leave as they are. Any other link counts as open.
+spec fn unmoved(network: Network, changes: [Change], phase: Phase) -> [Position] {
+  before = network.positions(phase)
+  after = imagined(before, phase, changes)
+  range_list(0, before.size)
+    .map(link => if after[link] == before[link] { before[link] } else { Position.open })
+}
+
+// Closing a switch across what's already joined, and stays so, never goes unreported. If closed
+// switches join it, the loop is called certain. This doesn't depend on the order of the changes.
+spec fn warns_of(
+  network: Network,
+  changes: [Change],
+  change: Change,
+  phase: Phase,
+  loops: [NewLoop],
+) -> Bool {
+  link = network.wiring.links.get(change.link) else return true
+  tie = supply_at(network.wiring.links, unmoved(network, changes, phase), link.from, link.to)
+  if is_closing(network, change, phase) and tie != :disconnected {
+    any made in loops {
+      network.devices[change.link] == :switch(made.closed_by)
+        and made.phases.has(phase)
+        and (made.is_certain or tie == :uncertain)
+    }
+  }
+}

@@ -40,3 +40,31 @@ spec fn has_loops(
 spec fn turns_taken(network: Network, changes: [Change], phase: Phase, done: Int) -> Int {
   if Int(phase) < done { closings_on(network, changes, phase).size } else { 0 }
 }
+
+// A link that isn't moved is there at every turn, so what it joins is joined then too.
+proof fn unmoved_links_join(
+  network: Network,
+  changes: [Change],
+  change: Change,
+  phase: Phase,
+  loops: [NewLoop],
+) {
+  require are_loops(network, changes, loops), changes.has(change)
+  claim warns_of(network, changes, change, phase, loops)
+
+  links = network.wiring.links
+  closings = closings_on(network, changes, phase)
+  if is_closing(network, change, phase) and links.get(change.link) is some(link) {
+    prove closings.has(change.link)
+    if closings.find(change.link) is some(turn) {
+      fewer = unmoved(network, changes, phase)
+      more = positions_at_turn(imagined(network.positions(phase), phase, changes), closings, turn)
+      prove every closing in closings {
+        if closing < fewer.size { fewer[closing] == :open }
+      }
+
+      closing_keeps_joined(links, closed(fewer), closed(more), [link.from], link.to)
+      closing_keeps_joined(links, not_open(fewer), not_open(more), [link.from], link.to)
+    }
+  }
+}
