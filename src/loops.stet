@@ -1,6 +1,6 @@
 // Finds the loops that closing switches would make on one phase.
-import ./supply { Position, Supply, supply_at, trace_from }
-import ./wiring { Link, Wiring }
+import ./supply { Position, Supply, closed, not_open, supply_at, trace_from }
+import ./wiring { Link, Wiring, end_of }
 
 // `route` is the rest of the loop: the links that already join the closed switch's two ends. A loop
 // isn't certain if it needs an unknown switch to be closed.
@@ -24,16 +24,33 @@ pub spec fn positions_at_turn(after: [Position], closings: [Size], turn: Int) ->
   })
 }
 
-pub spec fn is_right_loop(tie: Supply, found: Loop?) -> Bool {
+// Whether `found` is the loop that closing `link` makes, or is none if it makes none.
+pub spec fn is_right_loop(links: [Link], positions: [Position], link: Link, found: Loop?) -> Bool {
+  tie = supply_at(links, positions, link.from, link.to)
   if found is some(made) {
-    tie != :disconnected and made.is_certain == (tie == :live)
+    conducts = if made.is_certain { closed(positions) } else { not_open(positions) }
+    tie != :disconnected
+      and made.is_certain == (tie == :live)
+      and end_of(links, conducts, link.from, made.route) == link.to
   } else {
     tie == :disconnected
   }
 }
 
+pub spec fn is_loop_at_turn(
+  links: [Link],
+  after: [Position],
+  closings: [Size],
+  turn: Int,
+  found: Loop?,
+) -> Bool {
+  closing = closings.get(turn) else return false
+  link = links.get(closing) else return false
+  is_right_loop(links, positions_at_turn(after, closings, turn), link, found)
+}
+
 fn loop_made_by(wiring: Wiring, positions: [Position], link: Link) -> Loop? {
-  claim is_right_loop(supply_at(wiring.links, positions, link.from, link.to), result)
+  claim is_right_loop(wiring.links, positions, link, result)
 
   tie = trace_from(wiring, positions, link.from)[link.to]
   if tie == :disconnected { return none }
@@ -48,9 +65,7 @@ fn loop_made_by(wiring: Wiring, positions: [Position], link: Link) -> Loop? {
 // only found once.
 pub fn loops_made(wiring: Wiring, after: [Position], closings: [Size]) -> List<Loop?> {
   claim result.size == closings.size
-  claim every turn, found in result {
-    is_right_loop(tie_at_turn(wiring.links, after, closings, turn), found)
-  }
+  claim every turn, found in result { is_loop_at_turn(wiring.links, after, closings, turn, found) }
 
   var loops = List<Loop?>()
   for turn, link in closings {

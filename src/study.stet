@@ -3,7 +3,7 @@ part study_terms, proofs/loops, proofs/sources, proofs/study
 
 import ./changes { Change, imagine, imagined }
 import ./customers { has_hit }
-import ./loops { Loop, is_right_loop, loops_made, positions_at_turn, tie_at_turn }
+import ./loops { Loop, is_loop_at_turn, loops_made, positions_at_turn, tie_at_turn }
 import ./loss { Outlook, Reality, Risk, is_outlook, is_possible, loses_supply }
 import ./network { Network, grid }
 import ./phases { Phase, Phases }
@@ -75,12 +75,15 @@ fn feed_of(network: Network, positions: [Position], node: Size, supply: Supply) 
 }
 
 fn named_loop(network: Network, closing: Size, found: Loop) -> NewLoop {
-  claim network.devices[closing] == :switch(result.closed_by)
-    and result.is_certain == found.is_certain
+  claim names_loop(network, closing, found, result)
 
   :switch(closed_by) = network.devices[closing] else panic("only switches are changed")
   var named = NewLoop { closed_by, phases: Phases {}, is_certain: found.is_certain }
-  for link in found.route {
+  for at, link in found.route {
+    invariant named.closed_by == closed_by and named.is_certain == found.is_certain
+    invariant named.sources == sources_on(network, found.route[..at])
+    invariant named.switches == switches_on(network, found.route[..at])
+
     match network.devices[link] {
       :source(name) => named.sources.push(name)
       :switch(name) => named.switches.push(name)
@@ -91,38 +94,46 @@ fn named_loop(network: Network, closing: Size, found: Loop) -> NewLoop {
   named
 }
 
+// The phases on which each link's closing makes each loop.
+type LoopPhases = Map<(Size, Loop), Phases>
+
+// Adds `phase` to the entry of each loop that the changes make on it.
+fn add_loops_on(network: Network, changes: [Change], phase: Phase, edit phases_of: LoopPhases) {
+  proved require every _, phases in phases_of { not phases.has(phase) and phases != Phases {} }
+  claim has_loops(network, changes, phase, closings_on(network, changes, phase).size, phases_of)
+  claim adds_only(phase, old phases_of, phases_of)
+
+  before = network.positions(phase)
+  closings = changes.filter(change => change.closes(before, phase)).map(change => change.link)
+  prove closings == closings_on(network, changes, phase)
+  for turn, found in loops_made(network.wiring, imagine(before, phase, changes), closings) {
+    invariant has_loops(network, changes, phase, turn, phases_of)
+    invariant adds_only(phase, old phases_of, phases_of)
+
+    phases_of.get_or_insert((closings[turn], found else continue), Phases {}).add(phase)
+  }
+}
+
 // Lists a loop once if it's the same on several phases.
 fn new_loops(network: Network, changes: [Change]) -> List<NewLoop> {
   claim are_loops(network, changes, result)
 
-  var phases_of = Map<(Size, Loop), Phases>()
+  var phases_of = LoopPhases()
   for done, phase in Phase.all {
-    invariant every other: Phase {
-      has_loops(network, changes, other, turns_taken(network, changes, other, done), phases_of)
-    }
+    invariant has_loops_of_first(network, changes, done, phases_of)
 
-    before = network.positions(phase)
-    closings = changes.filter(change => change.closes(before, phase)).map(change => change.link)
-    prove closings == closings_on(network, changes, phase)
-    for turn, found in loops_made(network.wiring, imagine(before, phase, changes), closings) {
-      invariant every other: Phase {
-        has_loops(
-          network,
-          changes,
-          other,
-          if other == phase { turn } else { turns_taken(network, changes, other, done) },
-          phases_of,
-        )
-      }
-
-      phases_of.get_or_insert((closings[turn], found else continue), Phases {}).add(phase)
-    }
+    spec earlier = phases_of
+    add_loops_on(network, changes, phase, edit phases_of)
+    proof earlier_loops_stay(network, changes, phase, earlier, phases_of)
   }
 
-  phases_of.map(((closing, found), phases) => NewLoop {
+  loops = phases_of.map(((closing, found), phases) => NewLoop {
     ..named_loop(network, closing, found),
     phases,
   })
+
+  proof entries_are_loops(network, changes, phases_of, loops)
+  loops
 }
 
 // Each node's outlook, on each phase.

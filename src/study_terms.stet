@@ -154,6 +154,33 @@ spec fn tie_on(network: Network, changes: [Change], phase: Phase, turn: Int) -> 
   tie_at_turn(network.wiring.links, after, closings_on(network, changes, phase), turn)
 }
 
+spec fn makes_loop(
+  network: Network,
+  changes: [Change],
+  phase: Phase,
+  turn: Int,
+  found: Loop,
+) -> Bool {
+  after = imagined(network.positions(phase), phase, changes)
+  is_loop_at_turn(network.wiring.links, after, closings_on(network, changes, phase), turn, found)
+}
+
+spec fn sources_on(network: Network, route: [Size]) -> [Name] {
+  route.flat_map(link => if network.devices.get(link) is some(:source(name)) { [name] } else { [] })
+}
+
+spec fn switches_on(network: Network, route: [Size]) -> [Name] {
+  route.flat_map(link => if network.devices.get(link) is some(:switch(name)) { [name] } else { [] })
+}
+
+// Whether `made` gives the names in a loop that was found.
+spec fn names_loop(network: Network, closing: Size, found: Loop, made: NewLoop) -> Bool {
+  network.devices.get(closing) == :switch(made.closed_by)
+    and made.is_certain == found.is_certain
+    and made.sources == sources_on(network, found.route)
+    and made.switches == switches_on(network, found.route)
+}
+
 // Whether that closing makes a loop, and `made` tells of it.
 spec fn reports(
   network: Network,
@@ -163,11 +190,9 @@ spec fn reports(
   made: NewLoop,
 ) -> Bool {
   closing = closings_on(network, changes, phase).get(turn) else return false
-  tie = tie_on(network, changes, phase, turn)
-  tie != :disconnected
-    and network.devices.get(closing) == :switch(made.closed_by)
-    and made.phases.has(phase)
-    and made.is_certain == (tie == :live)
+  made.phases.has(phase) and any found: Loop {
+    makes_loop(network, changes, phase, turn, found) and names_loop(network, closing, found, made)
+  }
 }
 
 // No loop is left out, and none is made up.

@@ -108,15 +108,29 @@ pub fn Wiring.reached(self, conducts: [Bool], starts: [Size]) -> List<Bool> {
   is_reached
 }
 
+// Where `route` leads from `from`. It's none unless each link conducts and meets the one before.
+pub spec fn end_of(links: [Link], conducts: [Bool], from: Size, route: [Size]) -> Size? {
+  last = route.last() else return from
+  node = try end_of(links, conducts, from, route[..route.size - 1])
+  link = try links.get(last)
+  if conducts.get(last) != true { return none }
+  if link.from == node { link.to } else if link.to == node { link.from } else { none }
+}
+
 // Returns the links of a shortest way from `from` to `to`, in order, using only links that conduct.
 pub fn Wiring.route(self, conducts: [Bool], from: Size, to: Size) -> List<Size>? {
   require conducts.size == @links.size
+  claim if result is some(route) { end_of(@links, conducts, from, route) == to }
 
   // The search starts at `to`, so each node learns which link leads on toward there.
   var onward = List<Size?>.filled(@node_count(), none), queue: List<Size> = [to], done: Size = 0
   while from != to and onward[from] is none {
+    invariant leads_to(@links, conducts, to, onward, queue)
+
     node = try queue.get(done)
     for i in @links_at[node] {
+      invariant leads_to(@links, conducts, to, onward, queue) and queue.has(node)
+
       next = @links[i].other_end(node)
       if conducts[i] and next != to and onward[next] is none {
         onward[next] = i
@@ -129,6 +143,8 @@ pub fn Wiring.route(self, conducts: [Bool], from: Size, to: Size) -> List<Size>?
 
   var route = List<Size>(), node = from
   while onward[node] is some(i) {
+    invariant end_of(@links, conducts, from, route) == node and is_on_the_way(to, onward, node)
+
     route.push(i)
     node = @links[i].other_end(node)
   }

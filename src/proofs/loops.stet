@@ -10,7 +10,7 @@ spec fn is_loop_at(
   key: (Size, Loop),
 ) -> Bool {
   closings_on(network, changes, phase).get(turn) == key.0
-    and is_right_loop(tie_on(network, changes, phase, turn), key.1)
+    and makes_loop(network, changes, phase, turn, key.1)
 }
 
 // The entries that have `phase` are just the loops of its first `turns` closings.
@@ -19,7 +19,7 @@ spec fn has_loops(
   changes: [Change],
   phase: Phase,
   turns: Int,
-  phases_of: Map<(Size, Loop), Phases>,
+  phases_of: LoopPhases,
 ) -> Bool {
   (every turn in 0..turns {
     if tie_on(network, changes, phase, turn) != :disconnected {
@@ -36,9 +36,82 @@ spec fn has_loops(
     }
 }
 
-// How many of a phase's closings have been tried, once the first `done` phases have.
-spec fn turns_taken(network: Network, changes: [Change], phase: Phase, done: Int) -> Int {
-  if Int(phase) < done { closings_on(network, changes, phase).size } else { 0 }
+// No entry is lost, and no other phase is added to one or taken from it.
+spec fn adds_only(phase: Phase, before: LoopPhases, after: LoopPhases) -> Bool {
+  (every key, _ in before { after.has(key) }) and every key, phases in after {
+    every other: Phase {
+      other == phase or phases.has(other) == (before.get(key) else Phases {}).has(other)
+    }
+  }
+}
+
+// The entries are just the loops of the first `done` phases.
+spec fn has_loops_of_first(
+  network: Network,
+  changes: [Change],
+  done: Int,
+  phases_of: LoopPhases,
+) -> Bool {
+  every phase: Phase {
+    turns = if Int(phase) < done { closings_on(network, changes, phase).size } else { 0 }
+    has_loops(network, changes, phase, turns, phases_of)
+  }
+}
+
+proof fn other_loops_stay(
+  network: Network,
+  changes: [Change],
+  phase: Phase,
+  other: Phase,
+  turns: Int,
+  before: LoopPhases,
+  after: LoopPhases,
+) {
+  require other != phase,
+    adds_only(phase, before, after),
+    every _, phases in after { phases != Phases {} }
+  require has_loops(network, changes, other, turns, before)
+  claim has_loops(network, changes, other, turns, after)
+
+  prove every key, phases in before {
+    if phases.has(other) { after.get(key) is some(now) and now.has(other) }
+  }
+}
+
+proof fn earlier_loops_stay(
+  network: Network,
+  changes: [Change],
+  phase: Phase,
+  before: LoopPhases,
+  after: LoopPhases,
+) {
+  require has_loops_of_first(network, changes, Int(phase), before), adds_only(phase, before, after)
+  require has_loops(network, changes, phase, closings_on(network, changes, phase).size, after)
+  claim has_loops_of_first(network, changes, Int(phase) + 1, after)
+
+  prove every other: Phase {
+    turns = if Int(other) < Int(phase) { closings_on(network, changes, other).size } else { 0 }
+    if other != phase { has_loops(network, changes, other, turns, after) }
+  } by {
+    turns = if Int(other) < Int(phase) { closings_on(network, changes, other).size } else { 0 }
+    if other != phase {
+      other_loops_stay(network, changes, phase, other, turns, before, after)
+    }
+  }
+}
+
+proof fn entries_are_loops(
+  network: Network,
+  changes: [Change],
+  phases_of: LoopPhases,
+  loops: [NewLoop],
+) {
+  require has_loops_of_first(network, changes, 3, phases_of)
+  require loops.size == phases_of.size and every i, entry in phases_of.entry_list() {
+    loops[i].phases == entry.value and names_loop(network, entry.key.0, entry.key.1, loops[i])
+  }
+
+  claim are_loops(network, changes, loops)
 }
 
 // A link that isn't moved is there at every turn, so what it joins is joined then too.

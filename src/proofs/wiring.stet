@@ -109,3 +109,25 @@ proof fn settled_has_all_joined(links: [Link], conducts: [Bool], starts: [Size],
     settled_has_all_within(links, conducts, starts, marks, steps.count)
   }
 }
+
+spec fn is_on_the_way(to: Size, onward: [Size?], node: Size) -> Bool {
+  node == to or node < onward.size and onward[node] is not none
+}
+
+// Each node that a route's search has come to has a link that conducts, to another such node.
+spec fn leads_to(
+  links: [Link],
+  conducts: [Bool],
+  to: Size,
+  onward: [Size?],
+  queue: [Size],
+) -> Bool {
+  (every node in queue { is_on_the_way(to, onward, node) }) and every node, next in onward {
+    if next is some(i) {
+      links.get(i) is some(link)
+        and conducts.get(i) == true
+        and (link.from == node and is_on_the_way(to, onward, link.to)
+          or link.to == node and is_on_the_way(to, onward, link.from))
+    }
+  }
+}
