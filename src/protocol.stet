@@ -1,9 +1,11 @@
 // Turns one request's datagram into its reply. Both are JSON, as README.md describes.
+part protocol_terms
+
 import json { Json }
 import ./network { Network }
 import ./question { Question, Reason, Request }
 import ./snapshot { Name }
-import ./study { Counts, Feed, NewLoop, PhaseAnswer }
+import ./study { Answer, Counts, Feed, NewLoop, PhaseAnswer }
 
 // The most that one UDP datagram holds over IPv4.
 pub const max_datagram_size = 65_507
@@ -32,6 +34,8 @@ fn cut_sources(edit feed: Feed, size: Size) {
 }
 
 fn Reply.cut_lists(edit self, size: Size) {
+  claim @lists_cut_to == size and is_sent_as(old self, self)
+
   @lists_cut_to = size
   for edit given in @phases {
     cut_sources(edit given.before, size)
@@ -47,8 +51,14 @@ fn Reply.cut_lists(edit self, size: Size) {
 // Shortens the lists of names until the reply fits in a datagram. It keeps each phase's supply,
 // each loop and the counts.
 fn Reply.encoded_to_fit(take self) -> Text {
+  proved require @lists_cut_to is none
+  claim any sent: Reply { json.spells(result, sent) and is_sent_as(self, sent) }
+
+  spec whole = self
   var reply = self, text = json.encode(reply)
   for size in [256, 64, 16, 4, 0] {
+    invariant text == json.encode(reply) and is_sent_as(whole, reply)
+
     if text.size <= max_datagram_size { break }
     reply.cut_lists(size)
     text = json.encode(reply)
@@ -65,6 +75,17 @@ fn error_reply(id: Name, error: Reason, detail: Str) -> Text {
 pub fn busy_reply(id: Name) -> Text { error_reply(id, :busy, "ask again later") }
 
 pub fn respond(network: Network, id: Name, datagram: [u8]) -> Text uses nothing {
+  // A request that can be looked up is sent its answer, and any other is refused as a whole.
+  claim if json.decode_strict<Request>(datagram) returns request
+      and Question.new(network, request) returns question {
+    answer = study.answer(network, question)
+    any sent: Reply {
+      json.spells(result, sent) and is_reply_for(network, id, request, answer, sent)
+    }
+  } else {
+    any sent: ErrorReply { json.spells(result, sent) and sent.reply_to == id }
+  }
+
   // A misspelled field is refused, since skipping it would answer a different question.
   request = json.decode_strict<Request>(datagram) catch e {
     return error_reply(id, :bad_request, "{e}")

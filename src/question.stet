@@ -27,7 +27,7 @@ pub type Reason =
   | busy
 
 // Whether `asked` names this pole of its switch.
-pub spec fn names_pole(network: Network, asked: ChangeRequest, phase: Phase) -> Bool {
+spec fn names_pole(network: Network, asked: ChangeRequest, phase: Phase) -> Bool {
   switch = network.switch(asked.switch) else return false
   (asked.phases else switch.phases).has(phase)
 }
@@ -44,7 +44,7 @@ spec fn can_make(network: Network, asked: ChangeRequest, earlier: [ChangeRequest
   }
 }
 
-pub spec fn can_answer(network: Network, request: Request) -> Bool {
+spec fn can_answer(network: Network, request: Request) -> Bool {
   network.section(request.section) is not none
     and request.changes.size <= 64
     and every i, asked in request.changes { can_make(network, asked, request.changes[..i]) }
@@ -59,7 +59,7 @@ spec fn is_change_for(network: Network, asked: ChangeRequest, change: Change) ->
     }
 }
 
-pub spec fn is_question_for(network: Network, request: Request, question: Question) -> Bool {
+spec fn is_question_for(network: Network, request: Request, question: Question) -> Bool {
   network.section(request.section) == question.section
     and question.changes.size == request.changes.size
     and every i, asked in request.changes { is_change_for(network, asked, question.changes[i]) }

@@ -1,0 +1,59 @@
+// The terms in which protocol.stet's claims say that a reply carries its answer.
+part of protocol
+
+// Whether `sent` is all of `names`, or as many of the first ones as `limit` allows.
+spec fn are_names_within(limit: Size?, names: [Name], sent: [Name]) -> Bool {
+  sent == names[..min(names.size, limit else names.size)]
+}
+
+spec fn is_feed_within(limit: Size?, feed: Feed, sent: Feed) -> Bool {
+  sent.supply == feed.supply
+    and are_names_within(limit, feed.sources, sent.sources)
+    and are_names_within(limit, feed.possible_sources, sent.possible_sources)
+}
+
+spec fn is_phase_within(limit: Size?, given: PhaseAnswer, sent: PhaseAnswer) -> Bool {
+  sent.phase == given.phase
+    and is_feed_within(limit, given.before, sent.before)
+    and is_feed_within(limit, given.after, sent.after)
+}
+
+spec fn is_loop_within(limit: Size?, made: NewLoop, sent: NewLoop) -> Bool {
+  sent.closed_by == made.closed_by
+    and sent.phases == made.phases
+    and sent.is_certain == made.is_certain
+    and are_names_within(limit, made.sources, sent.sources)
+    and are_names_within(limit, made.switches, sent.switches)
+}
+
+// Whether `sent` has all that `whole` does, except for the names that it says were cut.
+spec fn is_sent_as(whole: Reply, sent: Reply) -> Bool {
+  limit = sent.lists_cut_to
+  sent.reply_to == whole.reply_to
+    and sent.snapshot == whole.snapshot
+    and sent.section == whole.section
+    and sent.customers == whole.customers
+    and sent.phases.size == whole.phases.size
+    and sent.loops.size == whole.loops.size
+    and (every i, given in whole.phases { is_phase_within(limit, given, sent.phases[i]) })
+    and every i, made in whole.loops { is_loop_within(limit, made, sent.loops[i]) }
+}
+
+spec fn is_reply_for(
+  network: Network,
+  id: Name,
+  request: Request,
+  answer: Answer,
+  sent: Reply,
+) -> Bool {
+  whole = Reply {
+    reply_to: id,
+    snapshot: network.name,
+    section: request.section,
+    phases: answer.phases,
+    loops: answer.loops,
+    customers: answer.customers,
+  }
+
+  is_sent_as(whole, sent)
+}
