@@ -15,6 +15,9 @@ import ./protocol
 import ./snapshot { Snapshot }
 import ./turns { Turns, in_turn }
 
+// The limits in package.stet rule out any other way to send, so it can't operate equipment.
+claim never uses Udp.reply except [handle_datagram]
+
 // A request that isn't answered by then is told that the server is busy.
 const time_limit = 30s
 
@@ -38,9 +41,28 @@ fn is_on_this_machine(sender: net.Peer) -> Bool {
   sender.endpoint() is some(endpoint) and endpoint.address.unmapped().scope() == :loopback
 }
 
+// Whether `bytes` were written while handling this datagram, and not kept from another.
+spec fn is_own_reply(bytes: [u8]) -> Bool {
+  (any protocol.respond(_, _, _) returned text { bytes == text.bytes })
+    or any protocol.busy_reply(_) returned text { bytes == text.bytes }
+}
+
 fn handle_datagram(socket: net.Socket, network: Network, datagram: Datagram) {
   claim before Udp.reply(_, to, bytes) {
     is_on_this_machine(to) or bytes.size <= 3 * datagram.bytes.size
+  }
+
+  // It sends one reply at most, to whoever asked, and works that out from their datagram alone.
+  claim Udp.reply.calls.size <= 1
+  claim before Udp.reply(_, to, _) { to == datagram.sender }
+  claim before protocol.respond(traced, _, asked) {
+    identical(traced, network) and asked == datagram.bytes
+  }
+
+  claim before protocol.limit_growth(reply, _, _) { is_own_reply(reply.bytes) }
+  claim before Udp.reply(_, _, bytes) {
+    is_own_reply(bytes)
+      or any protocol.limit_growth(_, _, _) returned some(text) { bytes == text.bytes }
   }
 
   id = protocol.request_id(datagram.bytes) else return

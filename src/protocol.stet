@@ -119,6 +119,11 @@ data PaddingReply is Json { reply_to: Name, error: Text = "needs_padding", min_s
 pub fn limit_growth(take reply: Text, id: Name, request_size: Size) -> Text? {
   claim if result is some(text) { text.size <= max_growth * request_size }
   claim if reply.size <= max_growth * request_size { result == reply }
+  claim if result is some(text) and text != reply {
+    any note: PaddingReply {
+      json.spells(text, note) and note.reply_to == id and max_growth * note.min_size >= reply.size
+    }
+  }
 
   if reply.size <= max_growth * request_size { return reply }
   note = json.encode(PaddingReply { reply_to: id, min_size: reply.size.ceil_div(max_growth) })
