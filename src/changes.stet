@@ -40,6 +40,8 @@ pub spec fn imagined(positions: [Position], phase: Phase, changes: [Change]) -> 
 
 // Returns one phase's positions as they would be after the changes.
 pub fn imagine(positions: [Position], phase: Phase, changes: [Change]) -> List<Position> {
+  require changes.all(change => change.link < positions.size)
+  claim never panics
   claim result == imagined(positions, phase, changes)
 
   var after = copy positions

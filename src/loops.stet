@@ -50,6 +50,9 @@ pub spec fn is_loop_at_turn(
 }
 
 fn loop_made_by(wiring: Wiring, positions: [Position], link: Link) -> Loop? {
+  require positions.size == wiring.links.size
+  require link.from < wiring.node_count(), link.to < wiring.node_count()
+  claim never panics
   claim is_right_loop(wiring.links, positions, link, result)
 
   tie = trace_from(wiring, positions, link.from)[link.to]
@@ -64,6 +67,8 @@ fn loop_made_by(wiring: Wiring, positions: [Position], link: Link) -> Loop? {
 // changes are made. The switches are closed one at a time, so that a loop through two of them is
 // only found once.
 pub fn loops_made(wiring: Wiring, after: [Position], closings: [Size]) -> List<Loop?> {
+  require after.size == wiring.links.size, closings.all(link => link < after.size)
+  claim never panics
   claim result.size == closings.size
   claim every turn, found in result { is_loop_at_turn(wiring.links, after, closings, turn, found) }
 

@@ -75,7 +75,9 @@ fn exposed_ends(
   supply_after: [Supply],
 ) -> List<Size> {
   require before.size == wiring.links.size, after.size == wiring.links.size
-  require supply_after.size == wiring.node_count()
+  require supply_after.size == wiring.node_count(), origin < wiring.node_count()
+  claim never panics
+  claim every end in result { end < wiring.node_count() }
   claim every i in 0..wiring.links.size {
     has_exposed_ends(wiring.links, before, after, origin, supply_after, i, result)
   }
@@ -107,7 +109,8 @@ fn exposed_nodes(
   supply_after: [Supply],
 ) -> List<Bool> {
   require before.size == wiring.links.size, after.size == wiring.links.size
-  require supply_after.size == wiring.node_count()
+  require supply_after.size == wiring.node_count(), origin < wiring.node_count()
+  claim never panics
   claim is_exposure(wiring.links, before, after, origin, supply_after, result)
 
   ends = exposed_ends(wiring, before, after, origin, supply_after)
@@ -140,6 +143,9 @@ pub fn outlooks(
   after: [Position],
   origin: Size,
 ) -> List<Outlook> {
+  require before.size == wiring.links.size, after.size == wiring.links.size
+  require origin < wiring.node_count()
+  claim never panics
   claim result.size == wiring.node_count()
   claim every node, outlook in result {
     is_outlook(wiring.links, before, after, origin, node, outlook)

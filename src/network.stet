@@ -41,6 +41,9 @@ pub type Network {
   claim every id, switch in @switches {
     switch.link < @devices.size and @devices[switch.link] is :switch(name) and name == id
   }
+  claim every service in @customers.services {
+    service.customer < @customers.count and service.node < @wiring.node_count()
+  }
 
 pub type Device = source(Name) | switch(Name) | joint
 pub data Section { node: Size, phases: Phases } where node != grid

@@ -75,6 +75,9 @@ fn error_reply(id: Name, error: Reason, detail: Str) -> Text {
 pub fn busy_reply(id: Name) -> Text { error_reply(id, :busy, "ask again later") }
 
 pub fn respond(network: Network, id: Name, datagram: [u8]) -> Text uses nothing {
+  // That the shortest form of a reply fits in a datagram is only tested.
+  claim never panics except [Reply.encoded_to_fit]
+
   // A request that can be looked up is sent its answer, and any other is refused as a whole.
   claim if json.decode_strict<Request>(datagram) returns request
       and Question.new(network, request) returns question {

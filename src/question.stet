@@ -67,6 +67,7 @@ spec fn is_question_for(network: Network, request: Request, question: Question) 
 
 // One bad change refuses the whole request, since the rest would be a different plan.
 pub fn Question.new(network: Network, request: Request) -> Question {
+  claim never panics
   claim succeeds == can_answer(network, request)
   claim if succeeds { is_question_for(network, request, result) }
 

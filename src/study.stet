@@ -31,6 +31,8 @@ pub data NewLoop {
 pub data Counts { affected: Size, will_lose: Size, may_lose: Size }
 
 fn feed_of(network: Network, positions: [Position], node: Size, supply: Supply) -> Feed {
+  require positions.size == network.devices.size, node < network.wiring.node_count()
+  claim never panics
   claim result.supply == supply
   claim are_sources(network, positions, node, :live, result.sources)
   claim are_sources(network, positions, node, :uncertain, result.possible_sources)
@@ -75,6 +77,8 @@ fn feed_of(network: Network, positions: [Position], node: Size, supply: Supply) 
 }
 
 fn named_loop(network: Network, closing: Size, found: Loop) -> NewLoop {
+  proved require can_name(network, closing, found)
+  claim never panics
   claim names_loop(network, closing, found, result)
 
   :switch(closed_by) = network.devices[closing] else panic("only switches are changed")
@@ -99,7 +103,9 @@ type LoopPhases = Map<(Size, Loop), Phases>
 
 // Adds `phase` to the entry of each loop that the changes make on it.
 fn add_loops_on(network: Network, changes: [Change], phase: Phase, edit phases_of: LoopPhases) {
+  proved require are_switches(network, changes)
   proved require every _, phases in phases_of { not phases.has(phase) and phases != Phases {} }
+  claim never panics
   claim has_loops(network, changes, phase, closings_on(network, changes, phase).size, phases_of)
   claim adds_only(phase, old phases_of, phases_of)
 
@@ -116,6 +122,8 @@ fn add_loops_on(network: Network, changes: [Change], phase: Phase, edit phases_o
 
 // Lists a loop once if it's the same on several phases.
 fn new_loops(network: Network, changes: [Change]) -> List<NewLoop> {
+  proved require are_switches(network, changes)
+  claim never panics
   claim are_loops(network, changes, result)
 
   var phases_of = LoopPhases()
@@ -127,6 +135,7 @@ fn new_loops(network: Network, changes: [Change]) -> List<NewLoop> {
     proof earlier_loops_stay(network, changes, phase, earlier, phases_of)
   }
 
+  prove every key, _ in phases_of { can_name(network, key.0, key.1) }
   loops = phases_of.map(((closing, found), phases) => NewLoop {
     ..named_loop(network, closing, found),
     phases,
@@ -170,6 +179,7 @@ fn Outlooks.phases_at(self, risks: [Risk]) -> List<Phases> {
 
 fn count_customers(network: Network, changes: ProofOnly<[Change]>, outlooks: Outlooks) -> Counts {
   proved require every phase: Phase { are_outlooks(network, changes, phase, outlooks.on(phase)) }
+  claim never panics
   claim are_counts(network, changes, result)
 
   at_risk = outlooks.phases_at([:will_lose, :may_lose])
@@ -207,10 +217,15 @@ fn count_customers(network: Network, changes: ProofOnly<[Change]>, outlooks: Out
     )
   }
 
+  prove will_lose <= affected by { fewer_flags_count_no_more(network, lost, at_risk) }
+
   Counts { affected, will_lose, may_lose: affected - will_lose }
 }
 
 pub fn answer(network: Network, question: Question) -> Answer uses nothing {
+  proved require question.section.node < network.wiring.node_count()
+  proved require are_switches(network, question.changes)
+  claim never panics
   claim are_counts(network, question.changes, result.customers)
   claim are_loops(network, question.changes, result.loops)
   claim every change in question.changes {

@@ -240,3 +240,7 @@ spec fn warns_of(
     }
   }
 }
+
+spec fn are_switches(network: Network, changes: [Change]) -> Bool {
+  every change in changes { network.devices.get(change.link) is some(:switch(_)) }
+}

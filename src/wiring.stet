@@ -110,6 +110,10 @@ pub fn Wiring.reached(self, conducts: [Bool], starts: [Size]) -> List<Bool> {
 
 // Where `route` leads from `from`. It's none unless each link conducts and meets the one before.
 pub spec fn end_of(links: [Link], conducts: [Bool], from: Size, route: [Size]) -> Size? {
+  claim if result is not none {
+    every link in route { link < links.size }
+  }
+
   last = route.last() else return from
   node = try end_of(links, conducts, from, route[..route.size - 1])
   link = try links.get(last)
@@ -119,17 +123,47 @@ pub spec fn end_of(links: [Link], conducts: [Bool], from: Size, route: [Size]) -
 
 // Returns the links of a shortest way from `from` to `to`, in order, using only links that conduct.
 pub fn Wiring.route(self, conducts: [Bool], from: Size, to: Size) -> List<Size>? {
-  require conducts.size == @links.size
-  claim if result is some(route) { end_of(@links, conducts, from, route) == to }
+  require conducts.size == @links.size, from < @node_count(), to < @node_count()
+  claim never panics
+  claim if result is some(route) {
+    end_of(@links, conducts, from, route) == to
+  } else {
+    not is_joined(@links, conducts, [from], to)
+  }
 
   // The search starts at `to`, so each node learns which link leads on toward there.
   var onward = List<Size?>.filled(@node_count(), none), queue: List<Size> = [to], done: Size = 0
   while from != to and onward[from] is none {
     invariant leads_to(@links, conducts, to, onward, queue)
+    invariant is_queued(on_the_way(to, onward), queue) and done <= queue.size
+    invariant every k in 0..done {
+      has_spread(@links, conducts, on_the_way(to, onward), queue[k])
+    }
 
-    node = try queue.get(done)
-    for i in @links_at[node] {
-      invariant leads_to(@links, conducts, to, onward, queue) and queue.has(node)
+    node = queue.get(done) else {
+      // What the search never came to is cut off from `to`.
+      proof settled_has_all_joined(
+        @links,
+        conducts,
+        [from],
+        on_the_way(to, onward).map(is_on => not is_on),
+      )
+      return none
+    }
+
+    for at, i in @links_at[node] {
+      invariant leads_to(@links, conducts, to, onward, queue) and queue.get(done) == node
+      invariant is_queued(on_the_way(to, onward), queue)
+      invariant every k in 0..done {
+        has_spread(@links, conducts, on_the_way(to, onward), queue[k])
+      }
+
+      invariant every k in 0..at {
+        j = @links_at[node][k]
+        if conducts[j] {
+          is_on_the_way(to, onward, @links[j].from) and is_on_the_way(to, onward, @links[j].to)
+        }
+      }
 
       next = @links[i].other_end(node)
       if conducts[i] and next != to and onward[next] is none {

@@ -141,3 +141,8 @@ proof fn unmoved_links_join(
     }
   }
 }
+
+spec fn can_name(network: Network, closing: Size, found: Loop) -> Bool {
+  network.devices.get(closing) is some(:switch(_))
+    and every link in found.route { link < network.devices.size }
+}

@@ -49,3 +49,14 @@ spec fn are_sources_among(
       }
     }
 }
+
+proof fn fewer_flags_count_no_more(network: Network, fewer: [Phases], more: [Phases]) {
+  require fewer.size == more.size
+  require every node in 0..fewer.size {
+    every phase: Phase {
+      if fewer[node].has(phase) { more[node].has(phase) }
+    }
+  }
+
+  claim flagged(network, fewer) <= flagged(network, more)
+}

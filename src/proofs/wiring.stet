@@ -114,6 +114,10 @@ spec fn is_on_the_way(to: Size, onward: [Size?], node: Size) -> Bool {
   node == to or node < onward.size and onward[node] is not none
 }
 
+spec fn on_the_way(to: Size, onward: [Size?]) -> [Bool] {
+  range_list(0, onward.size).map(node => node == to or onward[node] is not none)
+}
+
 // Each node that a route's search has come to has a link that conducts, to another such node.
 spec fn leads_to(
   links: [Link],
