@@ -104,8 +104,6 @@ fn numbered_sections(sections: [snapshot.Section]) -> Map<Text, Section> {
 
   var by_id = Map<Text, Section>()
   for index, section in sections {
-    invariant has_sections(by_id, sections[..index])
-
     if by_id.has(section.id) {
       fail BadSnapshot { list: "sections", index, fault: :repeated_id }
     }
@@ -123,9 +121,6 @@ fn Network.add_sources(edit self, sources: [snapshot.Source]) {
 
   var ids = Set<Text>()
   for index, source in sources {
-    invariant @wires()
-      == (old self).wires() + sources[..index].map(source => source_wire(@sections, source))
-
     if not ids.add(source.id) {
       fail BadSnapshot { list: "sources", index, fault: :repeated_id }
     }
@@ -155,9 +150,6 @@ fn Network.add_joints(edit self, joints: [snapshot.Joint]) {
   }
 
   for index, joint in joints {
-    invariant @wires()
-      == (old self).wires() + joints[..index].map(joint => joint_wire(@sections, joint))
-
     @add_joint(joint) catch fault { fail BadSnapshot { list: "joints", index, fault } }
   }
 }

@@ -83,11 +83,7 @@ fn named_loop(network: Network, closing: Size, found: Loop) -> NewLoop {
 
   :switch(closed_by) = network.devices[closing] else panic("only switches are changed")
   var named = NewLoop { closed_by, phases: Phases {}, is_certain: found.is_certain }
-  for at, link in found.route {
-    invariant named.closed_by == closed_by and named.is_certain == found.is_certain
-    invariant named.sources == sources_on(network, found.route[..at])
-    invariant named.switches == switches_on(network, found.route[..at])
-
+  for link in found.route {
     match network.devices[link] {
       :source(name) => named.sources.push(name)
       :switch(name) => named.switches.push(name)

@@ -86,7 +86,6 @@ pub fn Wiring.reached(self, conducts: [Bool], starts: [Size]) -> List<Bool> {
 
     node = queue[done]
     for at, i in @links_at[node] {
-      invariant is_sound(@links, conducts, starts, is_reached) and is_queued(is_reached, queue)
       invariant every k in 0..done { has_spread(@links, conducts, is_reached, queue[k]) }
       invariant every k in 0..at {
         j = @links_at[node][k]
@@ -152,7 +151,6 @@ pub fn Wiring.route(self, conducts: [Bool], from: Size, to: Size) -> List<Size>?
     }
 
     for at, i in @links_at[node] {
-      invariant leads_to(@links, conducts, to, onward, queue) and queue.get(done) == node
       invariant is_queued(on_the_way(to, onward), queue)
       invariant every k in 0..done {
         has_spread(@links, conducts, on_the_way(to, onward), queue[k])

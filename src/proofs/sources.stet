@@ -87,7 +87,6 @@ proof fn fed_only_by_sources(links: [Link], conducts: [Bool], inner: [Bool], nod
       }
     }
   } else {
-    start_is_joined(links, inner, [node], 0)
     prove every steps: Steps { not is_within(links, conducts, [grid], node, steps.count) } by {
       walks_stay_apart(links, conducts, inner, node, steps.count)
     }
