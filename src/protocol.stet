@@ -52,7 +52,7 @@ fn Reply.cut_lists(edit self, size: Size) {
 // each loop and the counts.
 fn Reply.encoded_to_fit(take self) -> Text {
   proved require @lists_cut_to is none
-  claim any sent: Reply { json.spells(result, sent) and is_sent_as(self, sent) }
+  claim any sent: Reply { result == json.encode(sent) and is_sent_as(self, sent) }
 
   spec whole = self
   var reply = self, text = json.encode(reply)
@@ -83,7 +83,7 @@ pub fn respond(network: Network, id: Name, datagram: [u8]) -> Text uses nothing 
       and Question.new(network, request) returns question {
     answer = study.answer(network, question)
     any sent: Reply {
-      json.spells(result, sent) and is_reply_for(network, id, request, answer, sent)
+      result == json.encode(sent) and is_reply_for(network, id, request, answer, sent)
     }
   } else {
     any sent: ErrorReply { json.spells(result, sent) and sent.reply_to == id }
