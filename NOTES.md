@@ -24,6 +24,7 @@
   the request. Its route is a shortest one, and uses only closed switches if the loop is certain.
 - Closing an unknown switch can make a loop. Closing one that's already closed makes none.
 - A loop is listed even if it has no supply. One that's the same on several phases is listed once.
+  If its phases run through different joints, it's listed for each route, even with the same names.
 - One bad change, or a field that isn't known, refuses the whole request. A request may move each
   pole only once.
 - The server doesn't start if the snapshot has an unknown field, repeats the id of a section, a

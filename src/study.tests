@@ -133,3 +133,15 @@ test "a loop within one feeder has no sources, and is listed even if it has no s
     close("TIE"),
   ]) == ["TIE ABC: "]
 }
+
+test "a loop whose phases run through different joints is listed for each route" {
+  network = town([
+    (
+      `"to": "pier"}`,
+      `"to": "pier", "phases": "A"}, {"from": "harbour", "to": "pier", "phases": "BC"}`,
+    ),
+    (`"market", "to": "harbour"`, `"market", "to": "pier"`),
+  ])
+  expect loops_of(network, [close("TIE")])
+    == ["TIE A: N2 N1 S1 north south", "TIE BC: N2 N1 S1 north south"]
+}
