@@ -53,7 +53,8 @@ request that's too short gets `{"reply_to":"7","error":"needs_padding","min_size
 
 ## The snapshot
 [demo/town.json](demo/town.json) is a sample. A name or id is 1 to 64 bytes of text with no control
-characters, and `phases` is some of the letters `ABC`. Fields in brackets are optional.
+characters (U+0000 to U+001F, and U+007F to U+009F), and `phases` is some of the letters `ABC`.
+Fields in brackets are optional.
 
 | Field | What it holds |
 |-|-|
@@ -68,27 +69,64 @@ With 200,000 sections and a million customers, it starts in under a second and u
 peak. A usual request then takes about 80 ms, and one that makes 64 loops takes 2 to 3 seconds.
 
 ## What's proved, and what's tested
-These are proved for any loaded network and any accepted changes:
+The proofs run from the snapshot and the request, once they've been read as JSON, to the reply
+that's handed to the JSON writer. The numbers in brackets are those of the rules in NOTES.md.
+
+**Loading,** for any snapshot that's accepted:
+- The network has just the snapshot's sections, sources, switches and joints, with the same ends.
+  Each pole has the position that it was given, and one that isn't there conducts nothing. (1, 2)
+- Every customer's row is kept, and two rows are one customer exactly when they have the same id.
+  (4)
+
+**Looking up a request:**
+- It's accepted exactly when its section, switches and poles are there, it moves no pole twice, and
+  it has at most 64 changes. Each change then opens or closes just the poles that it names.
+
+**The answer,** for any accepted request:
 - A phase is called live exactly when closed switches join it to a source, and disconnected exactly
-  when no source would reach it even if every unknown switch were closed.
+  when no source would reach it even if every unknown switch were closed. (1, 2)
+- `sources` names just those that closed switches join to the section, and `possible_sources` just
+  those that need an unknown switch. So a live phase has a source, an uncertain one has only
+  possible ones, and a disconnected one has neither.
 - However the unknown switches really stand, `affected` is at least the number of customers who
   would lose supply. It's at most the number with a phase that may be fed now and wouldn't be live.
+  (3)
 - `will_lose` is exact. Both counts are of customers, so nobody is counted twice for their phases.
-- Given the switches being closed on a phase, a loop is found for just those whose ends are already
-  joined, and is called certain exactly when closed switches join them.
-- No reply to another machine is more than three times the size of its request.
+  (4)
+- Closing an open or unknown switch whose ends are joined, by a route that the request leaves as it
+  is, is reported as a loop on that phase. It's called certain if that route is closed all the way.
+  (5)
+- More exactly, make the openings first and then the closings in order. `loops` has just the
+  closings whose ends may be joined by then, and each is certain exactly when closed switches join
+  them. Its `switches` and `sources` are those on such a route, in order. (5)
 
-The compiler checks that working out an answer only reads the network, and can't reach anything
-outside, so one request can't alter another's answer. A test also has displays ask at once.
+**The reply:**
+- It has that answer, less only the names beyond `lists_cut_to`. Any other request gets a refusal.
+- Working it out can't panic while memory lasts, except in the step that makes it fit in a datagram.
+  That it fits is checked on every call, and tested on the largest reply that there can be.
+- A datagram gets at most one reply, which goes to its sender. That's worked out from that datagram
+  and the loaded network, or else is `busy` or `needs_padding`. (6)
+- No reply to another machine is more than three times the size of its request. Telling another
+  machine from this one is only tested.
 
-The rest is only tested: reading the snapshot (including merging a customer's rows), reading requests
-and writing replies, naming the sources, picking out the switches being closed, listing their loops
-and routes, keeping `may_lose` from being needlessly high, and taking turns under load. Answers on
-3,000 small random networks are compared with a model that tries every state of the unknown switches.
-It isn't proved that every request gets an answer. One that meets a bug gets none, and the server
-carries on.
+The compiler checks that working out an answer only reads the network and can't reach anything
+outside, and that the server sends nothing but replies. (6) A test also has displays ask at once.
+
+**The rest is only tested:**
+- Reading and writing JSON, including the fields' names, the phases' letters and what a name may be.
+- That a good snapshot is accepted and a bad one is refused, and which error a refusal gives.
+- That no source or loop is listed twice, that a loop's route is a shortest one, that `may_lose`
+  isn't needlessly high, and that lists are only cut when they have to be.
+- That main serves the snapshot that it read, that the work ends in time and a reply is sent, and
+  taking turns under load.
+
+On 3,000 small random networks, the reply's JSON is compared with a model that tries every state of
+the unknown switches. Their sections may lack phases, any pole may differ from its switch, and a
+request may move one switch's poles in separate changes.
 
 ## The code
 In src/, wiring.stet has the search, and supply.stet, loss.stet and loops.stet use it on one phase.
 study.stet puts the three phases together. network.stet loads a snapshot, question.stet and
-protocol.stet read requests and write replies, and main.stet and turns.stet serve them.
+protocol.stet read requests and write replies, and main.stet and turns.stet serve them. The `_terms`
+files define the words that the claims use, and src/proofs has the lemmas. `stet prove` keeps the
+proofs that were slow to find in proofs/found.
