@@ -101,7 +101,8 @@ that's handed to the JSON writer. The numbers in brackets are those of the rules
   them. Its `switches` and `sources` are those on such a route, in order. (5)
 
 **The reply:**
-- It has that answer, less only the names beyond `lists_cut_to`. Any other request gets a refusal.
+- An accepted request's reply has that answer, less only the names beyond `lists_cut_to`. Any other
+  request's is a refusal.
 - Working it out can't panic while memory lasts, except in the step that makes it fit in a datagram.
   That it fits is checked on every call, and tested on the largest reply that there can be.
 - A datagram gets at most one reply, which goes to its sender. That's worked out from that datagram
