@@ -92,6 +92,16 @@ test "nobody is affected by no change, by a transfer, or if they had no supply" 
   expect losses(town([(`"unknown"`, `"open"`)]), [open("N2", "B")]) == (0, 0)
 }
 
+test "customers whose only route is left alone aren't counted, though it has an unknown switch" {
+  // A second switch leads to the farm. Only the farm is beyond F1, however F2 stands.
+  second = `{"id": "F2", "from": "high-st", "to": "farm-spur", "position": "unknown"}, `
+  network = town([
+    (`"to": "high-st", "position": "closed"`, `"to": "high-st", "position": "unknown"`),
+    (`{"id": "Q1"`, second + `{"id": "Q1"`),
+  ])
+  expect losses(network, [open("F1")]) == (0, 1)
+}
+
 // Describes each loop that the changes make.
 fn loops_of(network: Network, changes: [ChangeRequest]) -> List<Text> {
   ask(network, "farm-spur", changes).loops.map(made => {
