@@ -186,6 +186,26 @@ fn is_joined(wires: [Wire], from: Str, to: Str) -> Bool {
   seen.has(to)
 }
 
+// Returns each route from `from` to `to` that passes no point twice, and none of `passed`.
+fn routes(wires: [Wire], from: Str, to: Str, passed: [Text] = []) -> List<List<Wire>> {
+  if from == to { return [[]] }
+  var found = List<List<Wire>>()
+  for wire in wires.filter(wire => wire.from == from or wire.to == from) {
+    next = if wire.from == from { wire.to } else { wire.from }
+    if passed.has(next) { continue }
+    for rest in routes(wires, next, to, passed + [copy from]) { found.push([wire] + rest) }
+  }
+
+  found
+}
+
+// Whether the changes cut a route that could be feeding the section, and leave it no sure one.
+fn is_route_cut(wires: [Wire], section: Str) -> Bool {
+  not is_joined(wires.filter(wire => wire.after == :closed), "grid", section)
+    and routes(wires.filter(wire => wire.before != :open), "grid", section)
+      .any(route => route.any(wire => wire.after == :open))
+}
+
 fn expected_feed(plan: Snapshot, states: [List<Wire>], section: Str) -> Feed {
   fed = states.count(wires => is_joined(wires, "grid", section))
   var feed = Feed {
@@ -302,7 +322,7 @@ fn check(plan: Snapshot, request: Request) {
   expect reply.snapshot == plan.name
   check_listed_once(plan, reply.loops)
 
-  var will_lose = Set<Text>(), could_lose = Set<Text>(), is_radial = true
+  var will_lose = Set<Text>(), could_lose = Set<Text>(), has_route_cut = Set<Text>()
   expect reply.phases.map(given => given.phase)
     == Phase.all.filter(phase => is_carried(plan, request.section, phase)).map(letter)
   for phase in Phase.all {
@@ -316,10 +336,6 @@ fn check(plan: Snapshot, request: Request) {
     }
 
     check_loops(reply, request.changes, wires, phase)
-    if loop_count(wires.filter(wire => wire.before != :open or wire.after != :open)) > 0 {
-      is_radial = false
-    }
-
     for customer in plan.customers.filter(customer => customer.phases.has(phase)) {
       losses = worlds.count(world => {
         is_joined(world.before, "grid", customer.section)
@@ -328,15 +344,15 @@ fn check(plan: Snapshot, request: Request) {
 
       if losses == worlds.size { will_lose.add(customer.id) }
       if losses > 0 { could_lose.add(customer.id) }
+      if is_route_cut(wires, customer.section) { has_route_cut.add(customer.id) }
     }
   }
 
   expect reply.customers.will_lose == will_lose.size
   expect reply.customers.may_lose == reply.customers.affected - will_lose.size
-  expect reply.customers.affected >= could_lose.size
-  if is_radial or request.changes.all(change => change.action == :close) {
-    expect reply.customers.affected == could_lose.size
-  }
+
+  // Those two only differ by customers who have a second route, besides the one that's cut.
+  expect could_lose.size <= reply.customers.affected <= has_route_cut.size
 }
 
 const section_count = 6
