@@ -39,7 +39,7 @@ A request may have up to 64 `changes`, or none. Each `action` is `open` or `clos
 | `possible_sources` | The sources that feed it only if some unknown switch is closed |
 | `loops` | The loops that the changes make, anywhere in the network, with each one's other `switches`, and its `sources` if it joins two. One that needs an unknown switch has `"is_certain":false` |
 | `will_lose` | Customers, anywhere in the network, with a phase that's live and would be disconnected |
-| `may_lose` | Other customers who could lose a phase, depending on unknown switches. It can be too high where they have a second route, but is never too low |
+| `may_lose` | Other customers who could lose a phase, depending on unknown switches. It's never too low. It can include some who'd be safe, but only if a route to them is cut and their other routes all need an unknown switch |
 | `affected` | Those two added together |
 | `lists_cut_to` | Only there if the reply wouldn't fit in a datagram. Each list of names then has at most this many. The counts are whole, and every loop is still there |
 
@@ -127,7 +127,7 @@ request may move one switch's poles in separate changes.
 
 ## The code
 In src/, wiring.stet has the search, and supply.stet, loss.stet and loops.stet use it on one phase.
-study.stet puts the three phases together. network.stet loads a snapshot, question.stet and
-protocol.stet read requests and write replies, and main.stet and turns.stet serve them. The `_terms`
-files define the words that the claims use, and src/proofs has the lemmas. `stet prove` keeps the
-proofs that were slow to find in proofs/found.
+gates.stet tells loss.stet which way power could flow. study.stet puts the three phases together.
+network.stet loads a snapshot, question.stet and protocol.stet read requests and write replies, and
+main.stet and turns.stet serve them. The `_terms` files define the words that the claims use, and
+src/proofs has the lemmas. `stet prove` keeps the proofs that were slow to find in proofs/found.

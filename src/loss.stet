@@ -1,6 +1,7 @@
 // Works out which nodes would lose one phase's supply if its switches moved.
 part proofs/loss
 
+import ./gates { are_gates, gate_comes_first, gates_of, no_gates }
 import ./supply {
   Position, Supply, closed, closing_keeps_joined, could_be, not_open, supply_at,
   supply_never_misleads, trace_from,
@@ -65,75 +66,57 @@ fn may_break(before: Position, after: Position) -> Bool {
   before != after and before != :open and after != :closed
 }
 
-// Returns the ends of the links that may break, where such a link could have been feeding that end
-// and the end's supply is now uncertain.
-fn exposed_ends(
-  wiring: Wiring,
-  before: [Position],
-  after: [Position],
-  origin: Size,
-  supply_after: [Supply],
-) -> List<Size> {
-  require before.size == wiring.links.size, after.size == wiring.links.size
-  require supply_after.size == wiring.node_count(), origin < wiring.node_count()
-  claim never panics
-  claim every end in result { end < wiring.node_count() }
-  claim every i in 0..wiring.links.size {
-    has_exposed_ends(wiring.links, before, after, origin, supply_after, i, result)
-  }
-
-  var ends = List<Size>()
-  for i, link in wiring.links {
-    if not may_break(before[i], after[i]) { continue }
-    if supply_after[link.from] != :uncertain and supply_after[link.to] != :uncertain { continue }
-
-    // A link can only feed one end if power could reach the other end without it.
-    var others = before.map(position => position != :open)
-    others[i] = false
-    is_reached = wiring.reached(others, [origin])
-    if is_reached[link.from] { ends.push(link.to) }
-    if is_reached[link.to] { ends.push(link.from) }
-  }
-
-  ends
-}
-
 // A node that's uncertain both before and after may still lose supply, if it had two possible feeds
-// and only the one that's cut was real. This flags all such nodes. It can flag more where they
-// have a second route, since an exact answer would mean trying every state of the unknown switches.
+// and only the one that's cut was real. This flags the uncertain nodes that a link which may break
+// could have been feeding. Some may be safe by a second route, but an exact answer would mean
+// trying every state of the unknown switches.
 fn exposed_nodes(
   wiring: Wiring,
   before: [Position],
   after: [Position],
-  origin: Size,
+  gates: [Size],
   supply_after: [Supply],
 ) -> List<Bool> {
   require before.size == wiring.links.size, after.size == wiring.links.size
-  require supply_after.size == wiring.node_count(), origin < wiring.node_count()
+  require gates.size == wiring.node_count(), supply_after.size == wiring.node_count()
   claim never panics
-  claim is_exposure(wiring.links, before, after, origin, supply_after, result)
+  claim is_exposure(wiring.links, before, after, gates, supply_after, result, [])
 
-  ends = exposed_ends(wiring, before, after, origin, supply_after)
-  spreads = List.filled_by(after.size, i => {
-    link = wiring.links[i]
-    before[i] != :open
-      and after[i] != :open
-      and supply_after[link.from] == :uncertain
-      and supply_after[link.to] == :uncertain
-  })
-
-  prove every at in 0..ends.size { is_joined(wiring.links, spreads, ends, ends[at]) }
-
-  prove every i, link in wiring.links {
-    if spreads[i] {
-      is_joined(wiring.links, spreads, ends, link.from)
-        == is_joined(wiring.links, spreads, ends, link.to)
+  var is_exposed = List.filled(wiring.node_count(), false), waiting = List<Size>()
+  for i, link in wiring.links {
+    invariant every node in waiting { node < is_exposed.size }
+    invariant every k in 0..i {
+      is_followed(wiring.links, before, after, gates, supply_after, is_exposed, waiting, k)
     }
-  } by {
-    link_joins(wiring.links, spreads, ends, i)
+
+    if may_break(before[i], after[i]) {
+      if gates[link.from] != link.to { waiting.push(link.to) }
+      if gates[link.to] != link.from { waiting.push(link.from) }
+    }
   }
 
-  wiring.reached(spreads, ends)
+  while waiting.pop() is some(node) {
+    invariant is_exposure(wiring.links, before, after, gates, supply_after, is_exposed, waiting)
+    invariant every next in waiting { next < is_exposed.size }
+
+    if is_exposed[node] or supply_after[node] != :uncertain { continue }
+    is_exposed[node] = true
+    spec earlier = waiting
+    for at, i in wiring.links_at[node] {
+      invariant every next in waiting { next < is_exposed.size }
+      invariant every next in earlier { waiting.has(next) }
+      invariant every k in 0..at {
+        j = wiring.links_at[node][k]
+        far_end = wiring.links[j].other_end(node)
+        if before[j] != :open and gates[node] != far_end { waiting.has(far_end) }
+      }
+
+      next = wiring.links[i].other_end(node)
+      if before[i] != :open and gates[node] != next { waiting.push(next) }
+    }
+  }
+
+  is_exposed
 }
 
 // Returns each node's outlook, if the links move from `before` to `after`.
@@ -153,7 +136,20 @@ pub fn outlooks(
 
   supply_before = trace_from(wiring, before, origin)
   supply_after = trace_from(wiring, after, origin)
-  is_exposed = exposed_nodes(wiring, before, after, origin, supply_after)
+
+  // Gates take a while to find, and only matter if a link may break beside an uncertain node.
+  needs_gates = any i, link in wiring.links {
+    may_break(before[i], after[i])
+      and (supply_after[link.from] == :uncertain or supply_after[link.to] == :uncertain)
+  }
+
+  gates = if needs_gates {
+    gates_of(wiring, before.map(position => position != :open), origin)
+  } else {
+    no_gates(wiring, origin)
+  }
+
+  is_exposed = exposed_nodes(wiring, before, after, gates, supply_after)
   prove every node in 0..wiring.node_count() {
     is_outlook(wiring.links, before, after, origin, node, Outlook {
       before: supply_before[node],
@@ -161,7 +157,7 @@ pub fn outlooks(
       risk: risk_of(supply_before[node], supply_after[node], is_exposed[node]),
     })
   } by {
-    risk_is_right(wiring.links, before, after, origin, supply_after, is_exposed, node)
+    risk_is_right(wiring.links, before, after, origin, gates, supply_after, is_exposed, node)
   }
 
   List.filled_by(wiring.node_count(), node => {

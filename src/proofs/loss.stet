@@ -1,116 +1,64 @@
 part of loss
 
-// Whether link `i` may break, and could have been feeding `end` from its `other` end.
-spec fn is_exposed_end(
-  links: [Link],
+// Whether link `i` could have been feeding `end` from its `other` end, and may stop doing so.
+spec fn exposes(
   before: [Position],
   after: [Position],
-  origin: Size,
-  supply_after: [Supply],
+  gates: [Size],
+  is_exposed: [Bool],
   i: Int,
-  end: Int,
-  other: Int,
+  end: Size,
+  other: Size,
 ) -> Bool {
   0 <= i < before.size
     and i < after.size
-    and may_break(before[i], after[i])
-    and supply_after.get(end) == :uncertain
-    and is_joined(links, not_open(before).with_item_at(i, false), [origin], other)
+    and before[i] != :open
+    and gates.get(other) != end
+    and (may_break(before[i], after[i]) or is_exposed.get(other) == true)
 }
 
-spec fn has_exposed_ends(
+// Each uncertain end that link `i` exposes is flagged, or is `waiting` to be.
+spec fn is_followed(
   links: [Link],
   before: [Position],
   after: [Position],
-  origin: Size,
+  gates: [Size],
   supply_after: [Supply],
+  is_exposed: [Bool],
+  waiting: [Size],
   i: Int,
-  ends: [Size],
 ) -> Bool {
   link = links.get(i) else return true
-  (if is_exposed_end(links, before, after, origin, supply_after, i, link.to, link.from) {
-    ends.has(link.to)
-  })
-    and (if is_exposed_end(links, before, after, origin, supply_after, i, link.from, link.to) {
-      ends.has(link.from)
+  link.from < is_exposed.size
+    and link.to < is_exposed.size
+    and is_exposed.size == supply_after.size
+    and (if exposes(before, after, gates, is_exposed, i, link.to, link.from) {
+      is_exposed[link.to] or supply_after[link.to] != :uncertain or waiting.has(link.to)
+    })
+    and (if exposes(before, after, gates, is_exposed, i, link.from, link.to) {
+      is_exposed[link.from] or supply_after[link.from] != :uncertain or waiting.has(link.from)
     })
 }
 
-// The flags cover each exposed end, and spread from there among the uncertain nodes.
 spec fn is_exposure(
   links: [Link],
   before: [Position],
   after: [Position],
-  origin: Size,
+  gates: [Size],
   supply_after: [Supply],
   is_exposed: [Bool],
+  waiting: [Size],
 ) -> Bool {
   before.size == links.size
     and after.size == links.size
     and is_exposed.size == supply_after.size
-    and every i, link in links {
-      link.from < is_exposed.size
-        and link.to < is_exposed.size
-        and (if is_exposed_end(links, before, after, origin, supply_after, i, link.to, link.from) {
-          is_exposed[link.to]
-        })
-        and (if is_exposed_end(links, before, after, origin, supply_after, i, link.from, link.to) {
-          is_exposed[link.from]
-        })
-        and (if before[i] != :open
-            and after[i] != :open
-            and supply_after[link.from] == :uncertain
-            and supply_after[link.to] == :uncertain {
-              is_exposed[link.from] == is_exposed[link.to]
-            })
+    and every i in 0..links.size {
+      is_followed(links, before, after, gates, supply_after, is_exposed, waiting, i)
     }
 }
 
 spec fn is_trace(links: [Link], positions: [Position], origin: Size, supplies: [Supply]) -> Bool {
   every node in 0..supplies.size { supplies[node] == supply_at(links, positions, origin, node) }
-}
-
-// A walk that hasn't yet reached both ends of link `i` hasn't used that link.
-proof fn short_walks_avoid(links: [Link], conducts: [Bool], starts: [Size], i: Int, steps: Int) {
-  require 0 <= i < links.size, conducts.size == links.size
-  require not is_within(links, conducts, starts, links[i].from, steps)
-    or not is_within(links, conducts, starts, links[i].to, steps)
-  claim every node: Size {
-    if is_within(links, conducts, starts, node, steps) {
-      is_within(links, conducts.with_item_at(i, false), starts, node, steps)
-    }
-  }
-
-  decreases steps
-
-  if steps > 0 { short_walks_avoid(links, conducts, starts, i, steps - 1) }
-}
-
-// The link by which a shortest walk arrives at `end` is one that could have been feeding it.
-proof fn last_link_could_feed(
-  links: [Link],
-  before: [Position],
-  conducts: [Bool],
-  origin: Size,
-  i: Int,
-  end: Size,
-  other: Size,
-  steps: Int,
-) {
-  require 0 <= i < links.size, before.size == links.size, could_be(before, conducts)
-  require links[i].from == end or links[i].to == end
-  require is_within(links, conducts, [origin], other, steps),
-    not is_within(links, conducts, [origin], end, steps)
-  claim is_joined(links, not_open(before).with_item_at(i, false), [origin], other)
-
-  short_walks_avoid(links, conducts, [origin], i, steps)
-  closing_keeps_joined(
-    links,
-    conducts.with_item_at(i, false),
-    not_open(before).with_item_at(i, false),
-    [origin],
-    other,
-  )
 }
 
 // A node that had supply still has it, or else is plainly cut off or is flagged.
@@ -119,6 +67,7 @@ proof fn losses_are_flagged(
   before: [Position],
   after: [Position],
   origin: Size,
+  gates: [Size],
   supply_after: [Supply],
   is_exposed: [Bool],
   real: Reality,
@@ -126,8 +75,9 @@ proof fn losses_are_flagged(
   steps: Int,
 ) {
   require is_possible(real, before, after), is_trace(links, after, origin, supply_after)
-  require is_exposure(links, before, after, origin, supply_after, is_exposed),
+  require is_exposure(links, before, after, gates, supply_after, is_exposed, []),
     node < is_exposed.size
+  require are_gates(links, real.before, origin, gates)
   require is_within(links, real.before, [origin], node, steps)
   claim is_joined(links, real.after, [origin], node)
     or supply_after[node] == :disconnected
@@ -143,6 +93,7 @@ proof fn losses_are_flagged(
       before,
       after,
       origin,
+      gates,
       supply_after,
       is_exposed,
       real,
@@ -160,14 +111,16 @@ proof fn losses_are_flagged(
       }
     } by {
       other = link.other_end(node)
-      if may_break(before[i], after[i]) {
-        last_link_could_feed(links, before, real.before, origin, i, node, other, steps - 1)
-      } else {
+
+      // The walk came to `other` first, so this node isn't its gate.
+      gate_comes_first(links, real.before, origin, gates, steps - 1)
+      if not may_break(before[i], after[i]) {
         losses_are_flagged(
           links,
           before,
           after,
           origin,
+          gates,
           supply_after,
           is_exposed,
           real,
@@ -189,12 +142,14 @@ proof fn risk_is_right(
   before: [Position],
   after: [Position],
   origin: Size,
+  gates: [Size],
   supply_after: [Supply],
   is_exposed: [Bool],
   node: Size,
 ) {
-  require is_trace(links, after, origin, supply_after)
-  require is_exposure(links, before, after, origin, supply_after, is_exposed),
+  require is_trace(links, after, origin, supply_after),
+    are_gates(links, not_open(before), origin, gates)
+  require is_exposure(links, before, after, gates, supply_after, is_exposed, []),
     node < is_exposed.size
   claim {
     supply = supply_at(links, before, origin, node)
@@ -219,7 +174,7 @@ proof fn risk_is_right(
       }
     } by {
       losses_are_flagged(
-        links, before, after, origin, supply_after, is_exposed, real, node, steps.count,
+        links, before, after, origin, gates, supply_after, is_exposed, real, node, steps.count,
       )
     }
   }
