@@ -37,6 +37,13 @@ test "the largest reply fits in a datagram, with every loop and count" {
   expect cut.loops.size == whole.loops.size and cut.customers == whole.customers
 }
 
+test "a section's source is still named when the loops' names fill the datagram" {
+  var reply = large_reply(4)
+  feed = Feed { supply: :live, sources: ["north"], possible_sources: ["south"] }
+  reply.phases = [PhaseAnswer { phase: :a, before: feed, after: feed }]
+  expect json.decode<Reply>(reply.encoded_to_fit()).phases == reply.phases
+}
+
 test "lists are only cut if they have to be, and the reply says so" {
   var reply = large_reply(20)
   reply.loops.truncate(1)
