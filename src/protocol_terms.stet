@@ -6,8 +6,15 @@ spec fn are_names_within(limit: Size?, names: [Name], sent: [Name]) -> Bool {
   sent == names[..min(names.size, limit else names.size)]
 }
 
+// However much is cut, a phase that has sources never seems to have none.
+spec fn names_a_source(feed: Feed, sent: Feed) -> Bool {
+  (sent.sources.size == 0) == (feed.sources.size == 0)
+    and (sent.possible_sources.size == 0) == (feed.possible_sources.size == 0)
+}
+
 spec fn is_feed_within(limit: Size?, feed: Feed, sent: Feed) -> Bool {
   sent.supply == feed.supply
+    and names_a_source(feed, sent)
     and are_names_within(limit, feed.sources, sent.sources)
     and are_names_within(limit, feed.possible_sources, sent.possible_sources)
 }
