@@ -41,7 +41,7 @@ A request may have up to 64 `changes`, or none. Each `action` is `open` or `clos
 | `will_lose` | Customers, anywhere in the network, with a phase that's live and would be disconnected |
 | `may_lose` | Other customers who could lose a phase, depending on unknown switches. It's never too low. It can include some who'd be safe, but only if a route to them is cut and their other routes all need an unknown switch |
 | `affected` | Those two added together |
-| `lists_cut_to` | Only there if the reply wouldn't fit in a datagram. Each list of names then has at most this many. The counts are whole, and every loop is still there |
+| `lists_cut_to` | Only there if the reply wouldn't fit in a datagram. Each list of names then has at most this many, except that those in `phases` always keep their first four. The counts are whole, and every loop is still there |
 
 A refusal looks like `{"reply_to":"7","error":"unknown_switch","detail":"N9"}`. The other errors are
 `bad_request`, `unknown_section`, `unknown_pole`, `repeated_pole`, `too_many_changes` and `busy`. A
@@ -101,8 +101,8 @@ that's handed to the JSON writer. The numbers in brackets are those of the rules
   them. Its `switches` and `sources` are those on such a route, in order. (5)
 
 **The reply:**
-- An accepted request's reply has that answer, less only the names beyond `lists_cut_to`. Any other
-  request's is a refusal.
+- An accepted request's reply has that answer, less only the names that `lists_cut_to` says were
+  cut, and it names a source for each phase that has one. Any other request's is a refusal.
 - Working it out can't panic while memory lasts, except in the step that makes it fit in a datagram.
   That it fits is checked on every call, and tested on the largest reply that there can be.
 - A datagram gets at most one reply, which goes to its sender. That's worked out from that datagram

@@ -28,9 +28,13 @@ data ErrorReply is Json { reply_to: Name, error: Reason, detail: Text }
 // to answer each other forever.
 pub fn request_id(datagram: [u8]) -> Name? { json.try_decode<Envelope>(try datagram.utf8())?.id }
 
+// Even the largest reply has room for this many in each of a phase's lists.
+const min_sources_kept = 4
+
 fn cut_sources(edit feed: Feed, size: Size) {
-  feed.sources.truncate(size)
-  feed.possible_sources.truncate(size)
+  kept = max(size, min_sources_kept)
+  feed.sources.truncate(kept)
+  feed.possible_sources.truncate(kept)
 }
 
 fn Reply.cut_lists(edit self, size: Size) {
@@ -48,8 +52,8 @@ fn Reply.cut_lists(edit self, size: Size) {
   }
 }
 
-// Shortens the lists of names until the reply fits in a datagram. It keeps each phase's supply,
-// each loop and the counts.
+// Shortens the lists of names until the reply fits in a datagram. It keeps each phase's supply and
+// first sources, each loop and the counts.
 fn Reply.encoded_to_fit(take self) -> Text {
   proved require @lists_cut_to is none
   claim any sent: Reply { result == json.encode(sent) and is_sent_as(self, sent) }

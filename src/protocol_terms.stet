@@ -13,10 +13,11 @@ spec fn names_a_source(feed: Feed, sent: Feed) -> Bool {
 }
 
 spec fn is_feed_within(limit: Size?, feed: Feed, sent: Feed) -> Bool {
+  kept = if limit is some(size) { Size(max(size, 4)) } else { none }
   sent.supply == feed.supply
     and names_a_source(feed, sent)
-    and are_names_within(limit, feed.sources, sent.sources)
-    and are_names_within(limit, feed.possible_sources, sent.possible_sources)
+    and are_names_within(kept, feed.sources, sent.sources)
+    and are_names_within(kept, feed.possible_sources, sent.possible_sources)
 }
 
 spec fn is_phase_within(limit: Size?, given: PhaseAnswer, sent: PhaseAnswer) -> Bool {
