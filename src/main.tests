@@ -83,6 +83,12 @@ test "a datagram that isn't a request gets no reply, and nor does a reply" {
   })
 }
 
+test "a request that begins with a byte-order mark is answered like any other" {
+  with_server(() => {
+    expect ask("desk", "\u{feff}{open_fuse}") == ask("desk", open_fuse)
+  })
+}
+
 test "a datagram whose id has a control character gets no reply" {
   with_server(() => {
     for id in [`\u001f`, `\u007f`, `\u0085`, "\u{7f}", "\u{85}"] {
