@@ -26,7 +26,9 @@ data ErrorReply is Json { reply_to: Name, error: Reason, detail: Text }
 
 // Returns none if the datagram isn't a request. No reply has an `id`, so two servers can't be made
 // to answer each other forever.
-pub fn request_id(datagram: [u8]) -> Name? { json.try_decode<Envelope>(try datagram.utf8())?.id }
+pub fn request_id(datagram: [u8]) -> Name? {
+  json.decode<Envelope>(datagram).id catch _ { none }
+}
 
 // Even the largest reply has room for this many in each of a phase's lists.
 const min_sources_kept = 4
