@@ -47,6 +47,10 @@ spec fn is_own_reply(bytes: [u8]) -> Bool {
     or any protocol.busy_reply(_) returned text { bytes == text.bytes }
 }
 
+spec fn is_own_id(id: Str) -> Bool {
+  any protocol.request_id(_) returned some(found) { id == found }
+}
+
 fn handle_datagram(socket: net.Socket, network: Network, datagram: Datagram) {
   claim before Udp.reply(_, to, bytes) {
     is_on_this_machine(to) or bytes.size <= 3 * datagram.bytes.size
@@ -58,6 +62,12 @@ fn handle_datagram(socket: net.Socket, network: Network, datagram: Datagram) {
   claim before protocol.respond(traced, _, asked) {
     identical(traced, network) and asked == datagram.bytes
   }
+
+  // A display matches replies to questions by their id, so each carries this datagram's.
+  claim before protocol.request_id(asked) { asked == datagram.bytes }
+  claim before protocol.respond(_, id, _) { is_own_id(id) }
+  claim before protocol.busy_reply(id) { is_own_id(id) }
+  claim before protocol.limit_growth(_, id, _) { is_own_id(id) }
 
   claim before protocol.limit_growth(reply, _, _) { is_own_reply(reply.bytes) }
   claim before Udp.reply(_, _, bytes) {

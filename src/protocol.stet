@@ -78,7 +78,13 @@ fn error_reply(id: Name, error: Reason, detail: Str) -> Text {
   json.encode(ErrorReply { reply_to: id, error, detail: detail.first_bytes(200) })
 }
 
-pub fn busy_reply(id: Name) -> Text { error_reply(id, :busy, "ask again later") }
+pub fn busy_reply(id: Name) -> Text {
+  claim any sent: ErrorReply {
+    json.spells(result, sent) and sent.reply_to == id and sent.error == :busy
+  }
+
+  error_reply(id, :busy, "ask again later")
+}
 
 pub fn respond(network: Network, id: Name, datagram: [u8]) -> Text uses nothing {
   // That the shortest form of a reply fits in a datagram is only tested.
