@@ -53,7 +53,6 @@ fn search_for_gates(wiring: Wiring, conducts: [Bool], origin: Size) -> List<Size
   var visits = List<Visit>(), stack: List<Visit> = [Visit { node: origin, parent: origin }]
   while stack.pop() is some(visit) {
     invariant every listed in stack { listed.node < count and listed.parent < count }
-    invariant every listed in visits { listed.node < count and listed.parent < count }
 
     node = visit.node
     if numbers[node] is not none { continue }

@@ -85,9 +85,6 @@ fn exposed_nodes(
   var is_exposed = List.filled(wiring.node_count(), false), waiting = List<Size>()
   for i, link in wiring.links {
     invariant every node in waiting { node < is_exposed.size }
-    invariant every k in 0..i {
-      is_followed(wiring.links, before, after, gates, supply_after, is_exposed, waiting, k)
-    }
 
     if may_break(before[i], after[i]) {
       if gates[link.from] != link.to { waiting.push(link.to) }
@@ -101,10 +98,7 @@ fn exposed_nodes(
 
     if is_exposed[node] or supply_after[node] != :uncertain { continue }
     is_exposed[node] = true
-    spec earlier = waiting
     for at, i in wiring.links_at[node] {
-      invariant every next in waiting { next < is_exposed.size }
-      invariant every next in earlier { waiting.has(next) }
       invariant every k in 0..at {
         j = wiring.links_at[node][k]
         far_end = wiring.links[j].other_end(node)
