@@ -6,13 +6,25 @@
 - **Is a customer who gains supply "affected"?** No. The spec asks who would lose it.
 - **Is a customer who loses one phase of three affected?** Yes.
 - **Is joining two sources a loop?** Yes, since the grid behind them closes it.
+- **Is a transfer a loop?** No. Closing a tie and opening the old feed in one request lists none,
+  whichever comes first. If the tie is closed first in the field, the sources are joined meanwhile.
+- **Is a pole whose position is `null` unknown?** No, it has its switch's position, as if it weren't
+  listed. So an export that writes `null` for a lost reading could have a live phase called
+  disconnected. The alternative is to refuse such a snapshot.
+- **Is a customer at risk if they're bypassed first?** Yes, if their supply already depends on an
+  unknown switch. Those beyond the opened switch are then in `may_lose`, even with a closed bypass.
+- **Should an uncertain loop name every source that it might join?** It gives one shortest route. If
+  that stays within a feeder, it names no source, though a longer route might join two.
+- **Is a loop one entry if its phases run through different joints?** No. It's listed for each
+  route, even with the same names, so a display that counts entries could show three loops for one.
 
 ## Rules that must always hold
 1. A section that could be fed through a switch of unknown position is never called disconnected.
 2. A section is called live only if closed switches join it to a source, on that same phase.
 3. Nobody who could lose supply is left out of the count, however the unknown switches really stand.
 4. Each affected customer is counted once, however many phases they use.
-5. Closing a switch between two points that are already joined is always reported as a loop.
+5. Closing a switch between two points that are already joined, by a route that the request doesn't
+   open, is always reported as a loop.
 6. An imagined change never alters another request's answer, and never operates equipment.
 
 ## Other rules
@@ -24,7 +36,6 @@
   the request. Its route is a shortest one, and uses only closed switches if the loop is certain.
 - Closing an unknown switch can make a loop. Closing one that's already closed makes none.
 - A loop is listed even if it has no supply. One that's the same on several phases is listed once.
-  If its phases run through different joints, it's listed for each route, even with the same names.
 - One bad change, or a field that isn't known, refuses the whole request. A request may move each
   pole only once.
 - The server doesn't start if the snapshot has an unknown field, repeats the id of a section, a
@@ -32,5 +43,6 @@
   or a pole that isn't there.
 - Each address has two requests worked on at a time. A request gets `busy` if its address already
   has 100 in progress, if it waits 5 seconds for its turn, if it takes 30 seconds in all, or if the
-  whole server has too much work waiting.
+  whole server has too much work waiting. So one that needs over 30 seconds is always `busy`, and a
+  short one can wait behind other addresses' long ones.
 - A request from another machine that's too short even for `needs_padding` gets no reply.

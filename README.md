@@ -67,6 +67,8 @@ Fields in brackets are optional.
 
 With 200,000 sections and a million customers, it starts in under a second and uses 280 MB at its
 peak. A usual request then takes about 80 ms, and one that makes 64 loops takes 2 to 3 seconds.
+That depends on the machine and on the order of the snapshot's rows, and has been as much as 18
+seconds. At 30, a request gets `busy`.
 
 ## What's proved, and what's tested
 The proofs run from the snapshot and the request, once they've been read as JSON, to the reply
@@ -106,7 +108,7 @@ that's handed to the JSON writer. The numbers in brackets are those of the rules
 - Working it out can't panic while memory lasts, except in the step that makes it fit in a datagram.
   That it fits is checked on every call, and tested on the largest reply that there can be.
 - A datagram gets at most one reply, which goes to its sender. That's worked out from that datagram
-  and the loaded network, or else is `busy` or `needs_padding`. (6)
+  and the loaded network, or else is `busy` or `needs_padding`. Each has that datagram's id. (6)
 - No reply to another machine is more than three times the size of its request. Telling another
   machine from this one is only tested.
 
@@ -114,10 +116,11 @@ The compiler checks that working out an answer only reads the network and can't 
 outside, and that the server sends nothing but replies. (6) A test also has displays ask at once.
 
 **The rest is only tested:**
-- Reading and writing JSON, including the fields' names, the phases' letters and what a name may be.
+- Reading and writing JSON, including the fields' names, the phases' letters, a request's id and
+  what a name may be.
 - That a good snapshot is accepted and a bad one is refused, and which error a refusal gives.
-- That no source or loop is listed twice, that a loop's route is a shortest one, that `may_lose`
-  isn't needlessly high, and that lists are only cut when they have to be.
+- That no source or loop is listed twice, that a loop's route is a shortest one, that nobody is in
+  `may_lose` unless a route to them is cut, and that lists are only cut when they have to be.
 - That main serves the snapshot that it read, that the work ends in time and a reply is sent, and
   taking turns under load.
 
