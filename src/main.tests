@@ -5,11 +5,11 @@ import ./helpers { town_json }
 
 with scenarios
 
-fn with_server(scenario: fn()) {
+fn with_server(snapshot: Str = town_json, scenario: fn()) {
   scenarios.run(
     main,
     settings: ["--listen", "0.0.0.0:8090", "--snapshot", "town.json"],
-    files: [("town.json", town_json)],
+    files: [("town.json", snapshot)],
     scenario,
   )
 }
@@ -113,6 +113,32 @@ test "the server doesn't start without a good snapshot" {
       expect ended.exit_code == 2 and ended.stdout == ""
       expect ended.stderr.contains("can't load the snapshot")
     }
+  })
+}
+
+// The town with its fuse F1 open, apart from these poles.
+fn town_with_poles(poles: Str) -> Text {
+  town_json.replace(
+    `"farm-spur", "position": "closed"`,
+    `"farm-spur", "position": "open", "poles": ` + poles,
+  )
+}
+
+// F1 has only the pole B.
+test "the server doesn't start if a pole is null, and says which" {
+  pole = each("A", "B", "C")
+  text = town_with_poles("\{\"{pole}\": null}")
+  scenarios.run(main, autostart: false, files: [("town.json", text)], () => {
+    ended = run_command("--listen 127.0.0.1:8090 --snapshot town.json")
+    expect ended.exit_code == 2 and ended.stdout == ""
+    expect ended.stderr.contains("switches[2].poles.{pole}")
+  })
+}
+
+test "a section beyond a pole whose reading is lost is uncertain" {
+  with_server(snapshot: town_with_poles(`{"B": "unknown"}`), () => {
+    expect ask("desk", `{"id":"1","section":"farm-spur"}`)
+      .contains(`"before":{"supply":"uncertain","sources":[],"possible_sources":["north"]}`)
   })
 }
 
