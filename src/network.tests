@@ -68,6 +68,32 @@ test "a switch's position is never guessed" {
   }
 }
 
+test "a pole that's listed has the position that's written for it, or the snapshot is refused" {
+  words = Position.all.map(position => json.quote(position.name))
+  others = [`null`, `false`, `true`, `0`, `1`, `""`, `"null"`, `"Open"`, `[]`, `[null]`, `{}`]
+  (phase, position) = (each(Phase.all), each(words))  // The switch has no pole C.
+  for written in words + others.map(other => copy other) {
+    switch = `{"id":"s","from":"abc","to":"ab","position":`
+      + "{position},\"poles\":\{\"{phase.letter}\":{written}}}"
+    network = load(switches: switch) catch _ {
+      expect phase == :c or not words.has(written)
+      continue
+    }
+
+    expect phase != :c and json.quote(network.positions(phase)[0].name) == written
+  }
+}
+
+test "a link whose phases are null has all that it could" {
+  network = load(
+    sources: `{"id":"g","section":"ab","phases":null}`,
+    switches: `{"id":"s","from":"abc","to":"ab","position":"closed","phases":null}`,
+    joints: `{"from":"c","to":"abc","phases":null}`,
+  )
+  expect network.positions(:a) == [:closed, :closed, :open]
+  expect network.positions(:c) == [:open, :open, :closed]
+}
+
 test "a joint that doesn't fit is refused" {
   expect load(joints: each(`{"from":"x","to":"c"}`, `{"from":"c","to":"x"}`)) fails BadSnapshot {
     fault: :unknown_section,
