@@ -8,9 +8,6 @@
 - **Is joining two sources a loop?** Yes, since the grid behind them closes it.
 - **Is a transfer a loop?** No. Closing a tie and opening the old feed in one request lists none,
   whichever comes first. If the tie is closed first in the field, the sources are joined meanwhile.
-- **Is a pole whose position is `null` unknown?** No, it has its switch's position, as if it weren't
-  listed. So an export that writes `null` for a lost reading could have a live phase called
-  disconnected. The alternative is to refuse such a snapshot.
 - **Is a customer at risk if they're bypassed first?** Yes, if their supply already depends on an
   unknown switch. Those beyond the opened switch are then in `may_lose`, even with a closed bypass.
 - **Should an uncertain loop name every source that it might join?** It gives one shortest route. If
@@ -26,6 +23,7 @@
 5. Closing a switch between two points that are already joined, by a route that the request doesn't
    open, is always reported as a loop.
 6. An imagined change never alters another request's answer, and never operates equipment.
+7. A pole for which the snapshot writes `null` is never taken to be open or closed.
 
 ## Other rules
 - A request's changes are made together, so an outage partway through a switching sequence isn't

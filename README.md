@@ -65,6 +65,9 @@ Fields in brackets are optional.
 | [`joints`] | Permanent connections: `from`, `to`, [`phases`] |
 | `customers` | `id`, `section`, `phases`. Rows with the same id are one customer |
 
+**Write a lost reading as `unknown`,** for a switch or for one pole. The server doesn't start if any
+pole is `null`, and says which row and pole it is.
+
 With 200,000 sections and a million customers, it starts in under a second and uses 280 MB at its
 peak. A usual request then takes about 80 ms, and one that makes 64 loops takes 2 to 3 seconds.
 That depends on the machine and on the order of the snapshot's rows, and has been as much as 18
@@ -118,7 +121,8 @@ outside, and that the server sends nothing but replies. (6) A test also has disp
 **The rest is only tested:**
 - Reading and writing JSON, including the fields' names, the phases' letters, a request's id and
   what a name may be.
-- That a good snapshot is accepted and a bad one is refused, and which error a refusal gives.
+- That a good snapshot is accepted and a bad one is refused, such as one with a `null` pole (7), and
+  which error a refusal gives.
 - That no source or loop is listed twice, that a loop's route is a shortest one, that nobody is in
   `may_lose` unless a route to them is cut, and that lists are only cut when they have to be.
 - That main serves the snapshot that it read, that the work ends in time and a reply is sent, and

@@ -38,6 +38,9 @@ pub Poles is Json {
   a as "A"
   b as "B"
   c as "C"
+
+  // A null may be a lost reading, so it mustn't pass for a pole that's the same as its switch.
+  null_is_none = false
 }
 
 pub fn Poles.get(self, phase: Phase) -> Position? {
