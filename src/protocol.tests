@@ -1,6 +1,6 @@
-import ./helpers { town }
+import ./helpers { close, open, town }
 import ./phases { Phases }
-import ./question { max_changes }
+import ./question { ChangeRequest, max_changes }
 import ./study { PhaseAnswer }
 
 // The longest that a name can be in JSON.
@@ -77,4 +77,47 @@ test "a short request from another machine is told how far to pad, and is then a
 
 test "a datagram that's too short even for that gets nothing" {
   expect limit_growth(respond(town(), "1", `{"id":"1"}`), "1", 10) is none
+}
+
+fn ask(network: Network, changes: [ChangeRequest]) -> Text {
+  respond(network, "1", json.encode(Request { id: "1", section: "market", changes: copy changes }))
+}
+
+// Each loop in a reply, as it's written.
+fn loops_in(reply: Str) -> List<Text> { json.parse(reply).at("loops").items().map(it => it.json()) }
+
+// A loop through both of the town's feeders, which has these other fields.
+fn tie_loop(fields: Str) -> Text {
+  "\{{fields}," + `"sources":["north","south"],"switches":["N2","N1","S1"]}`
+}
+
+test "a transfer makes a temporary loop if its closing comes first, and is otherwise the same" {
+  reply = ask(town(), [close("TIE"), open("N2")])
+  made = tie_loop(`"closed_by":"TIE","phases":"ABC","is_certain":true,"is_temporary":true`)
+  expect loops_in(reply) == [made]
+  expect reply.count(
+    `"before":{"supply":"live","sources":["north"],"possible_sources":[]},`
+      + `"after":{"supply":"live","sources":["south"],"possible_sources":[]}`
+  ) == 3
+  expect reply.contains(`"customers":{"affected":0,"will_lose":0,"may_lose":0}`)
+  expect ask(town(), [open("N2"), close("TIE")]) == reply.replace(made, "")
+}
+
+test "a loop is temporary only on the phases that are opened" {
+  expect loops_in(ask(town(), [close("TIE"), open("N2", "A")])) == [
+    tie_loop(`"closed_by":"TIE","phases":"A","is_certain":true,"is_temporary":true`),
+    tie_loop(`"closed_by":"TIE","phases":"BC","is_certain":true`),
+  ]
+}
+
+test "an opening elsewhere doesn't make a loop temporary" {
+  reply = ask(town(), [close("TIE"), open("F1")])
+  expect loops_in(reply) == [tie_loop(`"closed_by":"TIE","phases":"ABC","is_certain":true`)]
+  expect reply.contains(`"will_lose":1,"may_lose":0`)
+}
+
+test "a temporary loop through an unknown switch isn't certain" {
+  network = town([(`"high-st", "position": "closed"`, `"high-st", "position": "unknown"`)])
+  expect loops_in(ask(network, [close("TIE"), open(each("N2", "N1"))]))
+    == [tie_loop(`"closed_by":"TIE","phases":"ABC","is_certain":false,"is_temporary":true`)]
 }
