@@ -29,6 +29,7 @@ data Loop {
   closed_by: Text,
   phases: Text,
   is_certain: Bool,
+  is_temporary: Bool? = none,
   sources: List<Text>,
   switches: List<Text>,
 }
@@ -286,8 +287,8 @@ fn check_route(made: Loop, closed: Wire, usable: [Wire]) {
   }
 }
 
-fn check_loops(reply: Reply, changes: [ChangeRequest], wires: [Wire], phase: Phase) {
-  loops = reply.loops.filter(made => made.phases.contains(letter(phase)))
+// `loops` are those on this phase that aren't called temporary.
+fn check_lasting_loops(loops: [Loop], changes: [ChangeRequest], wires: [Wire], phase: Phase) {
   expect loops.size == added_loop_count(wires.filter(wire => wire.after != :open))
   expect loops.count(made => made.is_certain)
     == added_loop_count(wires.filter(wire => wire.after == :closed))
@@ -305,6 +306,43 @@ fn check_loops(reply: Reply, changes: [ChangeRequest], wires: [Wire], phase: Pha
         and (wire.after == :closed or wire.after == :unknown and not made.is_certain)
     }))
   }
+}
+
+// Whether `change` closes this wire, which isn't known to be closed already.
+fn closes(change: ChangeRequest, wire: Wire, phase: Phase) -> Bool {
+  change.switch == wire.name
+    and change.action == :close
+    and carries(change.phases, phase)
+    and wire.before != :closed
+}
+
+// Steps through the changes, and looks again at each closing that makes no lasting loop.
+fn check_loops(reply: Reply, plan: Snapshot, changes: [ChangeRequest], phase: Phase) {
+  loops = reply.loops.filter(made => made.phases.contains(letter(phase)))
+  lasting = loops.filter(made => made.is_temporary is none)
+  wires = wires_on(plan, changes, phase)
+  check_lasting_loops(lasting, changes, wires, phase)
+
+  var temporary_count = 0
+  for place, change in changes {
+    closed = wires.first_where(wire => closes(change, wire, phase)) else continue
+    if lasting.any(made => made.closed_by == closed.name) { continue }
+    possible = wires_on(plan, changes[..place], phase).filter(wire => {
+      wire.after != :open and not changes[place..].any(later => closes(later, wire, phase))
+    })
+
+    if not is_joined(possible, closed.from, closed.to) { continue }
+    temporary_count += 1
+    made = loops.first_where(made => made.closed_by == closed.name) else panic("a loop is missing")
+    sure = possible.filter(wire => wire.after == :closed)
+    expect made.is_temporary == true and made.is_certain == is_joined(sure, closed.from, closed.to)
+    check_route(made, closed, if made.is_certain { sure } else { possible })
+
+    // It's gone once all of the changes are made.
+    expect wires.any(wire => wire.after == :open and made.switches.has(wire.name))
+  }
+
+  expect loops.size == lasting.size + temporary_count
 }
 
 // Two loops only look alike if they run through different joints, which have no names.
@@ -335,7 +373,7 @@ fn check(plan: Snapshot, request: Request) {
         == expected_feed(plan, worlds.map(world => copy world.after), request.section)
     }
 
-    check_loops(reply, request.changes, wires, phase)
+    check_loops(reply, plan, request.changes, phase)
     for customer in plan.customers.filter(customer => customer.phases.has(phase)) {
       losses = worlds.count(world => {
         is_joined(world.before, "grid", customer.section)

@@ -232,6 +232,10 @@ pub fn answer(network: Network, question: Question) -> Answer uses nothing {
     unmoved_links_join(network, question.changes, change, phase, result.loops)
   }
 
+  claim every place in 0..question.changes.size {
+    every phase: Phase { warns_in_time(network, question.changes, place, phase, result.loops) }
+  }
+
   claim result.phases.map(given => given.phase) == question.section.phases.list()
   claim every given in result.phases {
     before = network.positions(given.phase)

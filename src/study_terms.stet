@@ -241,6 +241,26 @@ spec fn warns_of(
   }
 }
 
+// Make the changes one at a time. Closing a switch across what closed switches join just then never
+// goes unreported, whatever is opened afterwards.
+spec fn warns_in_time(
+  network: Network,
+  changes: [Change],
+  place: Int,
+  phase: Phase,
+  loops: [NewLoop],
+) -> Bool {
+  change = changes.get(place) else return true
+  link = network.wiring.links.get(change.link) else return true
+  so_far = imagined(network.positions(phase), phase, changes[..place])
+  if is_closing(network, change, phase)
+      and is_joined(network.wiring.links, closed(so_far), [link.from], link.to) {
+    any made in loops {
+      network.devices[change.link] == :switch(made.closed_by) and made.phases.has(phase)
+    }
+  }
+}
+
 spec fn are_switches(network: Network, changes: [Change]) -> Bool {
   every change in changes { network.devices.get(change.link) is some(:switch(_)) }
 }
