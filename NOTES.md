@@ -6,8 +6,6 @@
 - **Is a customer who gains supply "affected"?** No. The spec asks who would lose it.
 - **Is a customer who loses one phase of three affected?** Yes.
 - **Is joining two sources a loop?** Yes, since the grid behind them closes it.
-- **Is a transfer a loop?** No. Closing a tie and opening the old feed in one request lists none,
-  whichever comes first. If the tie is closed first in the field, the sources are joined meanwhile.
 - **Is a customer at risk if they're bypassed first?** Yes, if their supply already depends on an
   unknown switch. Those beyond the opened switch are then in `may_lose`, even with a closed bypass.
 - **Should an uncertain loop name every source that it might join?** It gives one shortest route. If
@@ -20,18 +18,23 @@
 2. A section is called live only if closed switches join it to a source, on that same phase.
 3. Nobody who could lose supply is left out of the count, however the unknown switches really stand.
 4. Each affected customer is counted once, however many phases they use.
-5. Closing a switch between two points that are already joined, by a route that the request doesn't
-   open, is always reported as a loop.
+5. Closing a switch between two points that closed switches join, at that place in the request, is
+   always reported as a loop. A loop that's still there after all of the changes is never called
+   temporary.
 6. An imagined change never alters another request's answer, and never operates equipment.
 7. A pole for which the snapshot writes `null` is never taken to be open or closed.
 
 ## Other rules
-- A request's changes are made together, so an outage partway through a switching sequence isn't
-  counted. To check a sequence, ask about each of its steps along with those before it.
+- `phases` and `customers` compare the snapshot with the state after all of the changes, whatever
+  their order, so an outage partway through a switching sequence isn't counted. To check for one,
+  ask about each of its steps along with those before it.
 - A customer is affected if they lose any phase at any of their sections, even if they have it at
   another. One who had no supply there isn't.
 - A loop through several switches that are being closed is listed once, under the last of them in
   the request. Its route is a shortest one, and uses only closed switches if the loop is certain.
+- A closing has at most one loop on each phase. It's looked for with all of the request's openings
+  made. Only if there's none is a temporary one looked for, with just the earlier changes made.
+  Either way, an open or unknown switch that's closed later counts as open.
 - Closing an unknown switch can make a loop. Closing one that's already closed makes none.
 - A loop is listed even if it has no supply. One that's the same on several phases is listed once.
 - One bad change, or a field that isn't known, refuses the whole request. A request may move each

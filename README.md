@@ -38,6 +38,7 @@ A request may have up to 64 `changes`, or none. Each `action` is `open` or `clos
 | `supply` | `live`, `disconnected`, or `uncertain` if it depends on a switch of unknown position |
 | `possible_sources` | The sources that feed it only if some unknown switch is closed |
 | `loops` | The loops that the changes make, anywhere in the network, with each one's other `switches`, and its `sources` if it joins two. One that needs an unknown switch has `"is_certain":false` |
+| `is_temporary` | Only there, as `true`, on a loop that a later change in the request opens again. So closing a tie and then opening the old feed lists one, and the other order doesn't. Its certainty and names are for the switches as they stand at its closing |
 | `will_lose` | Customers, anywhere in the network, with a phase that's live and would be disconnected |
 | `may_lose` | Other customers who could lose a phase, depending on unknown switches. It's never too low. It can include some who'd be safe, but only if a route to them is cut and their other routes all need an unknown switch |
 | `affected` | Those two added together |
@@ -98,11 +99,15 @@ that's handed to the JSON writer. The numbers in brackets are those of the rules
   (3)
 - `will_lose` is exact. Both counts are of customers, so nobody is counted twice for their phases.
   (4)
-- Closing an open or unknown switch whose ends are joined, by a route that the request leaves as it
-  is, is reported as a loop on that phase. It's called certain if that route is closed all the way.
-  (5)
-- More exactly, make the openings first and then the closings in order. `loops` has just the
-  closings whose ends may be joined by then, and each is certain exactly when closed switches join
+- Make the changes in order. Closing an open or unknown switch whose ends are joined by closed ones
+  just then is reported as a loop on that phase. (5)
+- If its ends are joined by a route that the request leaves as it is, the loop isn't called
+  temporary, and it's called certain if that route is closed all the way. (5)
+- A loop that's called temporary has a switch that's open, on each of its phases, once all of the
+  changes are made. (5)
+- More exactly, make the openings first and then the closings in order. A closing has a lasting loop
+  exactly when its ends may be joined by then. Any other has a temporary one exactly when they may
+  be joined with only the earlier openings made. Each is certain exactly when closed switches join
   them. Its `switches` and `sources` are those on such a route, in order. (5)
 
 **The reply:**

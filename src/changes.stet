@@ -16,6 +16,16 @@ pub fn Change.closes(self, before: [Position], phase: Phase) -> Bool {
   @action == :close and @phases.has(phase) and before[@link] != :closed
 }
 
+pub spec fn move_poles_once(changes: [Change]) -> Bool {
+  every i, change in changes {
+    every j in 0..i {
+      every phase: Phase {
+        not (change.phases.has(phase) and changes[j].moves(change.link, phase))
+      }
+    }
+  }
+}
+
 pub spec fn position_after(
   before: Position,
   link: Int,
@@ -25,6 +35,8 @@ pub spec fn position_after(
   claim if result == :unknown {
     before == :unknown and every change in changes { not change.moves(link, phase) }
   }
+
+  claim result == before or any change in changes { change.moves(link, phase) }
 
   last = changes.last() else return before
   if last.link == link and last.phases.has(phase) {

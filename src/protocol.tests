@@ -14,6 +14,7 @@ fn large_reply(size: Size) -> Reply {
     closed_by: long_name,
     phases: Phases { a: true },
     is_certain: false,
+    is_temporary: true,
     sources: [long_name, long_name],
     switches: names,
   }

@@ -30,6 +30,7 @@ spec fn is_loop_within(limit: Size?, made: NewLoop, sent: NewLoop) -> Bool {
   sent.closed_by == made.closed_by
     and sent.phases == made.phases
     and sent.is_certain == made.is_certain
+    and sent.is_temporary == made.is_temporary
     and are_names_within(limit, made.sources, sent.sources)
     and are_names_within(limit, made.switches, sent.switches)
 }

@@ -1,6 +1,6 @@
 // What a display asks, and how its names are looked up in the network.
 import json { Json }
-import ./changes { Action, Change }
+import ./changes { Action, Change, move_poles_once }
 import ./network { Network, Section }
 import ./phases { Phase, Phases }
 import ./snapshot { Name }
@@ -70,6 +70,7 @@ pub fn Question.new(network: Network, request: Request) -> Question {
   claim never panics
   claim succeeds == can_answer(network, request)
   claim if succeeds { is_question_for(network, request, result) }
+  claim if succeeds { move_poles_once(result.changes) }
 
   section = network.section(request.section)
     else fail Refusal { reason: :unknown_section, detail: request.section }

@@ -1,16 +1,16 @@
 // Answers a dispatcher's question about the network, one phase at a time.
 part study_terms, proofs/loops, proofs/sources, proofs/study
 
-import ./changes { Change, imagine, imagined }
+import ./changes { Change, imagine, imagined, move_poles_once }
 import ./customers { has_hit }
-import ./loops { Loop, is_loop_at_turn, loops_made, positions_at_turn, tie_at_turn }
+import ./loops { Loop, is_loop_at, loop_made_at, positions_between }
 import ./loss { Outlook, Reality, Risk, is_outlook, is_possible, loses_supply }
 import ./network { Network, grid }
 import ./phases { Phase, Phases }
 import ./question { Question }
 import ./snapshot { Name }
 import ./supply { Position, Supply, closed, closing_keeps_joined, not_open, supply_at, trace_from }
-import ./wiring { Link, Steps, is_joined, is_within, link_joins, start_is_joined }
+import ./wiring { Link, Steps, is_joined, is_within, link_joins, route_joins, start_is_joined }
 
 pub data Answer { phases: List<PhaseAnswer>, loops: List<NewLoop>, customers: Counts }
 pub data PhaseAnswer { phase: Phase, before: Feed, after: Feed }
@@ -19,10 +19,12 @@ pub data PhaseAnswer { phase: Phase, before: Feed, after: Feed }
 pub data Feed { supply: Supply, sources: List<Name>, possible_sources: List<Name> }
 
 // `switches` are the loop's others, in order around it. It has `sources` if it joins two of them.
+// `is_temporary` is true or none, so that a reply leaves it out of a loop that lasts.
 pub data NewLoop {
   closed_by: Name,
   phases: Phases,
   is_certain: Bool,
+  is_temporary: Bool? = none,
   sources: List<Name> = [],
   switches: List<Name> = [],
 }
@@ -83,6 +85,7 @@ fn named_loop(network: Network, closing: Size, found: Loop) -> NewLoop {
 
   :switch(closed_by) = network.devices[closing] else panic("only switches are changed")
   var named = NewLoop { closed_by, phases: Phases {}, is_certain: found.is_certain }
+  if found.is_temporary { named.is_temporary = true }
   for link in found.route {
     match network.devices[link] {
       :source(name) => named.sources.push(name)
@@ -102,17 +105,17 @@ fn add_loops_on(network: Network, changes: [Change], phase: Phase, edit phases_o
   proved require are_switches(network, changes)
   proved require every _, phases in phases_of { not phases.has(phase) and phases != Phases {} }
   claim never panics
-  claim has_loops(network, changes, phase, closings_on(network, changes, phase).size, phases_of)
+  claim has_loops(network, changes, phase, changes.size, phases_of)
   claim adds_only(phase, old phases_of, phases_of)
 
   before = network.positions(phase)
-  closings = changes.filter(change => change.closes(before, phase)).map(change => change.link)
-  prove closings == closings_on(network, changes, phase)
-  for turn, found in loops_made(network.wiring, imagine(before, phase, changes), closings) {
-    invariant has_loops(network, changes, phase, turn, phases_of)
+  for place, change in changes {
+    invariant has_loops(network, changes, phase, place, phases_of)
     invariant adds_only(phase, old phases_of, phases_of)
 
-    phases_of.get_or_insert((closings[turn], found else continue), Phases {}).add(phase)
+    if not change.closes(before, phase) { continue }
+    found = loop_made_at(network.wiring, before, phase, changes, place) else continue
+    phases_of.get_or_insert((change.link, found), Phases {}).add(phase)
   }
 }
 
@@ -220,7 +223,7 @@ fn count_customers(network: Network, changes: ProofOnly<[Change]>, outlooks: Out
 
 pub fn answer(network: Network, question: Question) -> Answer uses nothing {
   proved require question.section.node < network.wiring.node_count()
-  proved require are_switches(network, question.changes)
+  proved require are_switches(network, question.changes), move_poles_once(question.changes)
   claim never panics
   claim are_counts(network, question.changes, result.customers)
   claim are_loops(network, question.changes, result.loops)
@@ -233,7 +236,21 @@ pub fn answer(network: Network, question: Question) -> Answer uses nothing {
   }
 
   claim every place in 0..question.changes.size {
-    every phase: Phase { warns_in_time(network, question.changes, place, phase, result.loops) }
+    every phase: Phase {
+      warns_in_time(network, question.changes, place, phase, result.loops)
+    }
+  } by {
+    earlier_changes_join(network, question.changes, place, phase, result.loops)
+  }
+
+  claim every made in result.loops {
+    every phase: Phase {
+      if made.is_temporary is not none and made.phases.has(phase) {
+        is_broken_at_end(network, question.changes, phase, made)
+      }
+    }
+  } by {
+    temporary_loops_are_broken(network, question.changes, phase, made)
   }
 
   claim result.phases.map(given => given.phase) == question.section.phases.list()

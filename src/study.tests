@@ -106,17 +106,20 @@ test "customers whose only route is left alone aren't counted, though it has an 
 fn loops_of(network: Network, changes: [ChangeRequest]) -> List<Text> {
   ask(network, "farm-spur", changes).loops.map(made => {
     doubt = if made.is_certain { "" } else { "?" }
-    "{made.closed_by}{doubt} {made.phases}: {(made.switches + made.sources).join(" ")}"
+    span = if made.is_temporary is none { "" } else { " for now" }
+    "{made.closed_by}{doubt} {made.phases}{span}: {(made.switches + made.sources).join(" ")}"
   })
 }
 
 test "closing a tie between two sources makes a loop, on the phases that are closed" {
   expect loops_of(town(), [close("TIE")]) == ["TIE ABC: N2 N1 S1 north south"]
-  expect loops_of(town(), [close("TIE"), open("S1", "B")]) == ["TIE AC: N2 N1 S1 north south"]
+  expect loops_of(town(), [close("TIE"), open("S1", "B")])
+    == ["TIE AC: N2 N1 S1 north south", "TIE B for now: N2 N1 S1 north south"]
+  expect loops_of(town(), [open("S1", "B"), close("TIE")]) == ["TIE AC: N2 N1 S1 north south"]
 }
 
-test "a transfer, a spur and a switch that's already closed make no loop" {
-  expect loops_of(town(), [close("TIE"), open("N2")]).is_empty()
+test "a transfer that opens first, a spur and a switch that's already closed make no loop" {
+  expect loops_of(town(), [open("N2"), close("TIE")]).is_empty()
   expect loops_of(town(), [close("Q1")]).is_empty()
   expect loops_of(town([(`"open"`, `"closed"`)]), [close("TIE")]).is_empty()
 }
@@ -133,6 +136,25 @@ test "a loop through an unknown switch isn't certain" {
 test "a loop through two closed switches is listed once" {
   expect loops_of(town_with_tie_at_quarry(), [close("Q1"), close("TIE")])
     == ["TIE ABC: Q1 N2 N1 S1 north south"]
+}
+
+test "a temporary loop is listed under the closing that completes it, if that comes in time" {
+  expect loops_of(town_with_tie_at_quarry(), [close("TIE"), close("Q1"), open("N2")])
+    == ["Q1 ABC for now: N2 N1 S1 TIE north south"]
+
+  // Q1 is unknown, but counts as open until it's closed.
+  expect loops_of(town_with_tie_at_quarry(), [close("TIE"), open("N2"), close("Q1")]).is_empty()
+}
+
+test "a later change that closes what's closed already doesn't hide a temporary loop" {
+  expect loops_of(town(), [close("TIE"), open("N2"), close("S1")])
+    == ["TIE ABC for now: N2 N1 S1 north south"]
+}
+
+test "a loop that may last is listed, and not the certain one that's opened later" {
+  bypass = `{"id": "N3", "from": "high-st", "to": "market", "position": "unknown"}, `
+  expect loops_of(town([(`{"id": "Q1"`, bypass + `{"id": "Q1"`)]), [close("TIE"), open("N2")])
+    == ["TIE? ABC: N3 N1 S1 north south"]
 }
 
 test "a loop within one feeder has no sources, and is listed even if it has no supply" {

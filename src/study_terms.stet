@@ -143,26 +143,24 @@ spec fn is_closing(network: Network, change: Change, phase: Phase) -> Bool {
     and network.positions(phase).get(change.link) != :closed
 }
 
-// The links that are being closed on a phase, in the request's order.
-spec fn closings_on(network: Network, changes: [Change], phase: Phase) -> [Size] {
-  changes.filter(change => is_closing(network, change, phase)).map(change => change.link)
-}
-
-// How the ends of one of those are joined when its turn comes.
-spec fn tie_on(network: Network, changes: [Change], phase: Phase, turn: Int) -> Supply {
-  after = imagined(network.positions(phase), phase, changes)
-  tie_at_turn(network.wiring.links, after, closings_on(network, changes, phase), turn)
-}
-
+// Whether `changes[place]` is a closing, and `found` is the loop that it makes, if any.
 spec fn makes_loop(
   network: Network,
   changes: [Change],
   phase: Phase,
-  turn: Int,
-  found: Loop,
+  place: Int,
+  found: Loop?,
 ) -> Bool {
-  after = imagined(network.positions(phase), phase, changes)
-  is_loop_at_turn(network.wiring.links, after, closings_on(network, changes, phase), turn, found)
+  changes.get(place) is some(change)
+    and is_closing(network, change, phase)
+    and is_loop_at(network.wiring.links, network.positions(phase), phase, changes, place, found)
+}
+
+// Whether `changes[place]` is a closing that makes a loop.
+spec fn has_loop(network: Network, changes: [Change], phase: Phase, place: Int) -> Bool {
+  changes.get(place) is some(change)
+    and is_closing(network, change, phase)
+    and not makes_loop(network, changes, phase, place, none)
 }
 
 spec fn sources_on(network: Network, route: [Size]) -> [Name] {
@@ -177,37 +175,38 @@ spec fn switches_on(network: Network, route: [Size]) -> [Name] {
 spec fn names_loop(network: Network, closing: Size, found: Loop, made: NewLoop) -> Bool {
   network.devices.get(closing) == :switch(made.closed_by)
     and made.is_certain == found.is_certain
+    and made.is_temporary == (if found.is_temporary { true } else { none })
     and made.sources == sources_on(network, found.route)
     and made.switches == switches_on(network, found.route)
 }
 
-// Whether that closing makes a loop, and `made` tells of it.
+// Whether `changes[place]` makes a loop, and `made` tells of it.
 spec fn reports(
   network: Network,
   changes: [Change],
   phase: Phase,
-  turn: Int,
+  place: Int,
   made: NewLoop,
 ) -> Bool {
-  closing = closings_on(network, changes, phase).get(turn) else return false
+  change = changes.get(place) else return false
   made.phases.has(phase) and any found: Loop {
-    makes_loop(network, changes, phase, turn, found) and names_loop(network, closing, found, made)
+    makes_loop(network, changes, phase, place, found)
+      and names_loop(network, change.link, found, made)
   }
 }
 
 // No loop is left out, and none is made up.
 spec fn are_loops(network: Network, changes: [Change], loops: [NewLoop]) -> Bool {
   every phase: Phase {
-    turns = closings_on(network, changes, phase).size
-    (every turn in 0..turns {
-      if tie_on(network, changes, phase, turn) != :disconnected {
-        any made in loops { reports(network, changes, phase, turn, made) }
+    (every place in 0..changes.size {
+      if has_loop(network, changes, phase, place) {
+        any made in loops { reports(network, changes, phase, place, made) }
       }
     })
       and every made in loops {
         made.phases != Phases {}
           and if made.phases.has(phase) {
-            any turn in 0..turns { reports(network, changes, phase, turn, made) }
+            any place in 0..changes.size { reports(network, changes, phase, place, made) }
           }
       }
   }
@@ -221,8 +220,8 @@ spec fn unmoved(network: Network, changes: [Change], phase: Phase) -> [Position]
     .map(link => if after[link] == before[link] { before[link] } else { Position.open })
 }
 
-// Closing a switch across what's already joined, and stays so, never goes unreported. If closed
-// switches join it, the loop is called certain. This doesn't depend on the order of the changes.
+// Closing a switch across what's already joined, and stays so, is reported as a loop that lasts.
+// If closed switches join it, it's called certain. This doesn't depend on the order of the changes.
 spec fn warns_of(
   network: Network,
   changes: [Change],
@@ -236,6 +235,7 @@ spec fn warns_of(
     any made in loops {
       network.devices[change.link] == :switch(made.closed_by)
         and made.phases.has(phase)
+        and made.is_temporary is none
         and (made.is_certain or tie == :uncertain)
     }
   }
@@ -258,6 +258,15 @@ spec fn warns_in_time(
     any made in loops {
       network.devices[change.link] == :switch(made.closed_by) and made.phases.has(phase)
     }
+  }
+}
+
+// Whether one of the loop's switches is open once all of the changes are made.
+spec fn is_broken_at_end(network: Network, changes: [Change], phase: Phase, made: NewLoop) -> Bool {
+  any link, position in imagined(network.positions(phase), phase, changes) {
+    position == :open
+      and network.devices.get(link) is some(:switch(name))
+      and made.switches.has(name)
   }
 }
 

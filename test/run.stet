@@ -58,8 +58,11 @@ fn switch(id: Str, from: Str, to: Str, position: Str) -> Text {
   json.object().put("id", id).put("from", from).put("to", to).put("position", position).finish()
 }
 
-fn request(action: Str, switches: [Text]) -> Text {
-  changes = switches.map(id => json.object().put("switch", id).put("action", action).finish())
+fn change(action: Str, id: Str) -> Text {
+  json.object().put("switch", id).put("action", action).finish()
+}
+
+fn request(changes: [Text]) -> Text {
   `{"id":"1","section":"n0-300","changes":[` + changes.join(",") + "]}"
 }
 
@@ -85,14 +88,21 @@ fn main() {
   :ok(display) = Udp.connect("127.0.0.1", port) else panic("no socket")
 
   // The largest request opens 64 switches, each with 300 sections beyond it.
-  openings = request("open", List.filled_by(64, feeder => "s{feeder}-100")).pad_end(65_507)
+  openings = request(List.filled_by(64, feeder => change("open", "s{feeder}-100"))).pad_end(65_507)
   counts = `"customers":{"affected":96000,"will_lose":48000,"may_lose":48000}`
   if not ask(display, openings).contains(counts) { panic("wrong counts") }
 
   // The slowest one closes 64 ties. Each loop has 798 other switches, which can't all be listed.
-  closings = request("close", List.filled_by(64, feeder => "t{feeder}"))
+  closings = request(List.filled_by(64, feeder => change("close", "t{feeder}")))
   reply = ask(display, closings)
   if reply.count("closed_by") != 64 or not reply.contains("lists_cut_to") { panic("wrong loops") }
+
+  // The most transfers that fit close 32 ties, and then open a feed beside each.
+  transfers = List.filled_by(32, pair => change("close", "t{2 * pair}"))
+    + List.filled_by(32, pair => change("open", "s{2 * pair}-100"))
+  if ask(display, request(transfers)).count(`"is_temporary":true`) != 32 {
+    panic("wrong temporary loops")
+  }
 
   // Another address floods the server with those, until it's turned away.
   :ok(flooder) = Udp.listen("127.0.0.2", 0) else panic("no socket")

@@ -1,37 +1,36 @@
 // Follows each phase's loops into the list that an answer has.
 part of study
 
-// Whether `key` is the closing at this turn, with the loop that it makes.
-spec fn is_loop_at(
+// Whether `key` is the closing at this place, with the loop that it makes.
+spec fn is_entry_for(
   network: Network,
   changes: [Change],
   phase: Phase,
-  turn: Int,
+  place: Int,
   key: (Size, Loop),
 ) -> Bool {
-  closings_on(network, changes, phase).get(turn) == key.0
-    and makes_loop(network, changes, phase, turn, key.1)
+  changes.get(place)?.link == key.0 and makes_loop(network, changes, phase, place, key.1)
 }
 
-// The entries that have `phase` are just the loops of its first `turns` closings.
+// The entries that have `phase` are just the loops of its first `places` changes.
 spec fn has_loops(
   network: Network,
   changes: [Change],
   phase: Phase,
-  turns: Int,
+  places: Int,
   phases_of: LoopPhases,
 ) -> Bool {
-  (every turn in 0..turns {
-    if tie_on(network, changes, phase, turn) != :disconnected {
+  (every place in 0..places {
+    if has_loop(network, changes, phase, place) {
       any key, phases in phases_of {
-        phases.has(phase) and is_loop_at(network, changes, phase, turn, key)
+        phases.has(phase) and is_entry_for(network, changes, phase, place, key)
       }
     }
   })
     and every key, phases in phases_of {
       phases != Phases {}
         and if phases.has(phase) {
-          any turn in 0..turns { is_loop_at(network, changes, phase, turn, key) }
+          any place in 0..places { is_entry_for(network, changes, phase, place, key) }
         }
     }
 }
@@ -53,8 +52,8 @@ spec fn has_loops_of_first(
   phases_of: LoopPhases,
 ) -> Bool {
   every phase: Phase {
-    turns = if Int(phase) < done { closings_on(network, changes, phase).size } else { 0 }
-    has_loops(network, changes, phase, turns, phases_of)
+    places = if Int(phase) < done { changes.size } else { 0 }
+    has_loops(network, changes, phase, places, phases_of)
   }
 }
 
@@ -63,15 +62,15 @@ proof fn other_loops_stay(
   changes: [Change],
   phase: Phase,
   other: Phase,
-  turns: Int,
+  places: Int,
   before: LoopPhases,
   after: LoopPhases,
 ) {
   require other != phase,
     adds_only(phase, before, after),
     every _, phases in after { phases != Phases {} }
-  require has_loops(network, changes, other, turns, before)
-  claim has_loops(network, changes, other, turns, after)
+  require has_loops(network, changes, other, places, before)
+  claim has_loops(network, changes, other, places, after)
 
   prove every key, phases in before {
     if phases.has(other) { after.get(key) is some(now) and now.has(other) }
@@ -86,16 +85,16 @@ proof fn earlier_loops_stay(
   after: LoopPhases,
 ) {
   require has_loops_of_first(network, changes, Int(phase), before), adds_only(phase, before, after)
-  require has_loops(network, changes, phase, closings_on(network, changes, phase).size, after)
+  require has_loops(network, changes, phase, changes.size, after)
   claim has_loops_of_first(network, changes, Int(phase) + 1, after)
 
   prove every other: Phase {
-    turns = if Int(other) < Int(phase) { closings_on(network, changes, other).size } else { 0 }
-    if other != phase { has_loops(network, changes, other, turns, after) }
+    places = if Int(other) < Int(phase) { changes.size } else { 0 }
+    if other != phase { has_loops(network, changes, other, places, after) }
   } by {
-    turns = if Int(other) < Int(phase) { closings_on(network, changes, other).size } else { 0 }
+    places = if Int(other) < Int(phase) { changes.size } else { 0 }
     if other != phase {
-      other_loops_stay(network, changes, phase, other, turns, before, after)
+      other_loops_stay(network, changes, phase, other, places, before, after)
     }
   }
 }
@@ -114,7 +113,7 @@ proof fn entries_are_loops(
   claim are_loops(network, changes, loops)
 }
 
-// A link that isn't moved is there at every turn, so what it joins is joined then too.
+// A link that isn't moved is there at every place, so what it joins is joined then too.
 proof fn unmoved_links_join(
   network: Network,
   changes: [Change],
@@ -126,19 +125,77 @@ proof fn unmoved_links_join(
   claim warns_of(network, changes, change, phase, loops)
 
   links = network.wiring.links
-  closings = closings_on(network, changes, phase)
-  if is_closing(network, change, phase) and links.get(change.link) is some(link) {
-    prove closings.has(change.link)
-    if closings.find(change.link) is some(turn) {
-      fewer = unmoved(network, changes, phase)
-      more = positions_at_turn(imagined(network.positions(phase), phase, changes), closings, turn)
-      prove every closing in closings {
-        if closing < fewer.size { fewer[closing] == :open }
-      }
+  if links.get(change.link) is some(link) and changes.find(change) is some(place) {
+    fewer = unmoved(network, changes, phase)
+    more = positions_between(network.positions(phase), phase, changes, changes[place..])
+    closing_keeps_joined(links, closed(fewer), closed(more), [link.from], link.to)
+    closing_keeps_joined(links, not_open(fewer), not_open(more), [link.from], link.to)
+  }
+}
 
-      closing_keeps_joined(links, closed(fewer), closed(more), [link.from], link.to)
-      closing_keeps_joined(links, not_open(fewer), not_open(more), [link.from], link.to)
+// What's closed at a place isn't waiting to be closed, so it doesn't count as open there.
+proof fn earlier_changes_join(
+  network: Network,
+  changes: [Change],
+  place: Int,
+  phase: Phase,
+  loops: [NewLoop],
+) {
+  require are_loops(network, changes, loops), move_poles_once(changes), 0 <= place < changes.size
+  claim warns_in_time(network, changes, place, phase, loops)
+
+  (links, before) = (network.wiring.links, network.positions(phase))
+  if links.get(changes[place].link) is some(link) {
+    so_far = imagined(before, phase, changes[..place])
+    at_place = positions_between(before, phase, changes[..place], changes[place..])
+    closing_keeps_joined(links, closed(so_far), closed(at_place), [link.from], link.to)
+  }
+}
+
+// Its route joins what the openings leave apart, so one of them is on it.
+proof fn temporary_loop_is_broken(
+  network: Network,
+  changes: [Change],
+  phase: Phase,
+  place: Int,
+  found: Loop,
+  made: NewLoop,
+) {
+  require are_switches(network, changes), found.is_temporary
+  require makes_loop(network, changes, phase, place, found),
+    made.switches == switches_on(network, found.route)
+  claim is_broken_at_end(network, changes, phase, made)
+
+  (links, before) = (network.wiring.links, network.positions(phase))
+  at_end = positions_between(before, phase, changes, changes[place..])
+  at_place = positions_between(before, phase, changes[..place], changes[place..])
+  conducts = if found.is_certain { closed(at_place) } else { not_open(at_place) }
+  route_joins(links, conducts, not_open(at_end), links[changes[place].link].from, found.route)
+}
+
+proof fn temporary_loops_are_broken(
+  network: Network,
+  changes: [Change],
+  phase: Phase,
+  made: NewLoop,
+) {
+  require are_switches(network, changes)
+  claim every place in 0..changes.size {
+    if made.is_temporary is not none and reports(network, changes, phase, place, made) {
+      is_broken_at_end(network, changes, phase, made)
     }
+  }
+
+  prove every place in 0..changes.size {
+    every found: Loop {
+      if found.is_temporary
+          and makes_loop(network, changes, phase, place, found)
+          and made.switches == switches_on(network, found.route) {
+        is_broken_at_end(network, changes, phase, made)
+      }
+    }
+  } by {
+    temporary_loop_is_broken(network, changes, phase, place, found, made)
   }
 }
 

@@ -135,3 +135,25 @@ spec fn leads_to(
     }
   }
 }
+
+// A route's ends are joined in any other state too, unless one of its links doesn't conduct there.
+pub proof fn route_joins(
+  links: [Link],
+  conducts: [Bool],
+  other: [Bool],
+  from: Size,
+  route: [Size],
+) {
+  claim if end_of(links, conducts, from, route) is some(to) {
+    is_joined(links, other, [from], to)
+      or any link in route { conducts.get(link) == true and other.get(link) != true }
+  }
+
+  decreases route.size
+
+  start_is_joined(links, other, [from], 0)
+  if route.last() is some(last) {
+    route_joins(links, conducts, other, from, route[..route.size - 1])
+    if last < links.size and other.get(last) == true { link_joins(links, other, [from], last) }
+  }
+}
