@@ -1,6 +1,7 @@
 import ./helpers { close, open, town }
-import ./phases { Phases }
+import ./phases { Phase, Phases }
 import ./question { ChangeRequest, max_changes }
+import ./snapshot { Section, Snapshot, Switch }
 import ./study { PhaseAnswer }
 
 // The longest that a name can be in JSON.
@@ -121,4 +122,54 @@ test "a temporary loop through an unknown switch isn't certain" {
   network = town([(`"high-st", "position": "closed"`, `"high-st", "position": "unknown"`)])
   expect loops_in(ask(network, [close("TIE"), open(each("N2", "N1"))]))
     == [tie_loop(`"closed_by":"TIE","phases":"ABC","is_certain":false,"is_temporary":true`)]
+}
+
+// The pier has a joint for each phase, and an open switch T2 from the market.
+fn town_with_three_joints() -> Network {
+  joints =
+    Phase.all.map(phase => `{"from": "harbour", "to": "pier", "phases": "` + phase.letter + `"}`)
+  town([
+    (`{"from": "harbour", "to": "pier"}`, joints.join(",")),
+    (
+      `{"id": "Q1"`,
+      `{"id": "T2", "from": "market", "to": "pier", "position": "open"}, {"id": "Q1"`,
+    ),
+  ])
+}
+
+test "a loop whose phases run through different joints is one entry" {
+  network = town_with_three_joints()
+  expect loops_in(ask(network, [close("T2")]))
+    == [tie_loop(`"closed_by":"T2","phases":"ABC","is_certain":true`)]
+  expect loops_in(ask(network, [close("T2"), close("TIE"), open("N2")])) == [
+    tie_loop(`"closed_by":"T2","phases":"ABC","is_certain":true,"is_temporary":true`),
+    `{"closed_by":"TIE","phases":"ABC","is_certain":true,"sources":[],"switches":["T2"]}`,
+  ]
+}
+
+test "an entry for several phases has the place of the first" {
+  changes = [close("T2", "C"), close("T2", "B"), close("T2", "A"), open("N2", "B")]
+  expect loops_in(ask(town_with_three_joints(), changes)) == [
+    tie_loop(`"closed_by":"T2","phases":"AC","is_certain":true`),
+    tie_loop(`"closed_by":"T2","phases":"B","is_certain":true,"is_temporary":true`),
+  ]
+}
+
+test "loops that differ only in names that are cut stay apart" {
+  // T is across a long chain, whose last step has one switch for A and another for B and C.
+  length = 1000
+  var plan = Snapshot { name: "chain", sections: [], sources: [], customers: [] }
+  nodes = List<Name>.filled_by(length + 1, i => if i == 0 { "market" } else { "n{i}" })
+  plan.sections = nodes.map(id => Section { id })
+  plan.switches = List.filled_by(length, i => {
+    Switch { id: i.zero_pad(64), from: nodes[i], to: nodes[i + 1], position: :closed }
+  })
+
+  plan.switches.push(Switch { ..plan.switches[length - 1], id: "BC", phases: Phases.read("BC") })
+  plan.switches[length - 1].phases = Phases.read("A")
+  plan.switches.push(Switch { id: "T", from: "market", to: nodes[length], position: :open })
+
+  reply = json.decode<Reply>(ask(Network.new(plan), [close("T")]))
+  expect reply.loops.map(made => "{made.phases}") == ["A", "BC"]
+  expect reply.lists_cut_to == 256 and reply.loops[0].switches == reply.loops[1].switches
 }
