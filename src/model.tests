@@ -345,20 +345,26 @@ fn check_loops(reply: Reply, plan: Snapshot, changes: [ChangeRequest], phase: Ph
   expect loops.size == lasting.size + temporary_count
 }
 
-// Two loops only look alike if they run through different joints, which have no names.
-fn check_listed_once(plan: Snapshot, loops: [Loop]) {
-  expect loops.all(made => not made.phases.is_empty())
-  if not plan.joints.is_empty() { return }
+// Each entry is in the place of its first phase, and a phase's loops are in the request's order.
+fn check_listed_once(changes: [ChangeRequest], loops: [Loop]) {
+  var places = List<(Int, Int)>()
   for i, made in loops {
     expect loops[..i].all(other => Loop { ..other, phases: made.phases } != made)
+    phases = Phase.all.filter(phase => made.phases.contains(letter(phase)))
+    expect made.phases == phases.map(letter).join("")
+    first = phases.first() else panic("a loop has no phase")
+    place = changes.find_where(it => it.switch == made.closed_by and carries(it.phases, first))
+    places.push((Int(first), place else panic("it wasn't moved")))
   }
+
+  expect places.is_sorted()
 }
 
 fn check(plan: Snapshot, request: Request) {
   reply = ask(plan, request)
   expect reply.reply_to == request.id and reply.section == request.section
   expect reply.snapshot == plan.name
-  check_listed_once(plan, reply.loops)
+  check_listed_once(request.changes, reply.loops)
 
   var will_lose = Set<Text>(), could_lose = Set<Text>(), has_route_cut = Set<Text>()
   expect reply.phases.map(given => given.phase)
@@ -431,8 +437,16 @@ fn add_some_link(edit rng: random.Rng, edit plan: Snapshot, id: Name, from: Name
   shared = phases_between(plan, from, to)
   if shared == Phases {} { return }
   phases = maybe_phases(edit rng, shared)
-  if rng.below(6) == 0 { return plan.joints.push(Joint { from, to, phases }) }
   has = phases else shared
+  if rng.below(6) == 0 {
+    if rng.below(2) == 0 { return plan.joints.push(Joint { from, to, phases }) }
+    for phase in has.list() {
+      plan.joints.push(Joint { from, to, phases: Phases.read(letter(phase)) })
+    }
+
+    return
+  }
+
   poles = Poles {
     a: maybe_position(edit rng, has.a),
     b: maybe_position(edit rng, has.b),

@@ -96,6 +96,7 @@ pub fn respond(network: Network, id: Name, datagram: [u8]) -> Text uses nothing 
     answer = study.answer(network, question)
     any sent: Reply {
       result == json.encode(sent) and is_reply_for(network, id, request, answer, sent)
+        and if sent.lists_cut_to is none { study.are_listed_once(sent.loops) }
     }
   } else {
     any sent: ErrorReply { json.spells(result, sent) and sent.reply_to == id }

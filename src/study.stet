@@ -227,6 +227,7 @@ pub fn answer(network: Network, question: Question) -> Answer uses nothing {
   claim never panics
   claim are_counts(network, question.changes, result.customers)
   claim are_loops(network, question.changes, result.loops)
+  claim are_listed_once(result.loops)
   claim every change in question.changes {
     every phase: Phase {
       warns_of(network, question.changes, change, phase, result.loops)

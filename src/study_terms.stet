@@ -212,6 +212,13 @@ spec fn are_loops(network: Network, changes: [Change], loops: [NewLoop]) -> Bool
   }
 }
 
+// No two loops differ only in their phases.
+pub spec fn are_listed_once(loops: [NewLoop]) -> Bool {
+  every i, made in loops {
+    every j in 0..i { NewLoop { ..loops[j], phases: made.phases } != made }
+  }
+}
+
 // The positions that the changes leave as they are. Any other link counts as open.
 spec fn unmoved(network: Network, changes: [Change], phase: Phase) -> [Position] {
   before = network.positions(phase)
