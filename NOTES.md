@@ -10,8 +10,6 @@
   unknown switch. Those beyond the opened switch are then in `may_lose`, even with a closed bypass.
 - **Should an uncertain loop name every source that it might join?** It gives one shortest route. If
   that stays within a feeder, it names no source, though a longer route might join two.
-- **Is a loop one entry if its phases run through different joints?** No. It's listed for each
-  route, even with the same names, so a display that counts entries could show three loops for one.
 
 ## Rules that must always hold
 1. A section that could be fed through a switch of unknown position is never called disconnected.
@@ -23,6 +21,7 @@
    temporary.
 6. An imagined change never alters another request's answer, and never operates equipment.
 7. A pole for which the snapshot writes `null` is never taken to be open or closed.
+8. No two loops in an uncut reply differ only in their phases.
 
 ## Other rules
 - `phases` and `customers` compare the snapshot with the state after all of the changes, whatever
@@ -36,7 +35,9 @@
   made. Only if there's none is a temporary one looked for, with just the earlier changes made.
   Either way, an open or unknown switch that's closed later counts as open.
 - Closing an unknown switch can make a loop. Closing one that's already closed makes none.
-- A loop is listed even if it has no supply. One that's the same on several phases is listed once.
+- A loop is listed even if it has no supply.
+- Loops are listed by phase, and then in the request's order. Those that would differ only in their
+  phases, going by their whole lists of names, are one entry in the place of the first.
 - One bad change, or a field that isn't known, refuses the whole request. A request may move each
   pole only once.
 - The server doesn't start if the snapshot has an unknown field, repeats the id of a section, a

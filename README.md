@@ -109,6 +109,7 @@ that's handed to the JSON writer. The numbers in brackets are those of the rules
   exactly when its ends may be joined by then. Any other has a temporary one exactly when they may
   be joined with only the earlier openings made. Each is certain exactly when closed switches join
   them. Its `switches` and `sources` are those on such a route, in order. (5)
+- No two loops differ only in their phases. That holds of a reply too, unless its lists are cut. (8)
 
 **The reply:**
 - An accepted request's reply has that answer, less only the names that `lists_cut_to` says were
@@ -128,8 +129,9 @@ outside, and that the server sends nothing but replies. (6) A test also has disp
   what a name may be.
 - That a good snapshot is accepted and a bad one is refused, such as one with a `null` pole (7), and
   which error a refusal gives.
-- That no source or loop is listed twice, that a loop's route is a shortest one, that nobody is in
-  `may_lose` unless a route to them is cut, and that lists are only cut when they have to be.
+- That no source is listed twice, that a closing has at most one loop on each phase, the order of
+  the loops, that a loop's route is a shortest one, that nobody is in `may_lose` unless a route to
+  them is cut, and that lists are only cut when they have to be.
 - That main serves the snapshot that it read, that the work ends in time and a reply is sent, and
   taking turns under load.
 

@@ -95,7 +95,8 @@ pub fn respond(network: Network, id: Name, datagram: [u8]) -> Text uses nothing 
       and Question.new(network, request) returns question {
     answer = study.answer(network, question)
     any sent: Reply {
-      result == json.encode(sent) and is_reply_for(network, id, request, answer, sent)
+      result == json.encode(sent)
+        and is_reply_for(network, id, request, answer, sent)
         and if sent.lists_cut_to is none { study.are_listed_once(sent.loops) }
     }
   } else {

@@ -81,7 +81,7 @@ fn feed_of(network: Network, positions: [Position], node: Size, supply: Supply) 
 fn named_loop(network: Network, closing: Size, found: Loop) -> NewLoop {
   proved require can_name(network, closing, found)
   claim never panics
-  claim names_loop(network, closing, found, result)
+  claim names_loop(network, closing, found, result) and result.phases == Phases {}
 
   :switch(closed_by) = network.devices[closing] else panic("only switches are changed")
   var named = NewLoop { closed_by, phases: Phases {}, is_certain: found.is_certain }
@@ -97,13 +97,14 @@ fn named_loop(network: Network, closing: Size, found: Loop) -> NewLoop {
   named
 }
 
-// The phases on which each link's closing makes each loop.
-type LoopPhases = Map<(Size, Loop), Phases>
+// The phases on which each loop is made. A key is the loop as it's named, with no phases, so routes
+// that differ only in their joints share an entry.
+type LoopPhases = Map<NewLoop, Phases>
 
 // Adds `phase` to the entry of each loop that the changes make on it.
 fn add_loops_on(network: Network, changes: [Change], phase: Phase, edit phases_of: LoopPhases) {
   proved require are_switches(network, changes)
-  proved require every _, phases in phases_of { not phases.has(phase) and phases != Phases {} }
+  proved require has_loops(network, changes, phase, 0, phases_of)
   claim never panics
   claim has_loops(network, changes, phase, changes.size, phases_of)
   claim adds_only(phase, old phases_of, phases_of)
@@ -115,7 +116,7 @@ fn add_loops_on(network: Network, changes: [Change], phase: Phase, edit phases_o
 
     if not change.closes(before, phase) { continue }
     found = loop_made_at(network.wiring, before, phase, changes, place) else continue
-    phases_of.get_or_insert((change.link, found), Phases {}).add(phase)
+    phases_of.get_or_insert(named_loop(network, change.link, found), Phases {}).add(phase)
   }
 }
 
@@ -124,6 +125,7 @@ fn new_loops(network: Network, changes: [Change]) -> List<NewLoop> {
   proved require are_switches(network, changes)
   claim never panics
   claim are_loops(network, changes, result)
+  claim are_listed_once(result)
 
   var phases_of = LoopPhases()
   for done, phase in Phase.all {
@@ -134,12 +136,7 @@ fn new_loops(network: Network, changes: [Change]) -> List<NewLoop> {
     proof earlier_loops_stay(network, changes, phase, earlier, phases_of)
   }
 
-  prove every key, _ in phases_of { can_name(network, key.0, key.1) }
-  loops = phases_of.map(((closing, found), phases) => NewLoop {
-    ..named_loop(network, closing, found),
-    phases,
-  })
-
+  loops = phases_of.map((made, phases) => NewLoop { ..made, phases })
   proof entries_are_loops(network, changes, phases_of, loops)
   loops
 }

@@ -166,7 +166,7 @@ test "a loop within one feeder has no sources, and is listed even if it has no s
   ]) == ["TIE ABC: "]
 }
 
-test "a loop whose phases run through different joints is listed for each route" {
+test "a loop whose phases run through different joints is listed once" {
   network = town([
     (
       `"to": "pier"}`,
@@ -174,6 +174,5 @@ test "a loop whose phases run through different joints is listed for each route"
     ),
     (`"market", "to": "harbour"`, `"market", "to": "pier"`),
   ])
-  expect loops_of(network, [close("TIE")])
-    == ["TIE A: N2 N1 S1 north south", "TIE BC: N2 N1 S1 north south"]
+  expect loops_of(network, [close("TIE")]) == ["TIE ABC: N2 N1 S1 north south"]
 }

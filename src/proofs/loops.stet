@@ -1,15 +1,19 @@
 // Follows each phase's loops into the list that an answer has.
 part of study
 
-// Whether `key` is the closing at this place, with the loop that it makes.
+// Whether `key` names the loop that the closing at this place makes.
 spec fn is_entry_for(
   network: Network,
   changes: [Change],
   phase: Phase,
   place: Int,
-  key: (Size, Loop),
+  key: NewLoop,
 ) -> Bool {
-  changes.get(place)?.link == key.0 and makes_loop(network, changes, phase, place, key.1)
+  change = changes.get(place) else return false
+  any found: Loop {
+    makes_loop(network, changes, phase, place, found)
+      and names_loop(network, change.link, found, key)
+  }
 }
 
 // The entries that have `phase` are just the loops of its first `places` changes.
@@ -28,7 +32,8 @@ spec fn has_loops(
     }
   })
     and every key, phases in phases_of {
-      phases != Phases {}
+      key.phases == Phases {}
+        and phases != Phases {}
         and if phases.has(phase) {
           any place in 0..places { is_entry_for(network, changes, phase, place, key) }
         }
@@ -68,7 +73,7 @@ proof fn other_loops_stay(
 ) {
   require other != phase,
     adds_only(phase, before, after),
-    every _, phases in after { phases != Phases {} }
+    every key, phases in after { key.phases == Phases {} and phases != Phases {} }
   require has_loops(network, changes, other, places, before)
   claim has_loops(network, changes, other, places, after)
 
@@ -107,7 +112,7 @@ proof fn entries_are_loops(
 ) {
   require has_loops_of_first(network, changes, 3, phases_of)
   require loops.size == phases_of.size and every i, entry in phases_of.entry_list() {
-    loops[i].phases == entry.value and names_loop(network, entry.key.0, entry.key.1, loops[i])
+    loops[i] == NewLoop { ..entry.key, phases: entry.value }
   }
 
   claim are_loops(network, changes, loops)
