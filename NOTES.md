@@ -1,15 +1,7 @@
 # Notes
 
 ## Open questions about the spec
-- **Whose customers are counted?** Those of the whole network, and not only those on or beyond the
-  section that was asked about. A count that stopped at the section could hide an outage elsewhere.
-- **Is a customer who gains supply "affected"?** No. The spec asks who would lose it.
-- **Is a customer who loses one phase of three affected?** Yes.
-- **Is joining two sources a loop?** Yes, since the grid behind them closes it.
-- **Is a customer at risk if they're bypassed first?** Yes, if their supply already depends on an
-  unknown switch. Those beyond the opened switch are then in `may_lose`, even with a closed bypass.
-- **Should an uncertain loop name every source that it might join?** It gives one shortest route. If
-  that stays within a feeder, it names no source, though a longer route might join two.
+None.
 
 ## Rules that must always hold
 1. A section that could be fed through a switch of unknown position is never called disconnected.
@@ -27,8 +19,10 @@
 - `phases` and `customers` compare the snapshot with the state after all of the changes, whatever
   their order, so an outage partway through a switching sequence isn't counted. To check for one,
   ask about each of its steps along with those before it.
-- A customer is affected if they lose any phase at any of their sections, even if they have it at
-  another. One who had no supply there isn't.
+- Customers are counted across the whole network. One is affected if they lose any phase at any of
+  their sections, even if they have it at another. One who had no supply there, or gains it, isn't.
+- A customer whose supply is already uncertain may be in `may_lose` despite a closed bypass.
+- Joining two sources is a loop, since the grid behind them closes it.
 - A loop through several switches that are being closed is listed once, under the last of them in
   the request. Its route is a shortest one, and uses only closed switches if the loop is certain.
 - A closing has at most one loop on each phase. It's looked for with all of the request's openings

@@ -44,6 +44,11 @@ A request may have up to 64 `changes`, or none. Each `action` is `open` or `clos
 | `affected` | Those two added together |
 | `lists_cut_to` | Only there if the reply wouldn't fit in a datagram. Each list of names then has at most this many, except that those in `phases` always keep their first four. The counts are whole, and every loop is still there |
 
+**An uncertain loop might also join sources that it doesn't name,** since it gives one shortest
+route. And a closing has at most one loop on each phase, so an uncertain one that lasts is listed in
+place of a temporary one, even if that's certain. To see a closing as it would stand when it's made,
+ask about it with just the changes before it.
+
 A refusal looks like `{"reply_to":"7","error":"unknown_switch","detail":"N9"}`. The other errors are
 `bad_request`, `unknown_section`, `unknown_pole`, `repeated_pole`, `too_many_changes` and `busy`. A
 datagram gets no reply unless it's a JSON object whose `id` is a name, as defined below.
@@ -71,8 +76,9 @@ pole is `null`, and says which row and pole it is.
 
 With 200,000 sections and a million customers, it starts in under a second and uses 280 MB at its
 peak. A usual request then takes about 80 ms, and one that makes 64 loops takes 2 to 3 seconds.
-That depends on the machine and on the order of the snapshot's rows, and has been as much as 18
-seconds. At 30, a request gets `busy`.
+So can one with that many closings and a later opening, even if they make no loop. That depends on
+the machine and on the order of the snapshot's rows, and has been as much as 18 seconds. At 30, a
+request gets `busy`.
 
 ## What's proved, and what's tested
 The proofs run from the snapshot and the request, once they've been read as JSON, to the reply
