@@ -151,7 +151,6 @@ pub proof fn route_joins(
 
   decreases route.size
 
-  start_is_joined(links, other, [from], 0)
   if route.last() is some(last) {
     route_joins(links, conducts, other, from, route[..route.size - 1])
     if last < links.size and other.get(last) == true { link_joins(links, other, [from], last) }
