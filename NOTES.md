@@ -14,6 +14,11 @@ None.
 6. An imagined change never alters another request's answer, and never operates equipment.
 7. A pole for which the snapshot writes `null` is never taken to be open or closed.
 8. No two loops in an uncut reply differ only in their phases.
+9. Following a list's pages from the first until `remaining` is 0 always ends, and lists each
+   selected customer exactly once and nobody else, whatever the pages' sizes. Those listed with each
+   `risk` are as many as its count.
+10. A page depends only on its own request, whether that came from this machine, and the snapshot.
+    Pages may be asked for in any order, twice, or by different displays.
 
 ## Other rules
 - `phases` and `customers` compare the snapshot with the state after all of the changes, whatever
@@ -22,6 +27,8 @@ None.
 - Customers are counted across the whole network. One is affected if they lose any phase at any of
   their sections, even if they have it at another. One who had no supply there, or gains it, isn't.
 - A customer whose supply is already uncertain may be in `may_lose` despite a closed bypass.
+- `only` goes by a customer's `risk`, and doesn't filter their `sections`. So one who will lose a
+  phase is never listed under `may_lose`, and is listed with the phases that they may lose too.
 - Joining two sources is a loop, since the grid behind them closes it.
 - A loop through several switches that are being closed is listed once, under the last of them in
   the request. Its route is a shortest one, and uses only closed switches if the loop is certain.
@@ -41,4 +48,6 @@ None.
   has 100 in progress, if it waits 5 seconds for its turn, if it takes 30 seconds in all, or if the
   whole server has too much work waiting. So one that needs over 30 seconds is always `busy`, and a
   short one can wait behind other addresses' long ones.
+- Lists are cut to fit a datagram, and never to spare another machine from padding. For a page,
+  `min_size` is just enough for its first customer.
 - A request from another machine that's too short even for `needs_padding` gets no reply.
