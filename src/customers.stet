@@ -1,18 +1,27 @@
 // Counts customers, who may each take several phases, from several sections.
 import ./phases { Phase, Phases }
+import ./snapshot { Name }
 
-// One place where a customer takes supply. Customers are numbered from 0.
+// One place where a customer takes supply. Customers are numbered from 0, in order of their ids.
 pub data Service { customer: Size, node: Size, phases: Phases }
 
-pub data Customers { count: Size = 0, services: List<Service> = [] }
+// The services are in order of customer, and each customer's are in order of their sections' ids.
+pub data Customers { ids: List<Name> = [], services: List<Service> = [] }
+
+pub fn Customers.count(self) -> Size { @ids.size }
+
+pub fn Customers.services_of(self, customer: Size) -> [Service] {
+  rest = @services[@services.partition_point(service => service.customer < customer)..]
+  rest[..rest.partition_point(service => service.customer == customer)]
+}
 
 // Returns how many customers take some phase at a node where `is_hit` flags it.
 pub fn Customers.count_hit(self, is_hit: [Phases]) -> Size {
-  claim result == range_list(0, @count).count(customer => has_hit(@services, is_hit, customer))
+  claim result == range_list(0, @count()).count(customer => has_hit(@services, is_hit, customer))
 
-  var is_counted = List.filled(@count, false)
+  var is_counted = List.filled(@count(), false)
   for at, service in @services {
-    invariant is_counted.size == @count and every customer in 0..@count {
+    invariant is_counted.size == @count() and every customer in 0..@count() {
       is_counted[customer] == has_hit(@services[..at], is_hit, customer)
     }
 

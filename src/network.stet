@@ -42,7 +42,7 @@ pub type Network {
     switch.link < @devices.size and @devices[switch.link] is :switch(name) and name == id
   }
   claim every service in @customers.services {
-    service.customer < @customers.count and service.node < @wiring.node_count()
+    service.customer < @customers.count() and service.node < @wiring.node_count()
   }
 
 pub type Device = source(Name) | switch(Name) | joint
@@ -50,6 +50,7 @@ pub data Section { node: Size, phases: Phases } where node != grid
 pub data Switch { link: Size, phases: Phases }
 
 pub fn Network.section(self, id: Str) -> Section? { @sections.get(id) }
+pub fn Network.section_id(self, node: Size) -> Str { @sections.key_at(node - 1) }
 pub fn Network.switch(self, id: Str) -> Switch? { @switches.get(id) }
 pub fn Network.positions(self, phase: Phase) -> [Position] { @positions_by_phase[Int(phase)] }
 
@@ -154,24 +155,38 @@ fn Network.add_joints(edit self, joints: [snapshot.Joint]) {
   }
 }
 
-fn numbered_customers(sections: Map<Text, Section>, rows: [snapshot.Customer]) -> Customers {
-  claim if succeeds { has_customers(result, sections, rows) }
+// A customer's row, with its section looked up.
+data Row { id: read Name, section: Str, node: Size, phases: Phases }
 
-  var customers = Customers {}, numbers = Map<Text, Size>()
-  for index, row in rows {
-    invariant has_customers(customers, sections, rows[..index]) and customers.count == numbers.size
-    invariant every i in 0..index { numbers.get(rows[i].id) == customers.services[i].customer }
-    invariant every at, entry in numbers.entry_list() { entry.value == at }
-
+fn checked_rows(sections: Map<Text, Section>, listed: [snapshot.Customer]) -> List<Row> {
+  var rows = List<Row>()
+  for index, row in listed {
     section = sections.get(row.section)
       else fail BadSnapshot { list: "customers", index, fault: :unknown_section }
     phases = chosen_phases(row.phases, section.phases) catch fault {
       fail BadSnapshot { list: "customers", index, fault }
     }
 
-    customer = numbers.get_or_insert(row.id, customers.count)
-    customers.services.push(Service { customer, node: section.node, phases })
-    customers.count = numbers.size
+    rows.push(Row { id: row.id, section: row.section, node: section.node, phases })
+  }
+
+  rows
+}
+
+// The rows are sorted once here, so that no page of customers has to sort anything.
+fn numbered_customers(sections: Map<Text, Section>, listed: [snapshot.Customer]) -> Customers {
+  claim if succeeds { has_customers(result, sections, listed) }
+
+  // Two stable sorts by text take half as long as one by a pair.
+  var rows = checked_rows(sections, listed)
+  rows.sort_by(row => row.section)
+  rows.sort_by(row => row.id[..])
+
+  var customers = Customers {}
+  for row in rows {
+    if customers.ids.last() != row.id { customers.ids.push(row.id) }
+    customer = customers.count() - 1
+    customers.services.push(Service { customer, node: row.node, phases: row.phases })
   }
 
   customers

@@ -104,6 +104,43 @@ test "a joint that doesn't fit is refused" {
   expect load(joints: `{"from":"ab","to":"c"}`) fails BadSnapshot { fault: :missing_phase, .. }
 }
 
+fn customer_rows(rows: [(Str, Str, Str)]) -> Text {
+  written = rows.map(((id, section, phases)) => {
+    json.object().put("id", id).put("section", section).put("phases", phases).finish()
+  })
+
+  written.join(",")
+}
+
+test "customers are numbered in the order of their ids' bytes" {
+  ids = ["\u{1f600}", "b", "é", "a9", "\u{ff5e}", "a10", "Z", "a", "b"]
+  expect load(customers: customer_rows(ids.map(id => (id, "c", "C")))).customers.ids
+    == ["Z", "a", "a10", "a9", "b", "é", "\u{ff5e}", "\u{1f600}"]
+}
+
+test "a customer's services are together, in the order of their sections' ids" {
+  network = load(customers: customer_rows([
+    ("bob", "c", "C"),
+    ("bob", "abc", "A"),
+    ("ann", "c", "C"),
+    ("bob", "ab", "B"),
+    ("cy", "ab", "A"),
+    ("bob", "abc", "BC"),
+  ]))
+  found = network.customers.services_of(1)
+  expect found.map(service => "{network.section_id(service.node)} {service.phases}")
+    == ["ab B", "abc A", "abc BC", "c C"]
+  expect network.customers.services_of(each(0, 2)).size == 1
+}
+
+test "a customer's bad row is named by its place in the file" {
+  expect load(customers: customer_rows([
+    ("bob", "c", "C"),
+    ("cy", "x", "A"),
+    ("ann", "x", "A"),
+  ])) fails BadSnapshot { index: 1, .. }
+}
+
 test "a customer that doesn't fit is refused" {
   expect load(customers: `{"id":"ann","section":"x","phases":"A"}`) fails BadSnapshot {
     list: "customers",

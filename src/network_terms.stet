@@ -95,20 +95,33 @@ spec fn has_switches(network: Network, first: Int, switches: [snapshot.Switch]) 
   }
 }
 
-// Each row is a service, and two rows are the same customer's exactly when they have the same id.
+spec fn is_service_for(
+  ids: [Name],
+  by_id: Map<Text, Section>,
+  row: snapshot.Customer,
+  service: Service,
+) -> Bool {
+  ids.get(service.customer) == row.id
+    and by_id.get(row.section) is some(section)
+    and service.node == section.node
+    and service.phases == row.phases
+}
+
+// Each row is a service of the customer who has its id, and no two customers have the same id.
 spec fn has_customers(
   customers: Customers,
   by_id: Map<Text, Section>,
   rows: [snapshot.Customer],
 ) -> Bool {
-  services = customers.services
-  services.size == rows.size and every i, row in rows {
-    services[i].customer < customers.count
-      and services[i].phases == row.phases
-      and by_id.get(row.section) is some(section)
-      and services[i].node == section.node
-      and every j in 0..i {
-        (services[j].customer == services[i].customer) == (rows[j].id == row.id)
-      }
-  }
+  Customers { ids, services } = customers
+  services.size == rows.size
+    and (every i in 0..ids.size {
+      every j in 0..i { ids[j] < ids[i] }
+    })
+    and (every row in rows {
+      any service in services { is_service_for(ids, by_id, row, service) }
+    })
+    and every service in services {
+      any row in rows { is_service_for(ids, by_id, row, service) }
+    }
 }

@@ -15,7 +15,7 @@ spec fn are_outlooks(
 
 // How many customers take a phase at a node where `is_hit` holds.
 spec fn customers_where(network: Network, is_hit: fn(Phase, Int) -> Bool) -> Int {
-  range_list(0, network.customers.count)
+  range_list(0, network.customers.count())
     .count(customer => any service in network.customers.services {
       service.customer == customer
         and service.node < network.wiring.node_count()

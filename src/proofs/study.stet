@@ -1,7 +1,7 @@
 part of study
 
 spec fn flagged(network: Network, flags: [Phases]) -> Int {
-  range_list(0, network.customers.count)
+  range_list(0, network.customers.count())
     .count(customer => has_hit(network.customers.services, flags, customer))
 }
 
