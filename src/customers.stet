@@ -5,6 +5,8 @@ import ./snapshot { Name }
 // One place where a customer takes supply. Customers are numbered from 0, in order of their ids.
 pub data Service { customer: Size, node: Size, phases: Phases }
 
+pub fn Service.is_hit(self, flags: [Phases]) -> Bool { @phases.overlaps(flags[@node]) }
+
 // The services are in order of customer, and each customer's are in order of their sections' ids.
 pub data Customers { ids: List<Name> = [], services: List<Service> = [] }
 
@@ -15,9 +17,10 @@ pub fn Customers.services_of(self, customer: Size) -> [Service] {
   rest[..rest.partition_point(service => service.customer == customer)]
 }
 
-// Returns how many customers take some phase at a node where `is_hit` flags it.
-pub fn Customers.count_hit(self, is_hit: [Phases]) -> Size {
-  claim result == range_list(0, @count()).count(customer => has_hit(@services, is_hit, customer))
+// Returns a flag for each customer, which is set if `is_hit` flags a phase where they take it.
+pub fn Customers.hits(self, is_hit: [Phases]) -> List<Bool> {
+  claim result.size == @count()
+    and every customer, flag in result { flag == has_hit(@services, is_hit, customer) }
 
   var is_counted = List.filled(@count(), false)
   for at, service in @services {
@@ -25,10 +28,17 @@ pub fn Customers.count_hit(self, is_hit: [Phases]) -> Size {
       is_counted[customer] == has_hit(@services[..at], is_hit, customer)
     }
 
-    if service.phases.overlaps(is_hit[service.node]) { is_counted[service.customer] = true }
+    if service.is_hit(is_hit) { is_counted[service.customer] = true }
   }
 
-  is_counted.count(flag => flag)
+  is_counted
+}
+
+// Returns how many customers take some phase at a node where `is_hit` flags it.
+pub fn Customers.count_hit(self, is_hit: [Phases]) -> Size {
+  claim result == range_list(0, @count()).count(customer => has_hit(@services, is_hit, customer))
+
+  @hits(is_hit).count(flag => flag)
 }
 
 pub spec fn has_hit(services: [Service], is_hit: [Phases], customer: Int) -> Bool {

@@ -17,6 +17,17 @@ pub fn town(edits: [(Str, Str)] = []) -> Network {
   Network.new(json.decode_strict<Snapshot>(text))
 }
 
+pub fn customer_row(id: Str, section: Str, letters: Str) -> Text {
+  json.object().put("id", id).put("section", section).put("phases", letters).finish()
+}
+
+// The town with more customers' rows, and any other edits.
+pub fn town_with_customers(rows: [Text], edits: [(Str, Str)] = []) -> Network {
+  start = `"customers": [`
+  longer = start + rows.join(",") + ","
+  town(edits + [(start, longer[..])])
+}
+
 pub fn open(switch: Name, letters: Str = "") -> ChangeRequest {
   ChangeRequest { switch, action: :open, phases: Phases.read(letters) }
 }

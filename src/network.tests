@@ -1,4 +1,5 @@
 import json
+import ./helpers { customer_row }
 
 // Loads three sections, which carry ABC, AB and C, with these other lists.
 fn load(sources: Str = "", switches: Str = "", joints: Str = "", customers: Str = "") -> Network {
@@ -105,11 +106,7 @@ test "a joint that doesn't fit is refused" {
 }
 
 fn customer_rows(rows: [(Str, Str, Str)]) -> Text {
-  written = rows.map(((id, section, phases)) => {
-    json.object().put("id", id).put("section", section).put("phases", phases).finish()
-  })
-
-  written.join(",")
+  rows.map(((id, section, letters)) => customer_row(id, section, letters)).join(",")
 }
 
 test "customers are numbered in the order of their ids' bytes" {

@@ -44,6 +44,14 @@ pub fn Phases.shared_with(self, other: Phases) -> Phases {
   Phases { a: @a and other.a, b: @b and other.b, c: @c and other.c }
 }
 
+pub fn Phases.joined_with(self, other: Phases) -> Phases {
+  Phases { a: @a or other.a, b: @b or other.b, c: @c or other.c }
+}
+
+pub fn Phases.except(self, other: Phases) -> Phases {
+  Phases { a: @a and not other.a, b: @b and not other.b, c: @c and not other.c }
+}
+
 pub fn Phases.overlaps(self, other: Phases) -> Bool {
   claim result == any phase: Phase { @has(phase) and other.has(phase) }
 

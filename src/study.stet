@@ -12,7 +12,13 @@ import ./snapshot { Name }
 import ./supply { Position, Supply, closed, closing_keeps_joined, not_open, supply_at, trace_from }
 import ./wiring { Link, Steps, is_joined, is_within, link_joins, route_joins, start_is_joined }
 
-pub data Answer { phases: List<PhaseAnswer>, loops: List<NewLoop>, customers: Counts }
+pub data Answer {
+  phases: List<PhaseAnswer>,
+  loops: List<NewLoop>,
+  customers: Counts,
+  losses: Losses,
+}
+
 pub data PhaseAnswer { phase: Phase, before: Feed, after: Feed }
 
 // `possible_sources` are those that feed the section only if some unknown switch is closed.
@@ -31,6 +37,10 @@ pub data NewLoop {
 
 // Each affected customer is in just one of the other two counts.
 pub data Counts { affected: Size, will_lose: Size, may_lose: Size }
+
+// What the counts are made from. For each node, these are the phases that will or may be lost, and
+// those of them that will.
+pub data Losses { at_risk: List<Phases>, lost: List<Phases> }
 
 fn feed_of(network: Network, positions: [Position], node: Size, supply: Supply) -> Feed {
   require positions.size == network.devices.size, node < network.wiring.node_count()
@@ -173,13 +183,27 @@ fn Outlooks.phases_at(self, risks: [Risk]) -> List<Phases> {
   })
 }
 
-fn count_customers(network: Network, changes: ProofOnly<[Change]>, outlooks: Outlooks) -> Counts {
+fn losses_in(
+  network: ProofOnly<Network>,
+  changes: ProofOnly<[Change]>,
+  outlooks: Outlooks,
+) -> Losses {
   proved require every phase: Phase { are_outlooks(network, changes, phase, outlooks.on(phase)) }
+  claim never panics
+  claim are_losses(network, changes, result)
+
+  Losses {
+    at_risk: outlooks.phases_at([:will_lose, :may_lose]),
+    lost: outlooks.phases_at([:will_lose]),
+  }
+}
+
+fn count_customers(network: Network, changes: ProofOnly<[Change]>, losses: Losses) -> Counts {
+  proved require are_losses(network, changes, losses)
   claim never panics
   claim are_counts(network, changes, result)
 
-  at_risk = outlooks.phases_at([:will_lose, :may_lose])
-  lost = outlooks.phases_at([:will_lose])
+  Losses { at_risk, lost } = losses
   affected = network.customers.count_hit(at_risk)
   will_lose = network.customers.count_hit(lost)
   prove will_lose == surely_losing(network, changes) by {
@@ -223,6 +247,7 @@ pub fn answer(network: Network, question: Question) -> Answer uses nothing {
   proved require are_switches(network, question.changes), move_poles_once(question.changes)
   claim never panics
   claim are_counts(network, question.changes, result.customers)
+  claim are_losses(network, question.changes, result.losses)
   claim are_loops(network, question.changes, result.loops)
   claim are_listed_once(result.loops)
   claim every change in question.changes {
@@ -294,9 +319,11 @@ pub fn answer(network: Network, question: Question) -> Answer uses nothing {
     })
   }
 
+  losses = losses_in(proof_only(network), proof_only(question.changes), outlooks)
   Answer {
     phases,
     loops: new_loops(network, question.changes),
-    customers: count_customers(network, proof_only(question.changes), outlooks),
+    customers: count_customers(network, proof_only(question.changes), losses),
+    losses,
   }
 }

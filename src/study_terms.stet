@@ -78,6 +78,26 @@ spec fn not_surely_safe(network: Network, changes: [Change]) -> Int {
   customers_where(network, (phase, node) => is_not_surely_safe(network, changes, phase, node))
 }
 
+// `lost` is exact. `at_risk` has each phase that could really be lost, and none that's surely safe.
+spec fn are_losses(network: Network, changes: [Change], losses: Losses) -> Bool {
+  losses.lost.size == network.wiring.node_count()
+    and losses.at_risk.size == network.wiring.node_count()
+    and every node in 0..network.wiring.node_count() {
+      every phase: Phase {
+        losses.lost[node].has(phase) == is_surely_lost(network, changes, phase, node)
+          and if losses.at_risk[node].has(phase) {
+            is_not_surely_safe(network, changes, phase, node)
+          } else {
+            not losses.lost[node].has(phase) and every real: Realities {
+              if are_possible(real, network, changes) {
+                not loses_supply(network.wiring.links, real.on(phase), grid, node)
+              }
+            }
+          }
+      }
+    }
+}
+
 spec fn are_counts(network: Network, changes: [Change], counts: Counts) -> Bool {
   counts.will_lose == surely_losing(network, changes)
     and counts.affected == counts.will_lose + counts.may_lose

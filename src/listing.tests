@@ -1,0 +1,101 @@
+import json
+import ./helpers { close, customer_row, open, town, town_with_customers }
+import ./question { ChangeRequest, Question, Request }
+import ./study
+
+fn ask(network: Network, changes: [ChangeRequest], asked: ListRequest = ListRequest {}) -> Page {
+  request = Request { id: "1", section: "market", changes: copy changes }
+  page(network, study.answer(network, Question.new(network, request)).losses, asked)
+}
+
+fn describe_loss(loss: SectionLoss) -> Text {
+  will = loss.will_lose.map(phases => "will {phases} ") else ""
+  may = loss.may_lose.map(phases => "may {phases} ") else ""
+  "{will}{may}at {loss.section}"
+}
+
+fn describe(found: Page) -> List<Text> {
+  found.customers.map(entry => {
+    more = entry.more_sections.map(count => ", and {count} more") else ""
+    "{entry.id} {entry.risk.name}: {entry.sections.map(describe_loss).join(", ")}{more}"
+  })
+}
+
+test "each affected customer is listed once, in order, with where they'd lose supply" {
+  found = ask(town(), [open("N1")])
+  expect found.remaining == 0
+    and describe(found) == [
+      "bakery will_lose: will ABC at high-st",
+      "clinic will_lose: will BC at high-st, will A at market",
+      "crusher may_lose: may ABC at quarry",
+      "farm will_lose: will B at farm-spur",
+      "flat will_lose: will A at market",
+    ]
+}
+
+// The ids on a page when N1 is opened, and how many remain.
+fn ids_for(asked: ListRequest) -> Text {
+  found = ask(town(), [open("N1")], asked)
+  "{found.customers.map(entry => copy entry.id).join(" ")} +{found.remaining}"
+}
+
+test "a page begins after any name, and says how many remain" {
+  expect ids_for(ListRequest { limit: 2 }) == "bakery clinic +3"
+  expect ids_for(ListRequest { limit: 2, after: "clinic" }) == "crusher farm +1"
+  expect ids_for(ListRequest { limit: 2, after: "farm" }) == "flat +0"
+  expect ids_for(ListRequest { limit: 2, after: "d" }) == "farm flat +0"
+  expect ids_for(ListRequest { limit: 2, after: each("flat", "zoo") }) == " +0"
+}
+
+test "a page can have just the customers in one count" {
+  expect ids_for(ListRequest { limit: 2, only: :will_lose, after: "bakery" }) == "clinic farm +1"
+  expect ids_for(ListRequest { only: :may_lose }) == "crusher +0"
+}
+
+test "only the phases and sections that are affected are given" {
+  expect describe(ask(town(), [open("N1", "B"), close("TIE", "A")])) == [
+    "bakery will_lose: will B at high-st",
+    "clinic will_lose: will B at high-st",
+    "crusher may_lose: may B at quarry",
+    "farm will_lose: will B at farm-spur",
+  ]
+}
+
+test "a customer's rows at one section are one, which may have both kinds of loss" {
+  network = town_with_customers(
+    [customer_row("clinic", "quarry", "C"), customer_row("clinic", "quarry", "A")],
+    [(`"unknown"`, `"unknown", "poles": {"B": "closed"}`)],
+  )
+  expect describe(ask(network, [open("N2")])) == [
+    "clinic will_lose: will A at market, may AC at quarry",
+    "crusher will_lose: will B may AC at quarry",
+    "flat will_lose: will A at market",
+  ]
+  expect ask(network, [open("N2")], ListRequest { only: :may_lose })
+    == Page { customers: [], remaining: 0 }
+}
+
+// The last lamp is joined to the market, and the others to the quarry.
+fn town_with_lamps(count: Size) -> Network {
+  lamps = List.filled_by(count, i => "lamp-{(count - i).zero_pad(2)}")
+  sections = lamps.map(id => json.object().put("id", id).finish())
+  joints = lamps.map(id => {
+    json.object()
+      .put("from", id)
+      .put("to", if id == lamps[0] { "market" } else { "quarry" })
+      .finish()
+  })
+
+  town_with_customers(lamps.map(id => customer_row("Streetlights", id, "A")), [
+    (`"sections": [`, `"sections": [` + sections.join(",") + ","),
+    (`"joints": [`, `"joints": [` + joints.join(",") + ","),
+  ])
+}
+
+test "sections with a sure loss come first, and only ten are given" {
+  unsure = List.filled_by(9, i => "may A at lamp-0{i + 1}").join(", ")
+  (count, more) = each((10, ""), (11, ", and 1 more"), (12, ", and 2 more"))
+  found = ask(town_with_lamps(count), [open("N2")], ListRequest { limit: 1 })
+  expect describe(found) == ["Streetlights will_lose: will A at lamp-{count}, {unsure}{more}"]
+  expect found.remaining == 3
+}
