@@ -28,6 +28,9 @@ pub fn town_with_customers(rows: [Text], edits: [(Str, Str)] = []) -> Network {
   town(edits + [(start, longer[..])])
 }
 
+// Ids that are too many and too long for one datagram.
+pub fn crowd_ids() -> List<Text> { List.filled_by(3000, i => "z".repeat(60) + i.zero_pad(4)) }
+
 pub fn open(switch: Name, letters: Str = "") -> ChangeRequest {
   ChangeRequest { switch, action: :open, phases: Phases.read(letters) }
 }

@@ -22,6 +22,12 @@ pub data Page { customers: List<Entry>, remaining: Size }
 pub data Entry { id: Name, risk: Risk, sections: List<SectionLoss>, more_sections: Size? = none }
 pub data SectionLoss { section: Text, will_lose: Phases? = none, may_lose: Phases? = none }
 
+// Returns the page with just its first `count` customers. The others then remain.
+pub fn Page.shortened(self, count: Size) -> Page {
+  customers = copy @customers.first_items(count)
+  Page { customers, remaining: @remaining + @customers.size - customers.size }
+}
+
 // Makes one service of each run at the same node.
 fn merged(services: [Service]) -> List<Service> {
   var sites = List<Service>()

@@ -2,6 +2,7 @@
 part protocol_terms
 
 import json { Json }
+import ./listing { Page }
 import ./network { Network }
 import ./question { Question, Reason, Request }
 import ./snapshot { Name }
@@ -20,6 +21,7 @@ data Reply is Json {
   loops: List<NewLoop>,
   customers: Counts,
   lists_cut_to: Size? = none,
+  list: Page? = none,
 }
 
 data ErrorReply is Json { reply_to: Name, error: Reason, detail: Text }
@@ -54,23 +56,50 @@ fn Reply.cut_lists(edit self, size: Size) {
   }
 }
 
-// Shortens the lists of names until the reply fits in a datagram. It keeps each phase's supply and
-// first sources, each loop and the counts.
+// Shortens the lists of names until the reply fits in a datagram, and returns its text. It keeps
+// each phase's supply and first sources, each loop, the counts and the page.
+fn Reply.cut_to_fit(edit self) -> Text {
+  proved require @lists_cut_to is none
+  claim result == json.encode(self) and is_sent_as(old self, self)
+
+  var text = json.encode(self)
+  for size in [256, 64, 16, 4, 0] {
+    invariant text == json.encode(self) and is_sent_as(old self, self)
+
+    if text.size <= max_datagram_size { break }
+    @cut_lists(size)
+    text = json.encode(self)
+  }
+
+  if text.size > max_datagram_size { panic("the limits on names and changes make a reply fit") }
+  text
+}
+
+// Other lists are only cut to make room for a page's first customer. The page then has as many more
+// as fit.
 fn Reply.encoded_to_fit(take self) -> Text {
   proved require @lists_cut_to is none
   claim any sent: Reply { result == json.encode(sent) and is_sent_as(self, sent) }
 
-  spec whole = self
-  var reply = self, text = json.encode(reply)
-  for size in [256, 64, 16, 4, 0] {
-    invariant text == json.encode(reply) and is_sent_as(whole, reply)
+  var reply = self
+  page = reply.list.take() else return reply.cut_to_fit()
+  reply.list = page.shortened(1)
+  var text = reply.cut_to_fit()
 
-    if text.size <= max_datagram_size { break }
-    reply.cut_lists(size)
-    text = json.encode(reply)
+  // A customer adds more bytes than `remaining` loses digits, so a longer page is always larger.
+  var kept: Size = 1, too_many = page.customers.size + 1
+  while too_many - kept > 1 {
+    count = kept + (too_many - kept) / 2
+    reply.list = page.shortened(count)
+    longer = json.encode(reply)
+    if longer.size <= max_datagram_size {
+      kept = count
+      text = longer
+    } else {
+      too_many = count
+    }
   }
 
-  if text.size > max_datagram_size { panic("the limits on names and changes make a reply fit") }
   text
 }
 
@@ -88,7 +117,7 @@ pub fn busy_reply(id: Name) -> Text {
 
 pub fn respond(network: Network, id: Name, datagram: [u8]) -> Text uses nothing {
   // That the shortest form of a reply fits in a datagram is only tested.
-  claim never panics except [Reply.encoded_to_fit]
+  claim never panics except [Reply.cut_to_fit]
 
   // A request that can be looked up is sent its answer, and any other is refused as a whole.
   claim if json.decode_strict<Request>(datagram) returns request
@@ -120,6 +149,7 @@ pub fn respond(network: Network, id: Name, datagram: [u8]) -> Text uses nothing 
     phases: answer.phases,
     loops: answer.loops,
     customers: answer.customers,
+    list: request.list.map(asked => listing.page(network, answer.losses, asked)),
   }
 
   reply.encoded_to_fit()

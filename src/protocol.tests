@@ -1,4 +1,5 @@
-import ./helpers { close, open, town }
+import ./helpers { close, crowd_ids, customer_row, open, town, town_with_customers }
+import ./listing { Entry, ListRequest, SectionLoss }
 import ./phases { Phase, Phases }
 import ./question { ChangeRequest, max_changes }
 import ./snapshot { Section, Snapshot, Switch }
@@ -172,4 +173,162 @@ test "loops that differ only in names that are cut stay apart" {
   reply = json.decode<Reply>(ask(Network.new(plan), [close("T")]))
   expect reply.loops.map(made => "{made.phases}") == ["A", "BC"]
   expect reply.lists_cut_to == 256 and reply.loops[0].switches == reply.loops[1].switches
+}
+
+// Asks about the market, with this text as the request's `list`.
+fn ask_for_list(list: Str, opened: Str = "N1") -> Text {
+  changes = if opened.is_empty() { "" } else { `{"action":"open","switch":"` + opened + `"}` }
+  request = `{"id":"1","section":"market","changes":[` + changes + `],"list":` + list + "}"
+  respond(town(), "1", request)
+}
+
+test "a reply with a list is the usual one, and a page" {
+  usual = ask(town(), [open("N1")])
+  expect usual.ends_with(`"customers":{"affected":5,"will_lose":4,"may_lose":1}}`)
+  expect ask_for_list("null") == usual
+  expect ask_for_list(`{"limit":2,"after":"bakery"}`)
+    == usual[..usual.size - 1]
+      + `,"list":{"customers":[{"id":"clinic","risk":"will_lose","sections":[`
+      + `{"section":"high-st","will_lose":"BC"},{"section":"market","will_lose":"A"}]},`
+      + `{"id":"crusher","risk":"may_lose","sections":[{"section":"quarry","may_lose":"ABC"}]}],`
+      + `"remaining":2}}`
+}
+
+test "a null in a list is as if it were left out" {
+  expect ask_for_list(`{"limit":null,"only":null,"after":null}`) == ask_for_list("\{}")
+  expect ask_for_list(`{"after":null}`, opened: "")
+    .ends_with(`"list":{"customers":[],"remaining":0}}`)
+}
+
+test "any other value or field in a list is a bad request" {
+  list = each(
+    `{"limit":0}`,
+    `{"limit":1001}`,
+    `{"limit":-1}`,
+    `{"limit":1.5}`,
+    `{"limit":"5"}`,
+    `{"only":"safe"}`,
+    `{"only":0}`,
+    `{"only":{"will_lose":null}}`,
+    `{"only":["will_lose"]}`,
+    `{"after":""}`,
+    `{"after":7}`,
+    `{"after":"a\n"}`,
+    `{"page":2}`,
+    `{"page":null}`,
+    `{"limit":1,"limit":2}`,
+    `true`,
+    `[]`,
+    `[1,null,null]`,
+    `""`,
+  )
+  expect ask_for_list(list).starts_with(`{"reply_to":"1","error":"bad_request"`)
+}
+
+test "a refusal has no list" {
+  expect ask_for_list("\{}", opened: "N9")
+    == `{"reply_to":"1","error":"unknown_switch","detail":"N9"}`
+}
+
+fn crowded_town() -> Network {
+  town_with_customers(crowd_ids().reversed().map(id => customer_row(id, "market", "A")))
+}
+
+fn list_request(list: ListRequest) -> Text {
+  json.encode(Request { id: "1", section: "market", changes: [open("N2")], list })
+}
+
+fn page_in(reply: Reply) -> Page { reply.list else panic("the reply has no list") }
+
+// The size of the reply if `next` were on its page too.
+fn size_with(reply: Reply, next: Entry) -> Size {
+  page = page_in(reply)
+  longer = Page { customers: page.customers + [next], remaining: page.remaining - 1 }
+  json.encode(Reply { ..reply, list: longer }).size
+}
+
+test "a page has a hundred customers by default" {
+  page = page_in(json.decode<Reply>(respond(crowded_town(), "1", list_request(ListRequest {}))))
+  expect page.customers.size == 100 and page.remaining == 2903
+}
+
+test "pages are shortened to fit a datagram, and together list everyone" {
+  network = crowded_town()
+  var ids = List<Text>(), asked = ListRequest { limit: 1000 }, earlier: Reply? = none
+  loop {
+    text = respond(network, "1", list_request(asked))
+    reply = json.decode<Reply>(text)
+    page = page_in(reply)
+    expect text.size <= max_datagram_size and reply.lists_cut_to is none
+    expect 0 < page.customers.size < 1000
+    if earlier is some(full) {
+      expect size_with(full, page.customers[0]) > max_datagram_size
+    }
+
+    for entry in page.customers { ids.push(entry.id) }
+    expect page.remaining == 3003 - ids.size
+    if page.remaining == 0 { break }
+    asked.after = page.customers[page.customers.size - 1].id
+    earlier = reply
+  }
+
+  expect ids == ["clinic", "crusher", "flat"] + crowd_ids()
+}
+
+// The largest that a customer can be in a list.
+fn large_entry() -> Entry {
+  loss = SectionLoss {
+    section: long_name,
+    will_lose: Phases.read("AB"),
+    may_lose: Phases.read("C"),
+  }
+
+  Entry {
+    id: long_name,
+    risk: :will_lose,
+    sections: List.filled(10, loss),
+    more_sections: Size.max_items(),
+  }
+}
+
+test "the largest reply has room for a customer, and what's left after the cut is filled" {
+  whole = large_reply(300)
+  page = Page { customers: List.filled(1000, large_entry()), remaining: Size.max_items() }
+  text = Reply { ..whole, list: page }.encoded_to_fit()
+  sent = json.decode<Reply>(text)
+  expect Reply { ..sent, list: none } == json.decode<Reply>(whole.encoded_to_fit())
+  expect text.size <= max_datagram_size < size_with(sent, large_entry())
+
+  kept = page_in(sent).customers
+  expect kept.size > 1 and kept.all(entry => entry == large_entry())
+  expect page_in(sent).remaining == Size.max_items() + 1000 - kept.size
+}
+
+// A reply that has just `spare` bytes of a datagram left, with this page.
+fn nearly_full_reply(page: Page, spare: Int) -> Reply {
+  var reply = Reply { ..large_reply(0), snapshot: "", list: page }
+  reply.loops.truncate(1)
+  reply.loops[0].switches = List.filled(400, long_name)
+  reply.snapshot = "x".repeat(max_datagram_size - spare - json.encode(reply).size)
+  reply
+}
+
+test "other lists are cut only if the first customer wouldn't fit, or an empty page" {
+  count = each(0, 1, 1000)
+  page = Page { customers: List.filled(count, large_entry()), remaining: 0 }
+  snug = nearly_full_reply(page.shortened(1), spare: 0)
+  expect Reply { ..snug, list: page }.encoded_to_fit() == json.encode(snug)
+
+  over = nearly_full_reply(page.shortened(1), spare: -1)
+  sent = json.decode<Reply>(Reply { ..over, list: page }.encoded_to_fit())
+  expect sent.lists_cut_to == 256 and page_in(sent).customers.size >= min(count, 2)
+}
+
+test "a page that fits to the byte is whole, though its remaining has one digit less" {
+  page = Page { customers: List.filled(3, large_entry()), remaining: 9 }
+  snug = nearly_full_reply(page, spare: 0)
+  expect snug.encoded_to_fit() == json.encode(snug)
+
+  over = nearly_full_reply(page, spare: -1)
+  expect over.encoded_to_fit() == json.encode(Reply { ..over, list: page.shortened(2) })
 }

@@ -1,6 +1,7 @@
 // What a display asks, and how its names are looked up in the network.
 import json { Json }
 import ./changes { Action, Change, move_poles_once }
+import ./listing { ListRequest }
 import ./network { Network, Section }
 import ./phases { Phase, Phases }
 import ./snapshot { Name }
@@ -8,7 +9,12 @@ import ./snapshot { Name }
 // Each change can cost a trace of the whole network, so this bounds a request's work.
 pub const max_changes = 64
 
-pub data Request is Json { id: Name, section: Name, changes: List<ChangeRequest> = [] }
+pub data Request is Json {
+  id: Name,
+  section: Name,
+  changes: List<ChangeRequest> = [],
+  list: ListRequest? = none,
+}
 
 // Without `phases`, a change moves every pole of its switch.
 pub data ChangeRequest { switch: Name, action: Action, phases: Phases? = none }
