@@ -43,7 +43,7 @@ fn is_on_this_machine(sender: net.Peer) -> Bool {
 
 // Whether `bytes` were written while handling this datagram, and not kept from another.
 spec fn is_own_reply(bytes: [u8]) -> Bool {
-  (any protocol.respond(_, _, _) returned text { bytes == text.bytes })
+  (any protocol.respond(_, _, _, _) returned text { bytes == text.bytes })
     or any protocol.busy_reply(_) returned text { bytes == text.bytes }
 }
 
@@ -59,13 +59,15 @@ fn handle_datagram(socket: net.Socket, network: Network, datagram: Datagram) {
   // It sends one reply at most, to whoever asked, and works that out from their datagram alone.
   claim Udp.reply.calls.size <= 1
   claim before Udp.reply(_, to, _) { to == datagram.sender }
-  claim before protocol.respond(traced, _, asked) {
-    identical(traced, network) and asked == datagram.bytes
+  claim before protocol.respond(traced, _, asked, is_limited) {
+    identical(traced, network)
+      and asked == datagram.bytes
+      and is_limited == not is_on_this_machine(datagram.sender)
   }
 
   // A display matches replies to questions by their id, so each carries this datagram's.
   claim before protocol.request_id(asked) { asked == datagram.bytes }
-  claim before protocol.respond(_, id, _) { is_own_id(id) }
+  claim before protocol.respond(_, id, _, _) { is_own_id(id) }
   claim before protocol.busy_reply(id) { is_own_id(id) }
   claim before protocol.limit_growth(_, id, _) { is_own_id(id) }
 
@@ -77,15 +79,16 @@ fn handle_datagram(socket: net.Socket, network: Network, datagram: Datagram) {
 
   id = protocol.request_id(datagram.bytes) else return
   endpoint = datagram.sender.endpoint() else panic("a UDP sender has an address")
+  is_remote = not is_on_this_machine(datagram.sender)
   answer = tasks.limit_waits(time_limit, () => {
     in_turn(
       endpoint.address,
-      () => cores.compute(() => protocol.respond(network, id, datagram.bytes)),
+      () => cores.compute(() => protocol.respond(network, id, datagram.bytes, is_remote)),
     )
   })
 
   var reply = answer else protocol.busy_reply(id)
-  if not is_on_this_machine(datagram.sender) {
+  if is_remote {
     reply = protocol.limit_growth(reply, id, datagram.bytes.size) else return
   }
 

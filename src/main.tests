@@ -1,7 +1,8 @@
 // These tests run the real main on a simulated network and clock.
+import json
 import tasks
 import server/scenarios { checkpoint, host, run_command, send_sigterm, udp_connect_to, write_bytes }
-import ./helpers { town_json }
+import ./helpers { crowd_ids, customer_row, town_json }
 
 with scenarios
 
@@ -69,6 +70,77 @@ test "a display on another machine has to pad a short request" {
   with_server(() => {
     expect ask_from_elsewhere(open_fuse).contains(`"error":"needs_padding"`)
     expect ask_from_elsewhere(open_fuse.pad_end(1200)) == ask("desk", open_fuse)
+  })
+}
+
+fn crowded_town_json() -> Text {
+  start = `"customers": [`
+  rows = crowd_ids().map(id => customer_row(id, "market", "A"))
+  town_json.replace(start, start + rows.join(",") + ",")
+}
+
+fn list_request(after: Str?, limit: Int = 1000) -> Text {
+  list = json.object().put("limit", limit).put("after", after).finish()
+  `{"id":"1","section":"market","changes":[{"switch":"N2","action":"open"}],"list":` + list + "}"
+}
+
+fn ids_in(reply: Str) -> List<Text> {
+  json.parse(reply).at("list").at("customers").items().map(entry => copy entry.at("id").text())
+}
+
+fn remaining_in(reply: Str) -> Int { json.parse(reply).at("list").at("remaining").int() }
+
+// Follows the pages from the first, and returns the ids on them all.
+fn whole_list(limit: Int, send: fn(Text) -> Text) -> List<Text> {
+  var ids = List<Text>()
+  loop {
+    reply = send(list_request(ids.last(), limit))
+    ids += ids_in(reply)
+    if remaining_in(reply) == 0 { return ids }
+  }
+}
+
+fn everyone() -> List<Text> { ["clinic", "crusher", "flat"] + crowd_ids() }
+
+test "another machine's pages are shortened to three times its request, and list everyone" {
+  one_more = `,{"id":"`
+    + "z".repeat(64)
+    + `","risk":"will_lose","sections":[{"section":"market","will_lose":"A"}]}`
+  with_server(snapshot: crowded_town_json(), () => {
+    ids = whole_list(1000, request => {
+      reply = ask_from_elsewhere(request.pad_end(1200))
+      expect reply.size <= 3600 and (reply.size + one_more.size > 3600 or remaining_in(reply) == 0)
+      reply
+    })
+
+    expect ids == everyone()
+  })
+}
+
+test "another machine only has to pad its request for one customer" {
+  with_server(snapshot: crowded_town_json(), () => {
+    request = list_request(none)
+    note = ask_from_elsewhere(request)
+    expect note.contains(`"error":"needs_padding"`)
+
+    min_size = json.parse(note).at("min_size").int(min: 1)
+    reply = ask_from_elsewhere(request.pad_end(min_size))
+    expect ids_in(reply) == ["clinic"] and remaining_in(reply) == 3002
+    expect ask_from_elsewhere(request.pad_end(min_size - 1)) == note
+    expect ask_from_elsewhere(request.pad_end(30_000)) == ask("desk", request)
+  })
+}
+
+test "displays that page through a list at once each get all of it" {
+  limits = [1000, 300, 170]
+  with_server(snapshot: crowded_town_json(), () => {
+    later = list_request("flat")
+    asked_first = ask("desk", later)
+    lists = simulate(only: [], () => tasks.map_index(3, i => {
+      whole_list(limits[i], request => ask("desk-{i}", request))
+    }))
+
+    expect lists == [everyone(); 3] and ask("desk-0", later) == asked_first
   })
 }
 

@@ -75,9 +75,9 @@ fn Reply.cut_to_fit(edit self) -> Text {
   text
 }
 
-// Other lists are only cut to make room for a page's first customer. The page then has as many more
-// as fit.
-fn Reply.encoded_to_fit(take self) -> Text {
+// Other lists are only cut to make room in the datagram for a page's first customer. The page then
+// has as many more as fit in `room` bytes.
+fn Reply.encoded_to_fit(take self, room: Size = max_datagram_size) -> Text {
   proved require @lists_cut_to is none
   claim any sent: Reply { result == json.encode(sent) and is_sent_as(self, sent) }
 
@@ -92,7 +92,7 @@ fn Reply.encoded_to_fit(take self) -> Text {
     count = kept + (too_many - kept) / 2
     reply.list = page.shortened(count)
     longer = json.encode(reply)
-    if longer.size <= max_datagram_size {
+    if longer.size <= room {
       kept = count
       text = longer
     } else {
@@ -115,7 +115,9 @@ pub fn busy_reply(id: Name) -> Text {
   error_reply(id, :busy, "ask again later")
 }
 
-pub fn respond(network: Network, id: Name, datagram: [u8]) -> Text uses nothing {
+// `is_remote` says that the datagram came from another machine, whose pages may have to be shorter.
+pub fn respond(network: Network, id: Name, datagram: [u8], is_remote: Bool = false) -> Text
+    uses nothing {
   // That the shortest form of a reply fits in a datagram is only tested.
   claim never panics except [Reply.cut_to_fit]
 
@@ -152,12 +154,16 @@ pub fn respond(network: Network, id: Name, datagram: [u8]) -> Text uses nothing 
     list: request.list.map(asked => listing.page(network, answer.losses, asked)),
   }
 
-  reply.encoded_to_fit()
+  reply.encoded_to_fit(room_for(datagram.size, is_remote))
 }
 
 // A sender's address can be forged, so a server whose replies are much larger than its requests can
 // be used to flood someone else.
 pub const max_growth = 3
+
+fn room_for(request_size: Size, is_remote: Bool) -> Size {
+  if is_remote { min(max_growth * request_size, max_datagram_size) } else { max_datagram_size }
+}
 
 data PaddingReply is Json { reply_to: Name, error: Text = "needs_padding", min_size: Int }
 

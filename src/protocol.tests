@@ -332,3 +332,9 @@ test "a page that fits to the byte is whole, though its remaining has one digit 
   over = nearly_full_reply(page, spare: -1)
   expect over.encoded_to_fit() == json.encode(Reply { ..over, list: page.shortened(2) })
 }
+
+test "a small room shortens the page to one customer, and cuts no other list" {
+  page = Page { customers: List.filled(3, large_entry()), remaining: 0 }
+  whole = Reply { ..nearly_full_reply(page, spare: 0), list: page }
+  expect whole.encoded_to_fit(room: 3600) == json.encode(Reply { ..whole, list: page.shortened(1) })
+}
