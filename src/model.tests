@@ -19,11 +19,16 @@ data Reply is Json {
   phases: List<PhaseReply>,
   loops: List<Loop>,
   customers: Counts,
+  list: Page? = none,
 }
 
 data PhaseReply { phase: Text, before: Feed, after: Feed }
 data Feed { supply: Text, sources: List<Text>, possible_sources: List<Text> }
 data Counts { affected: Int, will_lose: Int, may_lose: Int }
+
+data Page { customers: List<Entry>, remaining: Int }
+data Entry { id: Text, risk: Text, sections: List<Site> }
+data Site { section: Text, will_lose: Text? = none, may_lose: Text? = none }
 
 data Loop {
   closed_by: Text,
@@ -89,18 +94,20 @@ fn snapshot_json(plan: Snapshot) -> Text {
   )
 }
 
-fn request_json(request: Request) -> Text {
+fn request_json(request: Request, more: Str = "") -> Text {
   changes = request.changes.map(change => object([
     ("switch", change.switch),
     ("action", change.action.name),
     ("phases", change.phases.map(letters)),
   ]))
-  object([("id", request.id), ("section", request.section)], list("changes", changes))
+  object([("id", request.id), ("section", request.section)], list("changes", changes) + more)
 }
 
-fn ask(plan: Snapshot, request: Request) -> Reply {
-  network = Network.new(json.decode_strict<Snapshot>(snapshot_json(plan)))
-  datagram = request_json(request)
+fn load(plan: Snapshot) -> Network {
+  Network.new(json.decode_strict<Snapshot>(snapshot_json(plan)))
+}
+
+fn ask(network: Network, datagram: Str) -> Reply {
   id = protocol.request_id(datagram) else panic("the request got no reply")
   json.decode_strict<Reply>(protocol.respond(network, id, datagram))
 }
@@ -360,13 +367,77 @@ fn check_listed_once(changes: [ChangeRequest], loops: [Loop]) {
   expect places.is_sorted()
 }
 
-fn check(plan: Snapshot, request: Request) {
-  reply = ask(plan, request)
+// A phase that a customer takes at a section.
+data Tap { customer: Text, section: Text, phase: Phase }
+
+fn customer_count(taps: Set<Tap>) -> Int { Set.of(taps.map(tap => copy tap.customer)).size }
+
+// Follows the pages to the end, and returns the customers on them all. Apart from its page, each
+// reply has to be the `usual` one.
+fn whole_list(
+  network: Network,
+  request: Request,
+  usual: Reply,
+  limit: Int,
+  only: Text? = none,
+  after: Text? = none,
+) -> List<Entry> {
+  var entries = List<Entry>(), total: Int? = none
+  loop {
+    last = entries.last().map(entry => copy entry.id) else after
+    asked = json.object().put("limit", limit).put("only", only).put("after", last).finish()
+    reply = ask(network, request_json(request, `,"list":` + asked))
+    expect Reply { ..reply, list: none } == usual
+
+    page = reply.list else panic("the reply has no list")
+    entries += page.customers
+    expect total is none or total == entries.size + page.remaining
+    total = entries.size + page.remaining
+    expect page.customers.size == min(limit, page.customers.size + page.remaining)
+    if page.remaining == 0 { return entries }
+  }
+}
+
+// Returns the taps that one field of the entries' sections gives.
+fn taps_in(entries: [Entry], field: fn(Site) -> Text?) -> Set<Tap> {
+  var taps = Set<Tap>()
+  for entry in entries {
+    for site in entry.sections {
+      written = field(site) else continue
+      phases = Phase.all.filter(phase => written.contains(letter(phase)))
+      expect not phases.is_empty() and written == phases.map(letter).join("")
+      for phase in phases {
+        taps.add(Tap { customer: entry.id, section: site.section, phase })
+      }
+    }
+  }
+
+  taps
+}
+
+// No customer here has over ten sections, so they're all given.
+fn check_entries(entries: [Entry], counts: Counts) {
+  expect entries.count(entry => entry.risk == "will_lose") == counts.will_lose
+  expect entries.count(entry => entry.risk == "may_lose") == counts.may_lose
+  for i, entry in entries {
+    expect i == 0 or entries[i - 1].id < entry.id
+    sites = entry.sections
+    expect not sites.is_empty() and Set.of(sites.map(site => copy site.section)).size == sites.size
+    expect sites.all(site => site.will_lose is not none or site.may_lose is not none)
+    expect sites.map(site => (site.will_lose is none, copy site.section)).is_sorted()
+    expect (entry.risk == "will_lose") == sites.any(site => site.will_lose is not none)
+  }
+}
+
+fn check(edit rng: random.Rng, plan: Snapshot, request: Request) {
+  network = load(plan)
+  reply = ask(network, request_json(request))
+  expect reply.list is none
   expect reply.reply_to == request.id and reply.section == request.section
   expect reply.snapshot == plan.name
   check_listed_once(request.changes, reply.loops)
 
-  var will_lose = Set<Text>(), could_lose = Set<Text>(), has_route_cut = Set<Text>()
+  var will_lose = Set<Tap>(), could_lose = Set<Tap>(), has_route_cut = Set<Tap>()
   expect reply.phases.map(given => given.phase)
     == Phase.all.filter(phase => is_carried(plan, request.section, phase)).map(letter)
   for phase in Phase.all {
@@ -386,17 +457,30 @@ fn check(plan: Snapshot, request: Request) {
           and not is_joined(world.after, "grid", customer.section)
       })
 
-      if losses == worlds.size { will_lose.add(customer.id) }
-      if losses > 0 { could_lose.add(customer.id) }
-      if is_route_cut(wires, customer.section) { has_route_cut.add(customer.id) }
+      tap = Tap { customer: customer.id, section: customer.section, phase }
+      if losses == worlds.size { will_lose.add(tap) }
+      if losses > 0 { could_lose.add(tap) }
+      if is_route_cut(wires, customer.section) { has_route_cut.add(tap) }
     }
   }
 
-  expect reply.customers.will_lose == will_lose.size
-  expect reply.customers.may_lose == reply.customers.affected - will_lose.size
+  expect reply.customers.will_lose == customer_count(will_lose)
+  expect reply.customers.may_lose == reply.customers.affected - customer_count(will_lose)
 
   // Those two only differ by customers who have a second route, besides the one that's cut.
-  expect could_lose.size <= reply.customers.affected <= has_route_cut.size
+  expect customer_count(could_lose) <= reply.customers.affected <= customer_count(has_route_cut)
+
+  entries = whole_list(network, request, reply, limit: 1 + rng.below(4))
+  check_entries(entries, reply.customers)
+  sure = taps_in(entries, site => site.will_lose)
+  unsure = taps_in(entries, site => site.may_lose)
+  expect sure == will_lose and not sure.has_any(unsure)
+  expect sure.union(unsure).has_all(could_lose) and has_route_cut.has_all(unsure)
+
+  only = ["will_lose", "may_lose"][rng.below(2)]
+  after = "c{rng.below(8)}{["", "x"][rng.below(2)]}"
+  expect whole_list(network, request, reply, 1 + rng.below(4), only, after)
+    == entries.filter(entry => entry.risk == only and entry.id > after)
 }
 
 const section_count = 6
@@ -519,6 +603,7 @@ test "replies agree with a model that tries every state of the unknown switches"
   for seed in 0..3000 {
     var rng = random.new(seed)
     plan = some_plan(edit rng)
-    check(plan, some_request(edit rng, plan))
+    request = some_request(edit rng, plan)
+    check(edit rng, plan, request)
   }
 }

@@ -11,7 +11,7 @@ const feeder_length = 400
 const customers_per_section = 5
 
 // Each feeder is a chain of switches from its own source, with an open tie to the next feeder's far
-// end. The first switch of each odd feeder is unknown.
+// end. The first switch of each odd feeder is unknown. One customer has a row at every section.
 fn large_snapshot() -> Text {
   var sections = List<Text>()
   var sources = List<Text>()
@@ -31,6 +31,10 @@ fn large_snapshot() -> Text {
             .finish()
         )
       }
+
+      customers.push(
+        json.object().put("id", "lights").put("section", section).put("phases", "A").finish()
+      )
 
       if i == 0 { continue }
       position = if i == 1 and feeder % 2 == 1 { "unknown" } else { "closed" }
@@ -62,8 +66,8 @@ fn change(action: Str, id: Str) -> Text {
   json.object().put("switch", id).put("action", action).finish()
 }
 
-fn request(changes: [Text]) -> Text {
-  `{"id":"1","section":"n0-300","changes":[` + changes.join(",") + "]}"
+fn request(changes: [Text], list: Str = "null") -> Text {
+  `{"id":"1","section":"n0-300","changes":[` + changes.join(",") + `],"list":` + list + "}"
 }
 
 fn receive(socket: net.Socket) -> Text {
@@ -77,6 +81,36 @@ fn ask(socket: net.Socket, text: Str) -> Text {
   receive(socket)
 }
 
+fn ask_for_page(display: net.Socket, changes: [Text], after: Str?) -> Text {
+  list = json.object().put("limit", 1000).put("after", after).finish()
+  ask(display, request(changes, list).pad_end(65_507))
+}
+
+// Asks for the first of the largest pages, and then follows the last of them to the end.
+fn check_list(display: net.Socket, opened: [Text]) {
+  if not ask_for_page(display, opened, none).contains(`"more_sections":19190`) {
+    panic("wrong sections")
+  }
+
+  // These are the customers of feeders 7, 8 and 9.
+  var last = "n7", listed = 0, will_lose = 0
+  while listed < 4500 {
+    reply = ask_for_page(display, opened, last)
+    document = json.parse(reply)
+    for entry in document.at("list").at("customers").items() {
+      id = entry.at("id").text()
+      if id <= last { panic("the list is out of order") }
+      last = id
+      listed += 1
+      will_lose += Int(entry.at("risk").text() == "will_lose")
+    }
+
+    if document.at("list").at("remaining").int() != 4500 - listed { panic("wrong remaining") }
+  }
+
+  if will_lose != 1500 { panic("wrong risks") }
+}
+
 fn main() {
   program = Env.get("PROGRAM") else panic("PROGRAM isn't set")
   port = settings.port("PORT") else panic("PORT isn't set")
@@ -88,9 +122,12 @@ fn main() {
   :ok(display) = Udp.connect("127.0.0.1", port) else panic("no socket")
 
   // The largest request opens 64 switches, each with 300 sections beyond it.
-  openings = request(List.filled_by(64, feeder => change("open", "s{feeder}-100"))).pad_end(65_507)
-  counts = `"customers":{"affected":96000,"will_lose":48000,"may_lose":48000}`
+  opened = List.filled_by(64, feeder => change("open", "s{feeder}-100"))
+  openings = request(opened).pad_end(65_507)
+  counts = `"customers":{"affected":96001,"will_lose":48001,"may_lose":48000}`
   if not ask(display, openings).contains(counts) { panic("wrong counts") }
+
+  check_list(display, opened)
 
   // The slowest one closes 64 ties. Each loop has 798 other switches, which can't all be listed.
   closings = request(List.filled_by(64, feeder => change("close", "t{feeder}")))
