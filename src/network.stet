@@ -42,8 +42,12 @@ pub type Network {
     switch.link < @devices.size and @devices[switch.link] is :switch(name) and name == id
   }
   claim every service in @customers.services {
-    service.customer < @customers.count() and service.node < @wiring.node_count()
+    service.customer < @customers.count() and grid < service.node < @wiring.node_count()
   }
+
+  // The sections are in the order of their nodes, and the customers in the order of their ids.
+  claim are_numbered(@sections) and @sections.size + 1 == @wiring.node_count()
+  claim are_ascending(@customers.ids) and are_in_order(@sections, @customers.services)
 
 pub type Device = source(Name) | switch(Name) | joint
 pub data Section { node: Size, phases: Phases } where node != grid
@@ -102,6 +106,7 @@ pub fn Network.new(snapshot: Snapshot) -> Network {
 
 fn numbered_sections(sections: [snapshot.Section]) -> Map<Text, Section> {
   claim if succeeds { has_sections(result, sections) }
+  claim if succeeds { are_numbered(result) and result.size == sections.size }
 
   var by_id = Map<Text, Section>()
   for index, section in sections {
@@ -159,8 +164,12 @@ fn Network.add_joints(edit self, joints: [snapshot.Joint]) {
 data Row { id: read Name, section: Str, node: Size, phases: Phases }
 
 fn checked_rows(sections: Map<Text, Section>, listed: [snapshot.Customer]) -> List<Row> {
+  claim if succeeds { are_rows_for(sections, listed, result) }
+
   var rows = List<Row>()
   for index, row in listed {
+    invariant are_rows_for(sections, listed[..index], rows)
+
     section = sections.get(row.section)
       else fail BadSnapshot { list: "customers", index, fault: :unknown_section }
     phases = chosen_phases(row.phases, section.phases) catch fault {
@@ -173,23 +182,45 @@ fn checked_rows(sections: Map<Text, Section>, listed: [snapshot.Customer]) -> Li
   rows
 }
 
-// The rows are sorted once here, so that no page of customers has to sort anything.
-fn numbered_customers(sections: Map<Text, Section>, listed: [snapshot.Customer]) -> Customers {
-  claim if succeeds { has_customers(result, sections, listed) }
+// Two stable sorts by text take half as long as one by a pair.
+fn sort_rows(edit rows: List<Row>) {
+  claim rows.size == old rows.size and are_sorted(rows)
+  claim (every row in rows { (old rows).has(row) }) and every row in old rows { rows.has(row) }
 
-  // Two stable sorts by text take half as long as one by a pair.
-  var rows = checked_rows(sections, listed)
   rows.sort_by(row => row.section)
   rows.sort_by(row => row.id[..])
+}
+
+fn customers_in(rows: [Row]) -> Customers {
+  proved require are_sorted(rows)
+  claim are_ascending(result.ids) and has_rows(result, rows)
 
   var customers = Customers {}
-  for row in rows {
+  for at, row in rows {
+    invariant are_ascending(customers.ids) and has_rows(customers, rows[..at])
+    invariant if at == 0 {
+      customers.ids.is_empty()
+    } else {
+      customers.ids.last() == rows[at - 1].id
+    }
+
     if customers.ids.last() != row.id { customers.ids.push(row.id) }
     customer = customers.count() - 1
     customers.services.push(Service { customer, node: row.node, phases: row.phases })
   }
 
   customers
+}
+
+// The rows are sorted once here, so that no page of customers has to sort anything.
+fn numbered_customers(sections: Map<Text, Section>, listed: [snapshot.Customer]) -> Customers {
+  proved require are_numbered(sections)
+  claim if succeeds { has_customers(result, sections, listed) }
+  claim if succeeds { are_in_order(sections, result.services) }
+
+  var rows = checked_rows(sections, listed)
+  sort_rows(edit rows)
+  customers_in(rows)
 }
 
 fn Network.add_source(edit self, source: snapshot.Source) {

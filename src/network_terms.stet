@@ -95,6 +95,59 @@ spec fn has_switches(network: Network, first: Int, switches: [snapshot.Switch]) 
   }
 }
 
+spec fn are_numbered(by_id: Map<Text, Section>) -> Bool {
+  every at, entry in by_id.entry_list() { entry.value.node == at + 1 }
+}
+
+spec fn id_at(by_id: Map<Text, Section>, node: Int) -> Str {
+  if 1 <= node <= by_id.size { by_id.key_at(node - 1) } else { "" }
+}
+
+pub spec fn are_ascending(ids: [Name]) -> Bool {
+  every i in 0..ids.size {
+    every j in 0..i { ids[j] < ids[i] }
+  }
+}
+
+// The services are in order of customer, and then of their sections' ids.
+spec fn are_in_order(by_id: Map<Text, Section>, services: [Service]) -> Bool {
+  every i, service in services {
+    every j in 0..i {
+      services[j].customer < service.customer
+        or services[j].customer == service.customer
+          and id_at(by_id, services[j].node) <= id_at(by_id, service.node)
+    }
+  }
+}
+
+spec fn is_row_for(by_id: Map<Text, Section>, listed: snapshot.Customer, row: Row) -> Bool {
+  row.id == listed.id
+    and row.section == listed.section
+    and row.phases == listed.phases
+    and by_id.get(row.section) is some(section)
+    and row.node == section.node
+}
+
+spec fn are_rows_for(by_id: Map<Text, Section>, listed: [snapshot.Customer], rows: [Row]) -> Bool {
+  rows.size == listed.size and every i, row in rows { is_row_for(by_id, listed[i], row) }
+}
+
+spec fn are_sorted(rows: [Row]) -> Bool {
+  every i, row in rows {
+    every j in 0..i {
+      rows[j].id < row.id or rows[j].id == row.id and rows[j].section <= row.section
+    }
+  }
+}
+
+spec fn has_rows(customers: Customers, rows: [Row]) -> Bool {
+  customers.services.size == rows.size and every i, service in customers.services {
+    customers.ids.get(service.customer) == rows[i].id
+      and service.node == rows[i].node
+      and service.phases == rows[i].phases
+  }
+}
+
 spec fn is_service_for(
   ids: [Name],
   by_id: Map<Text, Section>,
@@ -115,9 +168,7 @@ spec fn has_customers(
 ) -> Bool {
   Customers { ids, services } = customers
   services.size == rows.size
-    and (every i in 0..ids.size {
-      every j in 0..i { ids[j] < ids[i] }
-    })
+    and are_ascending(ids)
     and (every row in rows {
       any service in services { is_service_for(ids, by_id, row, service) }
     })
