@@ -13,6 +13,15 @@ pub data Customers { ids: List<Name> = [], services: List<Service> = [] }
 pub fn Customers.count(self) -> Size { @ids.size }
 
 pub fn Customers.services_of(self, customer: Size) -> [Service] {
+  proved require every i, service in @services {
+    every j in 0..i { @services[j].customer <= service.customer }
+  }
+
+  claim every service in result { service.customer == customer and @services.has(service) }
+  claim every service in @services {
+    if service.customer == customer { result.has(service) }
+  }
+
   rest = @services[@services.partition_point(service => service.customer < customer)..]
   rest[..rest.partition_point(service => service.customer == customer)]
 }

@@ -1,7 +1,9 @@
 // Lists the customers who are in an answer's counts, a page at a time.
-import ./customers { Service }
-import ./network { Network }
-import ./phases { Phases }
+part listing_terms
+
+import ./customers { Service, has_hit }
+import ./network { Network, grid }
+import ./phases { Phase, Phases }
 import ./snapshot { Name }
 import ./study { Losses }
 
@@ -24,14 +26,46 @@ pub data SectionLoss { section: Text, will_lose: Phases? = none, may_lose: Phase
 
 // Returns the page with just its first `count` customers. The others then remain.
 pub fn Page.shortened(self, count: Size) -> Page {
+  proved require @customers.size + @remaining <= Size.largest()
+  claim never panics
+  claim result.customers.size == min(count, @customers.size)
+  claim if count > 0 { is_start_of(self, result) }
+
   customers = copy @customers.first_items(count)
   Page { customers, remaining: @remaining + @customers.size - customers.size }
 }
 
-// Makes one service of each run at the same node.
-fn merged(services: [Service]) -> List<Service> {
+// Returns one service for each section at which a customer takes supply, in order of id.
+fn sites_of(network: Network, customer: Size) -> List<Service> {
+  claim never panics
+  claim are_sites(network, customer, result)
+
+  services = network.customers.services_of(customer)
+  prove every i, service in services {
+    every j in 0..i {
+      network.id_of(services[j].node) <= network.id_of(service.node)
+    }
+  }
+
   var sites = List<Service>()
-  for service in services {
+  for at, service in services {
+    invariant are_in_id_order(network, sites)
+    invariant if at == 0 {
+      sites.is_empty()
+    } else {
+      sites.size > 0 and sites[sites.size - 1].node == services[at - 1].node
+    }
+
+    invariant every site in sites {
+      grid < site.node < network.wiring.node_count() and every phase: Phase {
+        site.phases.has(phase) == takes(services[..at], customer, site.node, phase)
+      }
+    }
+
+    invariant every i in 0..at {
+      any site in sites { site.node == services[i].node }
+    }
+
     if edit sites.last() is some(last) and last.node == service.node {
       last.phases = last.phases.joined_with(service.phases)
     } else {
@@ -47,6 +81,10 @@ fn unless_empty(phases: Phases) -> Phases? {
 }
 
 fn section_loss(network: Network, losses: Losses, site: Service) -> SectionLoss {
+  proved require fits(network, losses), grid < site.node < network.wiring.node_count()
+  claim never panics
+  claim is_loss_at(network, losses, site, result)
+
   lost = losses.lost[site.node]
   SectionLoss {
     section: network.section_id(site.node),
@@ -56,7 +94,12 @@ fn section_loss(network: Network, losses: Losses, site: Service) -> SectionLoss 
 }
 
 fn entry_of(network: Network, losses: Losses, customer: Size, risk: Risk) -> Entry {
-  sites = merged(network.customers.services_of(customer))
+  proved require fits(network, losses), customer < network.customers.count()
+  claim never panics
+  claim result.id == network.customers.ids[customer] and result.risk == risk
+  claim has_sections(network, losses, customer, result)
+
+  sites = sites_of(network, customer)
   affected = sites.filter(site => site.is_hit(losses.lost))
     + sites.filter(site => site.is_hit(losses.at_risk) and not site.is_hit(losses.lost))
   Entry {
@@ -75,30 +118,46 @@ fn selection(
   will_lose: [Bool],
   asked: ListRequest,
 ) -> List<Size> {
+  proved require fits(network, losses), will_lose.size == network.customers.count()
+  proved require every customer, flag in will_lose {
+    flag == has_hit(network.customers.services, losses.lost, customer)
+  }
+
+  claim never panics
+  claim result == selected(network, losses, asked.only, asked.after)
+
   ids = network.customers.ids
   is_affected = network.customers.hits(losses.at_risk)
   first = if asked.after is some(after) { ids.partition_point(id => id <= after) } else { 0 }
-  var selected = List<Size>()
+  var chosen = List<Size>()
   for customer in first..ids.size {
-    is_selected = match asked.only {
+    invariant chosen == range_list(0, customer)
+      .filter(c => is_selected(network, losses, asked.only, asked.after, c))
+
+    is_chosen = match asked.only {
       none => is_affected[customer]
       some(:will_lose) => will_lose[customer]
       some(:may_lose) => is_affected[customer] and not will_lose[customer]
     }
 
-    if is_selected { selected.push(customer) }
+    if is_chosen { chosen.push(customer) }
   }
 
-  selected
+  chosen
 }
 
 // Returns the first customers that a request selects, up to its limit.
 pub fn page(network: Network, losses: Losses, asked: ListRequest) -> Page uses nothing {
+  proved require fits(network, losses)
+  claim never panics
+  claim is_page(network, losses, asked.only, asked.after, result)
+  claim result.customers.size == min(asked.limit else 100, result.customers.size + result.remaining)
+
   will_lose = network.customers.hits(losses.lost)
-  selected = selection(network, losses, will_lose, asked)
-  customers = selected.first_items(asked.limit else default_limit).map(customer => {
+  chosen = selection(network, losses, will_lose, asked)
+  customers = chosen.first_items(asked.limit else default_limit).map(customer => {
     entry_of(network, losses, customer, if will_lose[customer] { :will_lose } else { :may_lose })
   })
 
-  Page { customers, remaining: selected.size - customers.size }
+  Page { customers, remaining: chosen.size - customers.size }
 }

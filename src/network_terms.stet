@@ -103,6 +103,8 @@ spec fn id_at(by_id: Map<Text, Section>, node: Int) -> Str {
   if 1 <= node <= by_id.size { by_id.key_at(node - 1) } else { "" }
 }
 
+pub spec fn Network.id_of(self, node: Int) -> Str { id_at(@sections, node) }
+
 pub spec fn are_ascending(ids: [Name]) -> Bool {
   every i in 0..ids.size {
     every j in 0..i { ids[j] < ids[i] }

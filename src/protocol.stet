@@ -42,7 +42,7 @@ fn cut_sources(edit feed: Feed, size: Size) {
 }
 
 fn Reply.cut_lists(edit self, size: Size) {
-  claim @lists_cut_to == size and is_sent_as(old self, self)
+  claim @lists_cut_to == size and is_sent_as(old self, self) and @list == old @list
 
   @lists_cut_to = size
   for edit given in @phases {
@@ -56,22 +56,25 @@ fn Reply.cut_lists(edit self, size: Size) {
   }
 }
 
+fn reply_is_too_large() -> never { panic("the limits on names and changes make a reply fit") }
+
 // Shortens the lists of names until the reply fits in a datagram, and returns its text. It keeps
 // each phase's supply and first sources, each loop, the counts and the page.
 fn Reply.cut_to_fit(edit self) -> Text {
   proved require @lists_cut_to is none
-  claim result == json.encode(self) and is_sent_as(old self, self)
+  claim result == json.encode(self) and is_sent_as(old self, self) and @list == old @list
+  claim result.size <= max_datagram_size
 
   var text = json.encode(self)
   for size in [256, 64, 16, 4, 0] {
-    invariant text == json.encode(self) and is_sent_as(old self, self)
+    invariant text == json.encode(self) and is_sent_as(old self, self) and @list == old @list
 
     if text.size <= max_datagram_size { break }
     @cut_lists(size)
     text = json.encode(self)
   }
 
-  if text.size > max_datagram_size { panic("the limits on names and changes make a reply fit") }
+  if text.size > max_datagram_size { reply_is_too_large() }
   text
 }
 
@@ -79,7 +82,18 @@ fn Reply.cut_to_fit(edit self) -> Text {
 // has as many more as fit in `room` bytes.
 fn Reply.encoded_to_fit(take self, room: Size = max_datagram_size) -> Text {
   proved require @lists_cut_to is none
-  claim any sent: Reply { result == json.encode(sent) and is_sent_as(self, sent) }
+  proved require room <= max_datagram_size
+  proved require if @list is some(page) { page.customers.size + page.remaining <= Size.largest() }
+  claim never panics except [reply_is_too_large]
+  claim result.size <= max_datagram_size
+  claim any sent: Reply {
+    result == json.encode(sent)
+      and is_sent_as(self, sent)
+      and (result.size <= room or listed_count(sent) <= 1)
+      and if @list is some(page) and listed_count(sent) < page.customers.size {
+        json.encode(Reply { ..sent, list: page.shortened(listed_count(sent) + 1) }).size > room
+      }
+  }
 
   var reply = self
   page = reply.list.take() else return reply.cut_to_fit()
@@ -88,7 +102,17 @@ fn Reply.encoded_to_fit(take self, room: Size = max_datagram_size) -> Text {
 
   // A customer adds more bytes than `remaining` loses digits, so a longer page is always larger.
   var kept: Size = 1, too_many = page.customers.size + 1
+  spec cut = reply
   while too_many - kept > 1 {
+    invariant 1 <= kept <= too_many <= page.customers.size + 1
+      and (kept < too_many or page.customers.size == 0)
+    invariant reply == Reply { ..cut, list: reply.list }
+    invariant text == json.encode(Reply { ..cut, list: page.shortened(kept) })
+    invariant text.size <= (if kept == 1 { max_datagram_size } else { room })
+    invariant if too_many <= page.customers.size {
+      json.encode(Reply { ..cut, list: page.shortened(too_many) }).size > room
+    }
+
     count = kept + (too_many - kept) / 2
     reply.list = page.shortened(count)
     longer = json.encode(reply)
@@ -119,7 +143,7 @@ pub fn busy_reply(id: Name) -> Text {
 pub fn respond(network: Network, id: Name, datagram: [u8], is_remote: Bool = false) -> Text
     uses nothing {
   // That the shortest form of a reply fits in a datagram is only tested.
-  claim never panics except [Reply.cut_to_fit]
+  claim never panics except [reply_is_too_large]
 
   // A request that can be looked up is sent its answer, and any other is refused as a whole.
   claim if json.decode_strict<Request>(datagram) returns request
@@ -128,6 +152,7 @@ pub fn respond(network: Network, id: Name, datagram: [u8], is_remote: Bool = fal
     any sent: Reply {
       result == json.encode(sent)
         and is_reply_for(network, id, request, answer, sent)
+        and (not is_remote or result.size <= 3 * datagram.size or listed_count(sent) <= 1)
         and if sent.lists_cut_to is none { study.are_listed_once(sent.loops) }
     }
   } else {

@@ -35,13 +35,24 @@ spec fn is_loop_within(limit: Size?, made: NewLoop, sent: NewLoop) -> Bool {
     and are_names_within(limit, made.switches, sent.switches)
 }
 
-// Whether `sent` has all that `whole` does, except for the names that it says were cut.
+spec fn is_page_within(whole: Page?, sent: Page?) -> Bool {
+  page = whole else return sent is none
+  sent is some(start) and listing.is_start_of(page, start)
+}
+
+spec fn listed_count(reply: Reply) -> Int {
+  if reply.list is some(page) { page.customers.size } else { 0 }
+}
+
+// Whether `sent` has all that `whole` does, except for the names that it says were cut, and the
+// customers that it says remain.
 spec fn is_sent_as(whole: Reply, sent: Reply) -> Bool {
   limit = sent.lists_cut_to
   sent.reply_to == whole.reply_to
     and sent.snapshot == whole.snapshot
     and sent.section == whole.section
     and sent.customers == whole.customers
+    and is_page_within(whole.list, sent.list)
     and sent.phases.size == whole.phases.size
     and sent.loops.size == whole.loops.size
     and (every i, given in whole.phases { is_phase_within(limit, given, sent.phases[i]) })
@@ -62,7 +73,15 @@ spec fn is_reply_for(
     phases: answer.phases,
     loops: answer.loops,
     customers: answer.customers,
+    list: sent.list,
   }
 
   is_sent_as(whole, sent)
+    and if request.list is some(asked) {
+      sent.list is some(page)
+        and page.customers.size <= (asked.limit else 100)
+        and listing.is_page(network, answer.losses, asked.only, asked.after, page)
+    } else {
+      sent.list is none
+    }
 }
