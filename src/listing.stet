@@ -1,11 +1,11 @@
 // Lists the customers who are in an answer's counts, a page at a time.
-part listing_terms
+part listing_terms, proofs/listing
 
 import ./customers { Service, has_hit }
 import ./network { Network, grid }
 import ./phases { Phase, Phases }
 import ./snapshot { Name }
-import ./study { Losses }
+import ./study { Counts, Losses }
 
 // The count that a customer is in.
 pub type Risk = will_lose | may_lose

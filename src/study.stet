@@ -202,6 +202,7 @@ fn count_customers(network: Network, changes: ProofOnly<[Change]>, losses: Losse
   proved require are_losses(network, changes, losses)
   claim never panics
   claim are_counts(network, changes, result)
+  claim are_counts_of(network, losses, result)
 
   Losses { at_risk, lost } = losses
   affected = network.customers.count_hit(at_risk)
@@ -248,6 +249,7 @@ pub fn answer(network: Network, question: Question) -> Answer uses nothing {
   claim never panics
   claim are_counts(network, question.changes, result.customers)
   claim are_losses(network, question.changes, result.losses)
+  claim are_counts_of(network, result.losses, result.customers)
   claim are_loops(network, question.changes, result.loops)
   claim are_listed_once(result.loops)
   claim every change in question.changes {

@@ -98,6 +98,12 @@ spec fn are_losses(network: Network, changes: [Change], losses: Losses) -> Bool 
     }
 }
 
+// Whether these are the numbers of customers who take a phase that `losses` flags.
+pub spec fn are_counts_of(network: Network, losses: Losses, counts: Counts) -> Bool {
+  counts.will_lose == flagged(network, losses.lost)
+    and counts.will_lose + counts.may_lose == flagged(network, losses.at_risk)
+}
+
 spec fn are_counts(network: Network, changes: [Change], counts: Counts) -> Bool {
   counts.will_lose == surely_losing(network, changes)
     and counts.affected == counts.will_lose + counts.may_lose

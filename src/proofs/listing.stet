@@ -1,0 +1,148 @@
+// What a display has once it has followed the pages, whatever their sizes.
+part of listing
+
+// The `after` with which a display asks for the page that follows these.
+spec fn next_after(pages: [Page]) -> Name? {
+  page = try pages.last()
+  entry = try page.customers.last()
+  entry.id
+}
+
+// Whether a display could get these pages by asking for the first, and then for the next as long as
+// any customers remain.
+spec fn are_followed(network: Network, losses: Losses, only: Risk?, pages: [Page]) -> Bool {
+  pages.size > 0 and every i, page in pages {
+    is_page(network, losses, only, next_after(pages[..i]), page)
+      and (page.remaining > 0 or i == pages.size - 1)
+  }
+}
+
+spec fn entries_on(pages: [Page]) -> [Entry] { pages.flat_map(page => page.customers) }
+
+spec fn selected_below(
+  network: Network,
+  losses: Losses,
+  only: Risk?,
+  after: Name?,
+  end: Int,
+) -> [Int] {
+  claim every customer in result { 0 <= customer < end }
+
+  range_list(0, end).filter(customer => is_selected(network, losses, only, after, customer))
+}
+
+// Among the first `end` customers, asking after one's id selects just those who follow them.
+proof fn selection_resumes(network: Network, losses: Losses, only: Risk?, last: Int, end: Int) {
+  require 0 <= last < end <= network.customers.count()
+  claim selected_below(network, losses, only, none, end)
+    == selected_below(network, losses, only, none, last + 1)
+      + selected_below(network, losses, only, network.customers.ids[last], end)
+  decreases end
+
+  if end > last + 1 { selection_resumes(network, losses, only, last, end - 1) }
+}
+
+// The selected customer at `place` has that many before them.
+proof fn place_is_count(network: Network, losses: Losses, only: Risk?, place: Int, end: Int) {
+  require 0 <= place < selected_below(network, losses, only, none, end).size
+  claim {
+    customer = selected_below(network, losses, only, none, end)[place]
+    selected_below(network, losses, only, none, customer + 1).size == place + 1
+  }
+
+  decreases end
+
+  if place < selected_below(network, losses, only, none, end - 1).size {
+    place_is_count(network, losses, only, place, end - 1)
+  }
+}
+
+// The pages so far have the first selected customers, and the last says how many are left. Each
+// has a new one, so they can't go on forever.
+pub proof fn pages_join_up(network: Network, losses: Losses, only: Risk?, pages: [Page]) {
+  require are_followed(network, losses, only, pages)
+  claim entries_on(pages).size + pages[pages.size - 1].remaining
+    == selected(network, losses, only, none).size
+  claim every i, entry in entries_on(pages) {
+    is_entry(network, losses, selected(network, losses, only, none)[i], entry)
+  }
+
+  claim pages.size <= max(entries_on(pages).size, 1)
+  decreases pages.size
+
+  if pages.size > 1 {
+    earlier = pages[..pages.size - 1]
+    prove every i in 0..earlier.size { earlier[..i] == pages[..i] }
+    pages_join_up(network, losses, only, earlier)
+
+    wanted = selected(network, losses, only, none)
+    done = entries_on(earlier).size
+    prove earlier[earlier.size - 1].customers.size > 0
+    prove done > 0 and next_after(earlier) == entries_on(earlier)[done - 1].id
+    last = wanted[done - 1]
+    prove next_after(earlier) == network.customers.ids[last]
+    place_is_count(network, losses, only, done - 1, network.customers.count())
+    selection_resumes(network, losses, only, last, network.customers.count())
+    prove selected(network, losses, only, next_after(earlier)) == wanted[done..]
+    prove entries_on(pages) == entries_on(earlier) + pages[pages.size - 1].customers
+  }
+}
+
+// Nobody who's selected misses a notice or gets two, and nobody else gets one.
+pub proof fn everyone_is_listed_once(network: Network, losses: Losses, only: Risk?, pages: [Page]) {
+  require are_followed(network, losses, only, pages), pages[pages.size - 1].remaining == 0
+  claim every customer, id in network.customers.ids {
+    is_selected(network, losses, only, none, customer)
+      == any entry in entries_on(pages) { entry.id == id }
+  }
+
+  claim every entry in entries_on(pages) { network.customers.ids.has(entry.id) }
+  claim every i, entry in entries_on(pages) {
+    every j in 0..i { entries_on(pages)[j].id < entry.id }
+  }
+
+  pages_join_up(network, losses, only, pages)
+}
+
+// Those who are listed with a risk are as many as its count.
+pub proof fn list_matches_counts(
+  network: Network,
+  losses: Losses,
+  counts: Counts,
+  only: Risk?,
+  pages: [Page],
+  risk: Risk,
+) {
+  require fits(network, losses), study.are_counts_of(network, losses, counts)
+  require are_followed(network, losses, only, pages), pages[pages.size - 1].remaining == 0
+  require only is none or only == risk
+  claim entries_on(pages).count(entry => entry.risk == risk)
+    == if risk == :will_lose { counts.will_lose } else { counts.may_lose }
+
+  pages_join_up(network, losses, only, pages)
+  wanted = selected(network, losses, only, none)
+  everyone = range_list(0, network.customers.count())
+  prove entries_on(pages).count(entry => entry.risk == risk)
+    == wanted.count(customer => risk_of(network, losses, customer) == risk)
+  prove wanted.count(customer => risk_of(network, losses, customer) == risk)
+    == everyone.count(customer => risk_of(network, losses, customer) == risk)
+  risks_add_up(network, losses, network.customers.count())
+}
+
+// Each affected customer has just one of the two risks.
+proof fn risks_add_up(network: Network, losses: Losses, end: Int) {
+  require fits(network, losses)
+  claim {
+    services = network.customers.services
+    first = range_list(0, end)
+    will_lose = first.count(customer => risk_of(network, losses, customer) == :will_lose)
+    may_lose = first.count(customer => risk_of(network, losses, customer) == :may_lose)
+    will_lose == first.count(customer => has_hit(services, losses.lost, customer))
+      and will_lose + may_lose
+        == first.count(customer => has_hit(services, losses.at_risk, customer))
+  }
+
+  decreases end
+
+  if end > 0 { risks_add_up(network, losses, end - 1) }
+}
