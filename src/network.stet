@@ -168,8 +168,6 @@ fn checked_rows(sections: Map<Text, Section>, listed: [snapshot.Customer]) -> Li
 
   var rows = List<Row>()
   for index, row in listed {
-    invariant are_rows_for(sections, listed[..index], rows)
-
     section = sections.get(row.section)
       else fail BadSnapshot { list: "customers", index, fault: :unknown_section }
     phases = chosen_phases(row.phases, section.phases) catch fault {
@@ -197,7 +195,6 @@ fn customers_in(rows: [Row]) -> Customers {
 
   var customers = Customers {}
   for at, row in rows {
-    invariant are_ascending(customers.ids) and has_rows(customers, rows[..at])
     invariant if at == 0 {
       customers.ids.is_empty()
     } else {

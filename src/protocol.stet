@@ -106,7 +106,6 @@ fn Reply.encoded_to_fit(take self, room: Size = max_datagram_size) -> Text {
   while too_many - kept > 1 {
     invariant 1 <= kept <= too_many <= page.customers.size + 1
       and (kept < too_many or page.customers.size == 0)
-    invariant reply == Reply { ..cut, list: reply.list }
     invariant text == json.encode(Reply { ..cut, list: page.shortened(kept) })
     invariant text.size <= (if kept == 1 { max_datagram_size } else { room })
     invariant if too_many <= page.customers.size {

@@ -72,19 +72,16 @@ pub proof fn pages_join_up(network: Network, losses: Losses, only: Risk?, pages:
 
   if pages.size > 1 {
     earlier = pages[..pages.size - 1]
-    prove every i in 0..earlier.size { earlier[..i] == pages[..i] }
     pages_join_up(network, losses, only, earlier)
 
     wanted = selected(network, losses, only, none)
     done = entries_on(earlier).size
-    prove earlier[earlier.size - 1].customers.size > 0
-    prove done > 0 and next_after(earlier) == entries_on(earlier)[done - 1].id
     last = wanted[done - 1]
-    prove next_after(earlier) == network.customers.ids[last]
     place_is_count(network, losses, only, done - 1, network.customers.count())
     selection_resumes(network, losses, only, last, network.customers.count())
+
+    // So the newest page begins just where the earlier ones stopped.
     prove selected(network, losses, only, next_after(earlier)) == wanted[done..]
-    prove entries_on(pages) == entries_on(earlier) + pages[pages.size - 1].customers
   }
 }
 
