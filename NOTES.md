@@ -41,6 +41,7 @@ None.
   phases, going by their whole lists of names, are one entry in the place of the first.
 - One bad change, or a field that isn't known, refuses the whole request. A request may move each
   pole only once.
+- A list's `limit` is written in plain digits, so `100.0` and `1e2` are refused.
 - The server doesn't start if the snapshot has an unknown field, repeats the id of a section, a
   source or a switch, names a section that isn't listed, links a section to itself, or uses a phase
   or a pole that isn't there.

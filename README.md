@@ -57,6 +57,68 @@ datagram gets no reply unless it's a JSON object whose `id` is a name, as define
 never sent more than three times what it sent, so that a forged address can't be used for a flood. A
 request that's too short gets `{"reply_to":"7","error":"needs_padding","min_size":132}`.
 
+## Listing the customers
+To see who is in those counts, add a `list` object to the request. Its fields are optional, and a
+`null` for it or for one of them is as if it were left out.
+
+| In `list` | Meaning |
+|-|-|
+| `limit` | The most customers wanted, from 1 to 1,000. The default is 100 |
+| `only` | `will_lose` or `may_lose`, for just the customers in that count. The default is both |
+| `after` | A name. Only customers whose ids come after it are listed. It needn't be anyone's id |
+
+The reply then also has a page of them, in the order of their ids' UTF-8 bytes:
+
+    "list":{"customers":[{"id":"clinic","risk":"will_lose","sections":[
+      {"section":"market","will_lose":"A"},{"section":"quarry","may_lose":"AC"}]}],"remaining":2}
+
+| In the page | Meaning |
+|-|-|
+| `risk` | The count that the customer is in |
+| `sections` | Each section at which they're affected, once. Those with a `will_lose` come first, and each group is in order of id. Only the first ten are given |
+| `will_lose` | The phases that they take there which are live and would be disconnected, if any |
+| `may_lose` | The others that they take there and could lose, by the same rule as the count, if any |
+| `more_sections` | Only there if they have over ten sections. It's how many were left out |
+| `remaining` | How many more customers the request selects |
+
+A page has as many customers as fit in a datagram and, for another machine, in three times the
+request's size. So it may have fewer than `limit`, but it has one if any is selected. Only to make
+room for that one are other lists cut further, or is more padding needed. `lists_cut_to` never
+applies to the page.
+
+**To fetch a whole list,** repeat the request with the last id as `after`, until `remaining` is 0.
+**Begin again if `snapshot` changes between pages,** since they're then about different networks.
+The server keeps nothing between pages, so they may be asked for in any order, or twice. In Python:
+
+    import json, socket
+
+    server = socket.socket(type=socket.SOCK_DGRAM)
+    server.connect(("127.0.0.1", 7400))
+    server.settimeout(35)
+
+    question = {"section": "market", "changes": [{"switch": "N1", "action": "open"}]}
+    customers, snapshot, size, asked = [], None, 1200, 0
+    while True:
+        asked += 1
+        after = customers[-1]["id"] if customers else None
+        request = {"id": str(asked), **question, "list": {"limit": 1000, "after": after}}
+        server.send(json.dumps(request).encode().ljust(size))
+        while (reply := json.loads(server.recv(65507)))["reply_to"] != request["id"]:
+            pass
+        if reply.get("error") == "needs_padding":
+            size = reply["min_size"]
+        elif "error" in reply:
+            raise SystemExit(reply)
+        elif customers and reply["snapshot"] != snapshot:
+            customers = []
+        else:
+            snapshot = reply["snapshot"]
+            customers += reply["list"]["customers"]
+            if reply["list"]["remaining"] == 0:
+                break
+
+    print([customer["id"] for customer in customers])
+
 ## The snapshot
 [demo/town.json](demo/town.json) is a sample. A name or id is 1 to 64 bytes of text with no control
 characters (U+0000 to U+001F, and U+007F to U+009F), and `phases` is some of the letters `ABC`.
@@ -64,7 +126,7 @@ Fields in brackets are optional.
 
 | Field | What it holds |
 |-|-|
-| `name` | A label, which every answer repeats |
+| `name` | A label, which every answer repeats. Give each snapshot its own, so that a display can tell when it changes |
 | `sections` | `id`, [`phases`], which are all three by default |
 | `sources` | `id`, `section`, [`phases`], which are the section's by default |
 | [`switches`] | `id`, `from`, `to`, `position` (`open`, `closed` or `unknown`), [`phases`], which by default are all that both ends carry, and [`poles`] for those that differ, as in `{"B":"open"}` |
@@ -74,11 +136,11 @@ Fields in brackets are optional.
 **Write a lost reading as `unknown`,** for a switch or for one pole. The server doesn't start if any
 pole is `null`, and says which row and pole it is.
 
-With 200,000 sections and a million customers, it starts in under a second and uses 280 MB at its
-peak. A usual request then takes about 80 ms, and one that makes 64 loops takes 2 to 3 seconds.
-So can one with that many closings and a later opening, even if they make no loop. That depends on
-the machine and on the order of the snapshot's rows, and has been as much as 18 seconds. At 30, a
-request gets `busy`.
+With 200,000 sections and a million customers, it starts in a second or less and uses 280 MB at its
+peak. A usual request then takes about 80 ms, and a page of customers adds 10 to 40. One that makes
+64 loops takes 2 to 3 seconds, for each page. So can one with that many closings and a later opening,
+even if they make no loop. That depends on the machine and on the order of the snapshot's rows, and
+has been as much as 18 seconds. At 30, a request gets `busy`.
 
 ## What's proved, and what's tested
 The proofs run from the snapshot and the request, once they've been read as JSON, to the reply
@@ -117,18 +179,32 @@ that's handed to the JSON writer. The numbers in brackets are those of the rules
   them. Its `switches` and `sources` are those on such a route, in order. (5)
 - No two loops differ only in their phases. That holds of a reply too, unless its lists are cut. (8)
 
+**The list,** for any accepted request that has one:
+- A page has the first customers that the request selects, at most `limit` and at least one if
+  there's any, and `remaining` counts the rest.
+- Following the pages from the first ends, whatever their sizes. It lists each selected customer
+  once, in order of id, and nobody else. Those with each `risk` are as many as its count. (9)
+- A customer's `sections` are the first ten at which they're affected, in the order given above,
+  and `more_sections` counts the rest. At each, `will_lose` is exact. `may_lose` has every other
+  phase that they could really lose there, and none that's disconnected now or would be live.
+- A page of more than one customer fits, so it never gets `needs_padding`. One that was shortened
+  wouldn't fit with the next customer.
+
 **The reply:**
 - An accepted request's reply has that answer, less only the names that `lists_cut_to` says were
-  cut, and it names a source for each phase that has one. Any other request's is a refusal.
-- Working it out can't panic while memory lasts, except in the step that makes it fit in a datagram.
-  That it fits is checked on every call, and tested on the largest reply that there can be.
-- A datagram gets at most one reply, which goes to its sender. That's worked out from that datagram
-  and the loaded network, or else is `busy` or `needs_padding`. Each has that datagram's id. (6)
+  cut, and it names a source for each phase that has one. It has a page just if one was asked for.
+  Any other request's is a refusal.
+- Working it out can't panic while memory lasts, unless it can't be cut to fit in a datagram. That
+  it fits is checked on every call, and tested on the largest reply that there can be.
+- A datagram gets at most one reply, which goes to its sender. That's worked out from that datagram,
+  whether it came from this machine, and the loaded network, or else is `busy` or `needs_padding`.
+  Each has that datagram's id. (6, 10)
 - No reply to another machine is more than three times the size of its request. Telling another
   machine from this one is only tested.
 
 The compiler checks that working out an answer only reads the network and can't reach anything
-outside, and that the server sends nothing but replies. (6) A test also has displays ask at once.
+outside, and that the server sends nothing but replies. (6) Tests also have displays ask, and follow
+pages, at once.
 
 **The rest is only tested:**
 - Reading and writing JSON, including the fields' names, the phases' letters, a request's id and
@@ -138,16 +214,18 @@ outside, and that the server sends nothing but replies. (6) A test also has disp
 - That no source is listed twice, that a closing has at most one loop on each phase, the order of
   the loops, that a loop's route is a shortest one, that nobody is in `may_lose` unless a route to
   them is cut, and that lists are only cut when they have to be.
+- That a page is given all of the room that its sender is allowed.
 - That main serves the snapshot that it read, that the work ends in time and a reply is sent, and
   taking turns under load.
 
-On 3,000 small random networks, the reply's JSON is compared with a model that tries every state of
-the unknown switches. Their sections may lack phases, any pole may differ from its switch, and a
-request may move one switch's poles in separate changes.
+On 3,000 small random networks, the reply's JSON and its list's pages are compared with a model that
+tries every state of the unknown switches. Their sections may lack phases, any pole may differ from
+its switch, and a request may move one switch's poles in separate changes.
 
 ## The code
 In src/, wiring.stet has the search, and supply.stet, loss.stet and loops.stet use it on one phase.
-gates.stet tells loss.stet which way power could flow. study.stet puts the three phases together.
-network.stet loads a snapshot, question.stet and protocol.stet read requests and write replies, and
-main.stet and turns.stet serve them. The `_terms` files define the words that the claims use, and
-src/proofs has the lemmas. `stet prove` keeps the proofs that were slow to find in proofs/found.
+gates.stet tells loss.stet which way power could flow. study.stet puts the three phases together,
+and listing.stet makes a page of the customers that it counted. network.stet loads a snapshot,
+question.stet and protocol.stet read requests and write replies, and main.stet and turns.stet serve
+them. The `_terms` files define the words that the claims use, and src/proofs has the lemmas.
+`stet prove` keeps the proofs that were slow to find in proofs/found.
