@@ -187,8 +187,7 @@ that's handed to the JSON writer. The numbers in brackets are those of the rules
 - A customer's `sections` are the first ten at which they're affected, in the order given above,
   and `more_sections` counts the rest. At each, `will_lose` is exact. `may_lose` has every other
   phase that they could really lose there, and none that's disconnected now or would be live.
-- A page of more than one customer fits, so it never gets `needs_padding`. One that was shortened
-  wouldn't fit with the next customer.
+- A page of more than one customer fits, so it never gets `needs_padding`.
 
 **The reply:**
 - An accepted request's reply has that answer, less only the names that `lists_cut_to` says were
@@ -214,7 +213,7 @@ pages, at once.
 - That no source is listed twice, that a closing has at most one loop on each phase, the order of
   the loops, that a loop's route is a shortest one, that nobody is in `may_lose` unless a route to
   them is cut, and that lists are only cut when they have to be.
-- That a page is given all of the room that its sender is allowed.
+- That a page has as many customers as fit, up to `limit`.
 - That main serves the snapshot that it read, that the work ends in time and a reply is sent, and
   taking turns under load.
 

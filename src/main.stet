@@ -56,6 +56,8 @@ fn handle_datagram(socket: net.Socket, network: Network, datagram: Datagram) {
     is_on_this_machine(to) or bytes.size <= 3 * datagram.bytes.size
   }
 
+  claim before protocol.limit_growth(_, _, size) { size == datagram.bytes.size }
+
   // It sends one reply at most, to whoever asked, and works that out from their datagram alone.
   claim Udp.reply.calls.size <= 1
   claim before Udp.reply(_, to, _) { to == datagram.sender }

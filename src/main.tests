@@ -144,6 +144,17 @@ test "displays that page through a list at once each get all of it" {
   })
 }
 
+// This is short, so that it's run in many more orders.
+test "displays that page through a short list at once each get all of it" {
+  with_server(() => {
+    lists = simulate(only: [], () => tasks.map_index(3, i => {
+      whole_list(i + 1, request => ask("desk-{i}", request))
+    }))
+
+    expect lists.all(ids => ids == ["clinic", "crusher", "flat"])
+  })
+}
+
 test "a datagram that isn't a request gets no reply, and nor does a reply" {
   with_server(() => {
     reply = ask("desk", `{"id":"1","section":"high-st"}`)
