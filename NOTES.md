@@ -1,7 +1,10 @@
 # Notes
 
 ## Open questions about the spec
-None.
+- Where should a page begin if `after` is nobody's id? The ticket on critical customers doesn't say.
+  For now, such a name counts as a customer who isn't critical, so the page is past all who are.
+  A display that asks for its first page with a made-up name, such as `0`, would miss them. It has
+  to leave `after` out, as README.md's client does.
 
 ## Rules that must always hold
 1. A section that could be fed through a switch of unknown position is never called disconnected.
@@ -19,6 +22,9 @@ None.
    `risk` are as many as its count.
 10. A page depends only on its own request, whether that came from this machine, and the snapshot.
     Pages may be asked for in any order, twice, or by different displays.
+11. A list never has a customer who isn't critical ahead of one who is, on one page or across them.
+12. A critical mark never changes a count, who is in a whole list, or anyone's `risk` or `sections`.
+    With no critical customer, a list is in order of id, and no reply has `is_critical`.
 
 ## Other rules
 - `phases` and `customers` compare the snapshot with the state after all of the changes, whatever
@@ -29,6 +35,10 @@ None.
 - A customer whose supply is already uncertain may be in `may_lose` despite a closed bypass.
 - `only` goes by a customer's `risk`, and doesn't filter their `sections`. So one who will lose a
   phase is never listed under `may_lose`, and is listed with the phases that they may lose too.
+- A customer is critical if any of their rows says so, even one that wouldn't lose supply.
+- `after` is a place in the list's order, or rule 9 would break. After a critical customer come the
+  critical ones with later ids, and then all of the others. After any other name come just the
+  others with later ids. That's so whether or not the request selects the customer who's named.
 - Joining two sources is a loop, since the grid behind them closes it.
 - A loop through several switches that are being closed is listed once, under the last of them in
   the request. Its route is a shortest one, and uses only closed switches if the loop is certain.
