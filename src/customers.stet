@@ -8,7 +8,11 @@ pub data Service { customer: Size, node: Size, phases: Phases }
 pub fn Service.is_hit(self, flags: [Phases]) -> Bool { @phases.overlaps(flags[@node]) }
 
 // The services are in order of customer, and each customer's are in order of their sections' ids.
-pub data Customers { ids: List<Name> = [], services: List<Service> = [] }
+pub data Customers {
+  ids: List<Name> = [],
+  is_critical: List<Bool> = [],  // for each customer
+  services: List<Service> = [],
+}
 
 pub fn Customers.count(self) -> Size { @ids.size }
 

@@ -21,6 +21,11 @@ pub fn customer_row(id: Str, section: Str, letters: Str) -> Text {
   json.object().put("id", id).put("section", section).put("phases", letters).finish()
 }
 
+// Returns a customer's row with `value` as its `is_critical`.
+pub fn marked(row: Str, value: Str = "true") -> Text {
+  row.replace("}", `,"is_critical":` + value + "}")
+}
+
 // The town with more customers' rows, and any other edits.
 pub fn town_with_customers(rows: [Text], edits: [(Str, Str)] = []) -> Network {
   start = `"customers": [`

@@ -218,6 +218,16 @@ test "the server doesn't start if a pole is null, and says which" {
   })
 }
 
+test "the server doesn't start if a mark isn't true, false or null, and says which row" {
+  value = each(`"yes"`, `1`, `0`, `"true"`, `""`, `[true]`, `{}`)
+  text = town_json.replace(`"flat",`, `"flat", "is_critical": ` + value + ",")
+  scenarios.run(main, autostart: false, files: [("town.json", text)], () => {
+    ended = run_command("--listen 127.0.0.1:8090 --snapshot town.json")
+    expect ended.exit_code == 2 and ended.stdout == ""
+    expect ended.stderr.contains("customers[1].is_critical")
+  })
+}
+
 test "a section beyond a pole whose reading is lost is uncertain" {
   with_server(snapshot: town_with_poles(`{"B": "unknown"}`), () => {
     expect ask("desk", `{"id":"1","section":"farm-spur"}`)

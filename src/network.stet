@@ -161,7 +161,7 @@ fn Network.add_joints(edit self, joints: [snapshot.Joint]) {
 }
 
 // A customer's row, with its section looked up.
-data Row { id: read Name, section: Str, node: Size, phases: Phases }
+data Row { id: read Name, section: Str, node: Size, phases: Phases, is_critical: Bool }
 
 fn checked_rows(sections: Map<Text, Section>, listed: [snapshot.Customer]) -> List<Row> {
   claim if succeeds { are_rows_for(sections, listed, result) }
@@ -174,7 +174,8 @@ fn checked_rows(sections: Map<Text, Section>, listed: [snapshot.Customer]) -> Li
       fail BadSnapshot { list: "customers", index, fault }
     }
 
-    rows.push(Row { id: row.id, section: row.section, node: section.node, phases })
+    is_critical = row.is_critical else false
+    rows.push(Row { id: row.id, section: row.section, node: section.node, phases, is_critical })
   }
 
   rows
@@ -201,8 +202,13 @@ fn customers_in(rows: [Row]) -> Customers {
       customers.ids.last() == rows[at - 1].id
     }
 
-    if customers.ids.last() != row.id { customers.ids.push(row.id) }
+    if customers.ids.last() != row.id {
+      customers.ids.push(row.id)
+      customers.is_critical.push(false)
+    }
+
     customer = customers.count() - 1
+    if row.is_critical { customers.is_critical[customer] = true }
     customers.services.push(Service { customer, node: row.node, phases: row.phases })
   }
 

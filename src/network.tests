@@ -1,5 +1,5 @@
 import json
-import ./helpers { customer_row }
+import ./helpers { customer_row, marked }
 
 // Loads three sections, which carry ABC, AB and C, with these other lists.
 fn load(sources: Str = "", switches: Str = "", joints: Str = "", customers: Str = "") -> Network {
@@ -128,6 +128,20 @@ test "a customer's services are together, in the order of their sections' ids" {
   expect found.map(service => "{network.section_id(service.node)} {service.phases}")
     == ["ab B", "abc A", "abc BC", "c C"]
   expect network.customers.services_of(each(0, 2)).size == 1
+}
+
+test "a customer is critical if any of their rows says true" {
+  values = ["true", "false", "null"]
+  (first, second) = (each(values), each(values))
+  rows = [
+    customer_row("cy", "c", "C"),
+    marked(customer_row("bob", "c", "C"), first),
+    customer_row("bob", "abc", "A"),
+    customer_row("ann", "c", "C"),
+    marked(customer_row("bob", "ab", "B"), second),
+  ]
+  expect load(customers: rows.join(",")).customers.is_critical
+    == [false, first == "true" or second == "true", false]
 }
 
 test "a customer's bad row is named by its place in the file" {

@@ -168,7 +168,7 @@ spec fn has_customers(
   by_id: Map<Text, Section>,
   rows: [snapshot.Customer],
 ) -> Bool {
-  Customers { ids, services } = customers
+  Customers { ids, is_critical: _, services } = customers
   services.size == rows.size
     and are_ascending(ids)
     and (every row in rows {

@@ -55,4 +55,5 @@ pub fn Poles.get(self, phase: Phase) -> Position? {
 pub data Joint { from: Name, to: Name, phases: Phases? = none }
 
 // Rows with the same id are one customer, who takes supply in several places or on several phases.
-pub data Customer { id: Name, section: Name, phases: Phases }
+// They're critical if any of their rows says so.
+pub data Customer { id: Name, section: Name, phases: Phases, is_critical: Bool? = none }
