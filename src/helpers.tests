@@ -26,6 +26,19 @@ pub fn marked(row: Str, value: Str = "true") -> Text {
   row.replace("}", `,"is_critical":` + value + "}")
 }
 
+// The town's text, with each of these customers' rows marked as critical.
+pub fn town_json_marking(ids: [Str]) -> Text {
+  town_json.lines()
+    .map(line => {
+      if ids.any(id => line.contains("\{\"id\": \"{id}\",")) { marked(line) } else { copy line }
+    })
+    .join("\n")
+}
+
+pub fn town_marking(ids: [Str]) -> Network {
+  Network.new(json.decode_strict<Snapshot>(town_json_marking(ids)))
+}
+
 // The town with more customers' rows, and any other edits.
 pub fn town_with_customers(rows: [Text], edits: [(Str, Str)] = []) -> Network {
   start = `"customers": [`

@@ -21,7 +21,15 @@ const max_sections = 10
 // `remaining` is how many more customers the request selects.
 pub data Page { customers: List<Entry>, remaining: Size }
 
-pub data Entry { id: Name, risk: Risk, sections: List<SectionLoss>, more_sections: Size? = none }
+// `is_critical` is true or none, so that a reply leaves it out for the other customers.
+pub data Entry {
+  id: Name,
+  is_critical: Bool? = none,
+  risk: Risk,
+  sections: List<SectionLoss>,
+  more_sections: Size? = none,
+}
+
 pub data SectionLoss { section: Text, will_lose: Phases? = none, may_lose: Phases? = none }
 
 // Returns the page with just its first `count` customers. The others then remain.
@@ -104,14 +112,25 @@ fn entry_of(network: Network, losses: Losses, customer: Size, risk: Risk) -> Ent
     + sites.filter(site => site.is_hit(losses.at_risk) and not site.is_hit(losses.lost))
   Entry {
     id: network.customers.ids[customer],
+    is_critical: if network.customers.is_critical[customer] { true } else { none },
     risk,
     sections: affected.first_items(max_sections).map(site => section_loss(network, losses, site)),
     more_sections: if affected.size > max_sections { affected.size - max_sections } else { none },
   }
 }
 
-// Returns the numbers of the customers that a request selects, in order. `will_lose` flags those
-// in that count.
+// Returns the number from which the critical customers come after a name in the list, and the
+// number from which the others do. A name that's nobody's id has its place among the others.
+fn starts_after(network: Network, after: Name?) -> (Size, Size) {
+  name = after else return (0, 0)
+  ids = network.customers.ids
+  next = ids.partition_point(id => id <= name)
+  is_critical = next > 0 and ids[next - 1] == name and network.customers.is_critical[next - 1]
+  if is_critical { (next, 0) } else { (ids.size, next) }
+}
+
+// Returns the numbers of the customers that a request selects, with the critical ones first.
+// `will_lose` flags those in that count.
 fn selection(
   network: Network,
   losses: Losses,
@@ -126,21 +145,20 @@ fn selection(
   claim never panics
   claim result == selected(network, losses, asked.only, asked.after)
 
-  ids = network.customers.ids
   is_affected = network.customers.hits(losses.at_risk)
-  first = if asked.after is some(after) { ids.partition_point(id => id <= after) } else { 0 }
+  (first_critical, first_other) = starts_after(network, asked.after)
   var chosen = List<Size>()
-  for customer in first..ids.size {
-    invariant chosen == range_list(0, customer)
-      .filter(c => is_selected(network, losses, asked.only, asked.after, c))
+  for (is_critical, first) in [(true, first_critical), (false, first_other)] {
+    for customer in first..network.customers.count() {
+      if network.customers.is_critical[customer] != is_critical { continue }
+      is_chosen = match asked.only {
+        none => is_affected[customer]
+        some(:will_lose) => will_lose[customer]
+        some(:may_lose) => is_affected[customer] and not will_lose[customer]
+      }
 
-    is_chosen = match asked.only {
-      none => is_affected[customer]
-      some(:will_lose) => will_lose[customer]
-      some(:may_lose) => is_affected[customer] and not will_lose[customer]
+      if is_chosen { chosen.push(customer) }
     }
-
-    if is_chosen { chosen.push(customer) }
   }
 
   chosen

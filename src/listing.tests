@@ -1,5 +1,5 @@
 import json
-import ./helpers { close, customer_row, open, town, town_with_customers }
+import ./helpers { close, customer_row, open, town, town_marking, town_with_customers }
 import ./question { ChangeRequest, Question, Request }
 import ./study
 
@@ -34,8 +34,8 @@ test "each affected customer is listed once, in order, with where they'd lose su
 }
 
 // The ids on a page when N1 is opened, and how many remain.
-fn ids_for(asked: ListRequest) -> Text {
-  found = ask(town(), [open("N1")], asked)
+fn ids_for(asked: ListRequest, critical: [Str] = []) -> Text {
+  found = ask(town_marking(critical), [open("N1")], asked)
   "{found.customers.map(entry => copy entry.id).join(" ")} +{found.remaining}"
 }
 
@@ -50,6 +50,40 @@ test "a page begins after any name, and says how many remain" {
 test "a page can have just the customers in one count" {
   expect ids_for(ListRequest { limit: 2, only: :will_lose, after: "bakery" }) == "clinic farm +1"
   expect ids_for(ListRequest { only: :may_lose }) == "crusher +0"
+}
+
+test "critical customers come first whatever their risk, unless `only` leaves them out" {
+  critical = ["flat", "crusher"]
+  expect ids_for(ListRequest {}, critical) == "crusher flat bakery clinic farm +0"
+  expect ids_for(ListRequest { limit: 1 }, critical) == "crusher +4"
+  expect ids_for(ListRequest { only: :will_lose }, critical) == "flat bakery clinic farm +0"
+  expect ids_for(ListRequest { only: :may_lose }, critical) == "crusher +0"
+  expect ask(town_marking(critical), [open("N1")]).customers[0].risk == :may_lose
+}
+
+test "a page goes on from the place in the list of the customer that `after` names" {
+  (after, rest) = each(
+    ("crusher", "flat bakery clinic farm +0"),
+    ("flat", "bakery clinic farm +0"),
+    ("bakery", "clinic farm +0"),
+    ("clinic", "farm +0"),
+    ("farm", " +0"),
+  )
+  expect ids_for(ListRequest { after: Name.of(after) }, ["flat", "crusher"]) == rest
+}
+
+test "a critical customer has a place even if the request doesn't select them" {
+  expect ids_for(ListRequest { only: :will_lose, after: "crusher" }, ["flat", "crusher"])
+    == "flat bakery clinic farm +0"
+  expect ids_for(ListRequest { after: "ice-house" }, ["flat", "ice-house"])
+    == "bakery clinic crusher farm +0"
+}
+
+test "a name that's nobody's id has its place among those who aren't critical" {
+  critical = ["flat", "crusher"]
+  expect ids_for(ListRequest { after: "a" }, critical) == "bakery clinic farm +0"
+  expect ids_for(ListRequest { after: each("crushe", "crusher2") }, critical) == "farm +0"
+  expect ids_for(ListRequest { after: "zoo" }, critical) == " +0"
 }
 
 test "only the phases and sections that are affected are given" {

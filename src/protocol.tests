@@ -1,4 +1,6 @@
-import ./helpers { close, crowd_ids, customer_row, open, town, town_with_customers }
+import ./helpers {
+  close, crowd_ids, customer_row, marked, open, town, town_marking, town_with_customers,
+}
 import ./listing { Entry, ListRequest, SectionLoss }
 import ./phases { Phase, Phases }
 import ./question { ChangeRequest, max_changes }
@@ -275,6 +277,67 @@ test "pages are shortened to fit a datagram, and together list everyone" {
   expect ids == ["clinic", "crusher", "flat"] + crowd_ids()
 }
 
+fn ask_with_list(network: Network, change: ChangeRequest) -> Text {
+  request = Request { id: "1", section: "market", changes: [change], list: ListRequest {} }
+  respond(network, "1", json.encode(request))
+}
+
+fn ids_in(reply: Str) -> List<Text> {
+  page_in(json.decode<Reply>(reply)).customers.map(entry => copy entry.id)
+}
+
+test "a critical customer is first and has the mark, and nothing else changes" {
+  network = town_marking(["clinic"])
+  reply = ask_with_list(network, open("N1"))
+  expect ids_in(reply) == ["clinic", "bakery", "crusher", "farm", "flat"]
+  expect reply.count("is_critical") == 1 and reply.ends_with(`"remaining":0}}`)
+  expect reply.contains(
+    `"customers":{"affected":5,"will_lose":4,"may_lose":1},`
+      + `"list":{"customers":[{"id":"clinic","is_critical":true,"risk":"will_lose","sections":[`
+      + `{"section":"high-st","will_lose":"BC"},{"section":"market","will_lose":"A"}]},`
+  )
+  expect ask(network, [open("N1")]) == ask(town(), [open("N1")])
+}
+
+test "a customer is critical even if the marked row keeps its supply" {
+  network = town([
+    (`"clinic", "section": "market"`, `"clinic", "is_critical": true, "section": "market"`),
+    (`"clinic", "section": "high-st"`, `"clinic", "is_critical": false, "section": "high-st"`),
+  ])
+  reply = ask_with_list(network, open("N1", "B"))
+  expect ids_in(reply) == ["clinic", "bakery", "crusher", "farm"]
+  expect reply.contains(
+    `{"id":"clinic","is_critical":true,"risk":"will_lose",`
+      + `"sections":[{"section":"high-st","will_lose":"B"}]}`
+  )
+}
+
+test "a critical customer is only listed if they're affected" {
+  network = town_marking(["ice-house"])
+  expect ask_with_list(network, open("N1")) == ask_with_list(town(), open("N1"))
+  expect ask_with_list(network, open("S1")).ends_with(
+    `"list":{"customers":[{"id":"ice-house","is_critical":true,"risk":"will_lose",`
+      + `"sections":[{"section":"pier","will_lose":"ABC"}]}],"remaining":0}}`
+  )
+}
+
+test "a critical customer with the last id is on the first page" {
+  ids = List.filled_by(2999, i => "z{i.zero_pad(4)}")
+  rows =
+    ids.map(id => customer_row(id, "market", "A")) + [marked(customer_row("z2999", "market", "A"))]
+  reply = ask_with_list(town_with_customers(rows), open("N2"))
+  expect ids_in(reply) == ["z2999", "clinic", "crusher", "flat"] + ids[..96]
+  expect reply.ends_with(`"remaining":2903}}`)
+}
+
+test "a mark that's false or null changes nothing" {
+  network = town([
+    (`"flat",`, `"flat", "is_critical": false,`),
+    (`"farm",`, `"farm", "is_critical": null,`),
+  ])
+  expect ask_with_list(network, open("N1")) == ask_with_list(town(), open("N1"))
+}
+
 // The largest that a customer can be in a list.
 fn large_entry() -> Entry {
   loss = SectionLoss {
@@ -285,6 +348,7 @@ fn large_entry() -> Entry {
 
   Entry {
     id: long_name,
+    is_critical: true,
     risk: :will_lose,
     sections: List.filled(10, loss),
     more_sections: Size.max_items(),
