@@ -2,7 +2,7 @@
 import json
 import tasks
 import server/scenarios { checkpoint, host, run_command, send_sigterm, udp_connect_to, write_bytes }
-import ./helpers { crowd_ids, customer_row, town_json }
+import ./helpers { crowd_ids, customer_row, marked, town_json, town_json_marking }
 
 with scenarios
 
@@ -73,9 +73,10 @@ test "a display on another machine has to pad a short request" {
   })
 }
 
-fn crowded_town_json() -> Text {
+fn crowded_town_json(critical: [Text] = []) -> Text {
   start = `"customers": [`
   rows = crowd_ids().map(id => customer_row(id, "market", "A"))
+    + critical.map(id => marked(customer_row(id, "pier", "A")))
   town_json.replace(start, start + rows.join(",") + ",")
 }
 
@@ -117,6 +118,14 @@ test "another machine's pages are shortened to three times its request, and list
   })
 }
 
+test "another machine's pages list everyone once when the critical customers fill several" {
+  critical = everyone().filter(id => id.ends_with("7"))
+  with_server(snapshot: crowded_town_json(critical), () => {
+    expect whole_list(1000, request => ask_from_elsewhere(request.pad_end(1200)))
+      == critical + everyone().filter(id => not id.ends_with("7"))
+  })
+}
+
 test "another machine only has to pad its request for one customer" {
   with_server(snapshot: crowded_town_json(), () => {
     request = list_request(none)
@@ -152,6 +161,16 @@ test "displays that page through a short list at once each get all of it" {
     }))
 
     expect lists.all(ids => ids == ["clinic", "crusher", "flat"])
+  })
+}
+
+test "displays that page through a list at once each get its critical customers first" {
+  with_server(snapshot: town_json_marking(["flat", "crusher"]), () => {
+    lists = simulate(only: [], () => tasks.map_index(3, i => {
+      whole_list(i + 1, request => ask("desk-{i}", request))
+    }))
+
+    expect lists.all(ids => ids == ["crusher", "flat", "clinic"])
   })
 }
 

@@ -27,7 +27,7 @@ data Feed { supply: Text, sources: List<Text>, possible_sources: List<Text> }
 data Counts { affected: Int, will_lose: Int, may_lose: Int }
 
 data Page { customers: List<Entry>, remaining: Int }
-data Entry { id: Text, risk: Text, sections: List<Site> }
+data Entry { id: Text, is_critical: Bool? = none, risk: Text, sections: List<Site> }
 data Site { section: Text, will_lose: Text? = none, may_lose: Text? = none }
 
 data Loop {
@@ -81,7 +81,8 @@ fn snapshot_json(plan: Snapshot) -> Text {
   })
 
   customers = plan.customers.map(row => {
-    object([("id", row.id), ("section", row.section), ("phases", letters(row.phases))])
+    mark = row.is_critical.map(is_critical => ",\"is_critical\":{is_critical}") else ""
+    object([("id", row.id), ("section", row.section), ("phases", letters(row.phases))], mark)
   })
 
   object(
@@ -420,13 +421,47 @@ fn check_entries(entries: [Entry], counts: Counts) {
   expect entries.count(entry => entry.risk == "will_lose") == counts.will_lose
   expect entries.count(entry => entry.risk == "may_lose") == counts.may_lose
   for i, entry in entries {
-    expect i == 0 or entries[i - 1].id < entry.id
+    expect entry.is_critical is none and (i == 0 or entries[i - 1].id < entry.id)
     sites = entry.sections
     expect not sites.is_empty() and Set.of(sites.map(site => copy site.section)).size == sites.size
     expect sites.all(site => site.will_lose is not none or site.may_lose is not none)
     expect sites.map(site => (site.will_lose is none, copy site.section)).is_sorted()
     expect (entry.risk == "will_lose") == sites.any(site => site.will_lose is not none)
   }
+}
+
+// Marks some of the plan's rows. `usual` and `unmarked` are its reply and its list with no marks.
+fn check_marks(
+  edit rng: random.Rng,
+  take plan: Snapshot,
+  request: Request,
+  usual: Reply,
+  unmarked: [Entry],
+) {
+  var critical = Set<Text>()
+  share = 1 + rng.below(4)
+  for edit row in plan.customers {
+    if rng.below(6) < share {
+      row.is_critical = true
+      critical.add(row.id)
+    } else if rng.below(2) == 0 {
+      row.is_critical = false
+    }
+  }
+
+  network = load(plan)
+  expect ask(network, request_json(request)) == usual
+
+  first = unmarked.filter(entry => critical.has(entry.id))
+  entries = first.map(entry => Entry { ..entry, is_critical: true })
+    + unmarked.filter(entry => not critical.has(entry.id))
+  expect whole_list(network, request, usual, limit: 1 + rng.below(4)) == entries
+
+  only = ["will_lose", "may_lose"][rng.below(2)]
+  after = "c{rng.below(8)}{["", "x"][rng.below(2)]}"
+  place = (not critical.has(after), after[..])
+  expect whole_list(network, request, usual, 1 + rng.below(4), only, after)
+    == entries.filter(it => it.risk == only and (it.is_critical is none, it.id[..]) > place)
 }
 
 fn check(edit rng: random.Rng, plan: Snapshot, request: Request) {
@@ -481,6 +516,8 @@ fn check(edit rng: random.Rng, plan: Snapshot, request: Request) {
   after = "c{rng.below(8)}{["", "x"][rng.below(2)]}"
   expect whole_list(network, request, reply, 1 + rng.below(4), only, after)
     == entries.filter(entry => entry.risk == only and entry.id > after)
+
+  check_marks(edit rng, plan, request, reply, entries)
 }
 
 const section_count = 6

@@ -12,6 +12,7 @@ const customers_per_section = 5
 
 // Each feeder is a chain of switches from its own source, with an open tie to the next feeder's far
 // end. The first switch of each odd feeder is unknown. One customer has a row at every section.
+// Each section of feeder 9 has a critical customer.
 fn large_snapshot() -> Text {
   var sections = List<Text>()
   var sources = List<Text>()
@@ -28,6 +29,7 @@ fn large_snapshot() -> Text {
             .put("id", "{section}-{k}")
             .put("section", section)
             .put("phases", "ABC")
+            .put("is_critical", feeder == 9 and k == 0)
             .finish()
         )
       }
@@ -86,15 +88,27 @@ fn ask_for_page(display: net.Socket, changes: [Text], after: Str?) -> Text {
   ask(display, request(changes, list).pad_end(65_507))
 }
 
-// Asks for the first of the largest pages, and then follows the last of them to the end.
+// Asks for the first of the largest pages, which has all of the affected critical customers and
+// then the first of the others. Then it follows the last of the pages to the end.
 fn check_list(display: net.Socket, opened: [Text]) {
-  if not ask_for_page(display, opened, none).contains(`"more_sections":19190`) {
-    panic("wrong sections")
+  first = ask_for_page(display, opened, none)
+  if not first.contains(`"more_sections":19190`) { panic("wrong sections") }
+
+  entries = json.parse(first).at("list").at("customers").items().map(entry => entry.json())
+  for i in 0..300 {
+    if not entries[i].starts_with("\{\"id\":\"n9-{100 + i}-0\",\"is_critical\":true,") {
+      panic("a critical customer is out of place")
+    }
   }
 
-  // These are the customers of feeders 7, 8 and 9.
+  if first.count("is_critical") != 300 { panic("wrong marks") }
+  if not ask_for_page(display, opened, "n9-399-0").contains(`"customers":[{"id":"lights",`) {
+    panic("the others don't follow the critical customers")
+  }
+
+  // These are the other customers of feeders 7, 8 and 9.
   var last = "n7", listed = 0, will_lose = 0
-  while listed < 4500 {
+  while listed < 4200 {
     reply = ask_for_page(display, opened, last)
     document = json.parse(reply)
     for entry in document.at("list").at("customers").items() {
@@ -105,7 +119,7 @@ fn check_list(display: net.Socket, opened: [Text]) {
       will_lose += Int(entry.at("risk").text() == "will_lose")
     }
 
-    if document.at("list").at("remaining").int() != 4500 - listed { panic("wrong remaining") }
+    if document.at("list").at("remaining").int() != 4200 - listed { panic("wrong remaining") }
   }
 
   if will_lose != 1500 { panic("wrong risks") }
