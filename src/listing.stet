@@ -105,6 +105,7 @@ fn entry_of(network: Network, losses: Losses, customer: Size, risk: Risk) -> Ent
   proved require fits(network, losses), customer < network.customers.count()
   claim never panics
   claim result.id == network.customers.ids[customer] and result.risk == risk
+  claim result.is_critical == if network.customers.is_critical[customer] { true } else { none }
   claim has_sections(network, losses, customer, result)
 
   sites = sites_of(network, customer)
@@ -122,6 +123,13 @@ fn entry_of(network: Network, losses: Losses, customer: Size, risk: Risk) -> Ent
 // Returns the number from which the critical customers come after a name in the list, and the
 // number from which the others do. A name that's nobody's id has its place among the others.
 fn starts_after(network: Network, after: Name?) -> (Size, Size) {
+  claim never panics
+  claim result.0 <= network.customers.count() and result.1 <= network.customers.count()
+  claim every customer, id in network.customers.ids {
+    first = if network.customers.is_critical[customer] { result.0 } else { result.1 }
+    (customer >= first) == if after is some(name) { comes_before(network, name, id) }
+  }
+
   name = after else return (0, 0)
   ids = network.customers.ids
   next = ids.partition_point(id => id <= name)
@@ -149,7 +157,12 @@ fn selection(
   (first_critical, first_other) = starts_after(network, asked.after)
   var chosen = List<Size>()
   for (is_critical, first) in [(true, first_critical), (false, first_other)] {
+    spec earlier = chosen
     for customer in first..network.customers.count() {
+      invariant chosen
+        == earlier
+          + selected_in_group(network, losses, asked.only, asked.after, is_critical, customer)
+
       if network.customers.is_critical[customer] != is_critical { continue }
       is_chosen = match asked.only {
         none => is_affected[customer]

@@ -18,6 +18,22 @@ spec fn risk_of(network: Network, losses: Losses, customer: Int) -> Risk? {
   if has_hit(network.customers.services, losses.at_risk, customer) { :may_lose } else { none }
 }
 
+// A name that's nobody's id isn't critical.
+spec fn is_critical_id(network: Network, name: Str) -> Bool {
+  any customer, id in network.customers.ids {
+    id == name and network.customers.is_critical[customer]
+  }
+}
+
+// The list's order: the critical customers and then the others, each in order of id.
+spec fn comes_before(network: Network, first: Str, second: Str) -> Bool {
+  if is_critical_id(network, first) == is_critical_id(network, second) {
+    first < second
+  } else {
+    is_critical_id(network, first)
+  }
+}
+
 spec fn is_selected(
   network: Network,
   losses: Losses,
@@ -27,12 +43,27 @@ spec fn is_selected(
 ) -> Bool {
   id = network.customers.ids.get(customer) else return false
   risk = risk_of(network, losses, customer) else return false
-  (only is none or only == risk) and if after is some(name) { name < id }
+  (only is none or only == risk) and if after is some(name) { comes_before(network, name, id) }
+}
+
+// Of the first `end` customers, the selected ones who are critical, or those who aren't.
+spec fn selected_in_group(
+  network: Network,
+  losses: Losses,
+  only: Risk?,
+  after: Name?,
+  is_critical: Bool,
+  end: Int,
+) -> [Int] {
+  range_list(0, end).filter(customer => {
+    network.customers.is_critical.get(customer) == is_critical
+      and is_selected(network, losses, only, after, customer)
+  })
 }
 
 spec fn selected(network: Network, losses: Losses, only: Risk?, after: Name?) -> [Int] {
-  range_list(0, network.customers.count())
-    .filter(customer => is_selected(network, losses, only, after, customer))
+  selected_in_group(network, losses, only, after, true, network.customers.count())
+    + selected_in_group(network, losses, only, after, false, network.customers.count())
 }
 
 // Whether one of `services` takes this phase at this node.
@@ -108,6 +139,7 @@ spec fn has_sections(network: Network, losses: Losses, customer: Int, entry: Ent
 
 spec fn is_entry(network: Network, losses: Losses, customer: Int, entry: Entry) -> Bool {
   network.customers.ids.get(customer) == entry.id
+    and entry.is_critical == (if network.customers.is_critical[customer] { true } else { none })
     and risk_of(network, losses, customer) == entry.risk
     and has_sections(network, losses, customer, entry)
 }

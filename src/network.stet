@@ -41,6 +41,7 @@ pub type Network {
   claim every id, switch in @switches {
     switch.link < @devices.size and @devices[switch.link] is :switch(name) and name == id
   }
+  claim @customers.is_critical.size == @customers.count()
   claim every service in @customers.services {
     service.customer < @customers.count() and grid < service.node < @wiring.node_count()
   }
@@ -90,6 +91,8 @@ pub fn Network.new(snapshot: Snapshot) -> Network {
   claim if succeeds {
     has_customers(result.customers, result.sections, snapshot.customers)
   }
+
+  claim if succeeds { has_marks(result.customers, snapshot.customers) }
 
   var network = Network {
     name: snapshot.name,
@@ -193,6 +196,7 @@ fn sort_rows(edit rows: List<Row>) {
 fn customers_in(rows: [Row]) -> Customers {
   proved require are_sorted(rows)
   claim are_ascending(result.ids) and has_rows(result, rows)
+  claim has_row_marks(result, rows)
 
   var customers = Customers {}
   for at, row in rows {
@@ -201,6 +205,9 @@ fn customers_in(rows: [Row]) -> Customers {
     } else {
       customers.ids.last() == rows[at - 1].id
     }
+
+    invariant are_ascending(customers.ids) and has_rows(customers, rows[..at])
+    invariant has_row_marks(customers, rows[..at])
 
     if customers.ids.last() != row.id {
       customers.ids.push(row.id)
@@ -219,6 +226,7 @@ fn customers_in(rows: [Row]) -> Customers {
 fn numbered_customers(sections: Map<Text, Section>, listed: [snapshot.Customer]) -> Customers {
   proved require are_numbered(sections)
   claim if succeeds { has_customers(result, sections, listed) }
+  claim if succeeds { has_marks(result, listed) }
   claim if succeeds { are_in_order(sections, result.services) }
 
   var rows = checked_rows(sections, listed)

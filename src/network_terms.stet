@@ -126,6 +126,7 @@ spec fn is_row_for(by_id: Map<Text, Section>, listed: snapshot.Customer, row: Ro
   row.id == listed.id
     and row.section == listed.section
     and row.phases == listed.phases
+    and row.is_critical == (listed.is_critical == true)
     and by_id.get(row.section) is some(section)
     and row.node == section.node
 }
@@ -147,6 +148,12 @@ spec fn has_rows(customers: Customers, rows: [Row]) -> Bool {
     customers.ids.get(service.customer) == rows[i].id
       and service.node == rows[i].node
       and service.phases == rows[i].phases
+  }
+}
+
+spec fn has_row_marks(customers: Customers, rows: [Row]) -> Bool {
+  customers.is_critical.size == customers.ids.size and every customer, id in customers.ids {
+    customers.is_critical[customer] == any row in rows { row.id == id and row.is_critical }
   }
 }
 
@@ -177,4 +184,11 @@ spec fn has_customers(
     and every service in services {
       any row in rows { is_service_for(ids, by_id, row, service) }
     }
+}
+
+// A customer is critical exactly when one of their rows says so.
+spec fn has_marks(customers: Customers, rows: [snapshot.Customer]) -> Bool {
+  customers.is_critical.size == customers.ids.size and every customer, id in customers.ids {
+    customers.is_critical[customer] == any row in rows { row.id == id and row.is_critical == true }
+  }
 }

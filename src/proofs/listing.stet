@@ -19,41 +19,79 @@ spec fn are_followed(network: Network, losses: Losses, only: Risk?, pages: [Page
 
 spec fn entries_on(pages: [Page]) -> [Entry] { pages.flat_map(page => page.customers) }
 
-spec fn selected_below(
-  network: Network,
-  losses: Losses,
-  only: Risk?,
-  after: Name?,
-  end: Int,
-) -> [Int] {
-  claim every customer in result { 0 <= customer < end }
-
-  range_list(0, end).filter(customer => is_selected(network, losses, only, after, customer))
-}
-
-// Among the first `end` customers, asking after one's id selects just those who follow them.
-proof fn selection_resumes(network: Network, losses: Losses, only: Risk?, last: Int, end: Int) {
+// Among the first `end` customers of one's own group, asking after their id selects just those who
+// follow them.
+proof fn group_resumes(network: Network, losses: Losses, only: Risk?, last: Int, end: Int) {
   require 0 <= last < end <= network.customers.count()
-  claim selected_below(network, losses, only, none, end)
-    == selected_below(network, losses, only, none, last + 1)
-      + selected_below(network, losses, only, network.customers.ids[last], end)
-  decreases end
-
-  if end > last + 1 { selection_resumes(network, losses, only, last, end - 1) }
-}
-
-// The selected customer at `place` has that many before them.
-proof fn place_is_count(network: Network, losses: Losses, only: Risk?, place: Int, end: Int) {
-  require 0 <= place < selected_below(network, losses, only, none, end).size
   claim {
-    customer = selected_below(network, losses, only, none, end)[place]
-    selected_below(network, losses, only, none, customer + 1).size == place + 1
+    group = network.customers.is_critical[last]
+    selected_in_group(network, losses, only, none, group, end)
+      == selected_in_group(network, losses, only, none, group, last + 1)
+        + selected_in_group(network, losses, only, network.customers.ids[last], group, end)
   }
 
   decreases end
 
-  if place < selected_below(network, losses, only, none, end - 1).size {
-    place_is_count(network, losses, only, place, end - 1)
+  if end > last + 1 { group_resumes(network, losses, only, last, end - 1) }
+}
+
+// All of the others come after a critical customer, and no critical customer comes after another.
+proof fn other_group_is_whole(network: Network, losses: Losses, only: Risk?, last: Int, end: Int) {
+  require 0 <= last < network.customers.count(), end <= network.customers.count()
+  claim {
+    id = network.customers.ids[last]
+    if network.customers.is_critical[last] {
+      selected_in_group(network, losses, only, id, false, end)
+        == selected_in_group(network, losses, only, none, false, end)
+    } else {
+      selected_in_group(network, losses, only, id, true, end).size == 0
+    }
+  }
+
+  decreases end
+
+  if end > 0 { other_group_is_whole(network, losses, only, last, end - 1) }
+}
+
+// The selected customer at `place` in a group has that many of it before them.
+proof fn place_is_count(
+  network: Network,
+  losses: Losses,
+  only: Risk?,
+  group: Bool,
+  place: Int,
+  end: Int,
+) {
+  require 0 <= place < selected_in_group(network, losses, only, none, group, end).size
+  claim {
+    customer = selected_in_group(network, losses, only, none, group, end)[place]
+    selected_in_group(network, losses, only, none, group, customer + 1).size == place + 1
+  }
+
+  decreases end
+
+  if place < selected_in_group(network, losses, only, none, group, end - 1).size {
+    place_is_count(network, losses, only, group, place, end - 1)
+  }
+}
+
+// Asking after the customer at `place` in the whole list selects just the rest of it.
+proof fn selection_resumes(network: Network, losses: Losses, only: Risk?, place: Int) {
+  require 0 <= place < selected(network, losses, only, none).size
+  claim {
+    wanted = selected(network, losses, only, none)
+    selected(network, losses, only, network.customers.ids[wanted[place]]) == wanted[place + 1..]
+  }
+
+  end = network.customers.count()
+  last = selected(network, losses, only, none)[place]
+  critical_count = selected_in_group(network, losses, only, none, true, end).size
+  group_resumes(network, losses, only, last, end)
+  other_group_is_whole(network, losses, only, last, end)
+  if place < critical_count {
+    place_is_count(network, losses, only, true, place, end)
+  } else {
+    place_is_count(network, losses, only, false, place - critical_count, end)
   }
 }
 
@@ -76,9 +114,7 @@ pub proof fn pages_join_up(network: Network, losses: Losses, only: Risk?, pages:
 
     wanted = selected(network, losses, only, none)
     done = entries_on(earlier).size
-    last = wanted[done - 1]
-    place_is_count(network, losses, only, done - 1, network.customers.count())
-    selection_resumes(network, losses, only, last, network.customers.count())
+    selection_resumes(network, losses, only, done - 1)
 
     // So the newest page begins just where the earlier ones stopped.
     prove selected(network, losses, only, next_after(earlier)) == wanted[done..]
@@ -95,7 +131,49 @@ pub proof fn everyone_is_listed_once(network: Network, losses: Losses, only: Ris
 
   claim every entry in entries_on(pages) { network.customers.ids.has(entry.id) }
   claim every i, entry in entries_on(pages) {
-    every j in 0..i { entries_on(pages)[j].id < entry.id }
+    every j in 0..i { comes_before(network, entries_on(pages)[j].id, entry.id) }
+  }
+
+  pages_join_up(network, losses, only, pages)
+}
+
+spec fn has_marks_first(entries: [Entry]) -> Bool {
+  every i, entry in entries {
+    every j in 0..i {
+      if entry.is_critical == true { entries[j].is_critical == true }
+    }
+  }
+}
+
+// A dispatcher who phones down a page until the marks stop has missed no critical customer on it,
+// wherever it began.
+pub proof fn page_has_marks_first(
+  network: Network,
+  losses: Losses,
+  only: Risk?,
+  after: Name?,
+  page: Page,
+) {
+  require is_page(network, losses, only, after, page)
+  claim has_marks_first(page.customers)
+}
+
+// The same goes for the pages that they've followed, and no later page could have one either.
+pub proof fn critical_customers_come_first(
+  network: Network,
+  losses: Losses,
+  only: Risk?,
+  pages: [Page],
+) {
+  require are_followed(network, losses, only, pages)
+  claim has_marks_first(entries_on(pages))
+  claim if any entry in entries_on(pages) { entry.is_critical is none } {
+    every customer, id in network.customers.ids {
+      if network.customers.is_critical[customer]
+          and is_selected(network, losses, only, none, customer) {
+        any entry in entries_on(pages) { entry.id == id and entry.is_critical == true }
+      }
+    }
   }
 
   pages_join_up(network, losses, only, pages)
