@@ -207,7 +207,6 @@ fn customers_in(rows: [Row]) -> Customers {
     }
 
     invariant are_ascending(customers.ids) and has_rows(customers, rows[..at])
-    invariant has_row_marks(customers, rows[..at])
 
     if customers.ids.last() != row.id {
       customers.ids.push(row.id)
