@@ -65,15 +65,17 @@ To see who is in those counts, add a `list` object to the request. Its fields ar
 |-|-|
 | `limit` | The most customers wanted, from 1 to 1,000. The default is 100 |
 | `only` | `will_lose` or `may_lose`, for just the customers in that count. The default is both |
-| `after` | A name. Only customers whose ids come after it are listed. It needn't be anyone's id |
+| `after` | A name. Only customers who come after it in the list's order are listed. It needn't be anyone's id, and then it has its place among those who aren't critical |
 
-The reply then also has a page of them, in the order of their ids' UTF-8 bytes:
+The reply then also has a page of them. **Critical customers come first,** whatever their `risk`,
+and then the others. Each group is in the order of its ids' UTF-8 bytes.
 
-    "list":{"customers":[{"id":"clinic","risk":"will_lose","sections":[
+    "list":{"customers":[{"id":"clinic","is_critical":true,"risk":"will_lose","sections":[
       {"section":"market","will_lose":"A"},{"section":"quarry","may_lose":"AC"}]}],"remaining":2}
 
 | In the page | Meaning |
 |-|-|
+| `is_critical` | Only there, as `true`, for a customer whom the snapshot marks as critical |
 | `risk` | The count that the customer is in |
 | `sections` | Each section at which they're affected, once. Those with a `will_lose` come first, and each group is in order of id. Only the first ten are given |
 | `will_lose` | The phases that they take there which are live and would be disconnected, if any |
@@ -86,7 +88,8 @@ request's size. So it may have fewer than `limit`, but it has one if any is sele
 room for that one are other lists cut further, or is more padding needed. `lists_cut_to` never
 applies to the page.
 
-**To fetch a whole list,** repeat the request with the last id as `after`, until `remaining` is 0.
+**To fetch a whole list,** ask without `after`, since a made-up name would skip the critical
+customers. Then repeat the request with the page's last id as `after`, until `remaining` is 0.
 **Begin again if `snapshot` changes between pages,** since they're then about different networks.
 The server keeps nothing between pages, so they may be asked for in any order, or twice. In Python:
 
@@ -131,12 +134,17 @@ Fields in brackets are optional.
 | `sources` | `id`, `section`, [`phases`], which are the section's by default |
 | [`switches`] | `id`, `from`, `to`, `position` (`open`, `closed` or `unknown`), [`phases`], which by default are all that both ends carry, and [`poles`] for those that differ, as in `{"B":"open"}` |
 | [`joints`] | Permanent connections: `from`, `to`, [`phases`] |
-| `customers` | `id`, `section`, `phases`. Rows with the same id are one customer |
+| `customers` | `id`, `section`, `phases`, [`is_critical`]. Rows with the same id are one customer |
+
+**Mark a customer who must be phoned first,** such as a hospital or someone on life support, with
+`"is_critical":true` on any of their rows, whether or not that row would lose supply. Left out or
+`null`, it's `false`, and with any other value the server doesn't start. The mark only moves an
+affected customer up the list. It changes no count, and adds nobody.
 
 **Write a lost reading as `unknown`,** for a switch or for one pole. The server doesn't start if any
 pole is `null`, and says which row and pole it is.
 
-With 200,000 sections and a million customers, it starts in a second or less and uses 280 MB at its
+With 200,000 sections and a million customers, it starts in a second or less and uses 290 MB at its
 peak. A usual request then takes about 80 ms, and a page of customers adds 10 to 40. One that makes
 64 loops takes 2 to 3 seconds, for each page. So can one with that many closings and a later opening,
 even if they make no loop. That depends on the machine and on the order of the snapshot's rows, and
@@ -151,6 +159,7 @@ that's handed to the JSON writer. The numbers in brackets are those of the rules
   Each pole has the position that it was given, and one that isn't there conducts nothing. (1, 2)
 - Every customer's row is kept, and two rows are one customer exactly when they have the same id.
   (4)
+- A customer is critical exactly when one of their rows says `true`.
 
 **Looking up a request:**
 - It's accepted exactly when its section, switches and poles are there, it moves no pole twice, and
@@ -183,7 +192,10 @@ that's handed to the JSON writer. The numbers in brackets are those of the rules
 - A page has the first customers that the request selects, at most `limit` and at least one if
   there's any, and `remaining` counts the rest.
 - Following the pages from the first ends, whatever their sizes. It lists each selected customer
-  once, in order of id, and nobody else. Those with each `risk` are as many as its count. (9)
+  once, and nobody else. Those with each `risk` are as many as its count. (9)
+- The critical customers come first, on any page and across the pages, and each group is in order
+  of id. So once a list has reached someone who isn't critical, it has had every selected customer
+  who is. An entry has the mark exactly when its customer is critical. (11)
 - A customer's `sections` are the first ten at which they're affected, in the order given above,
   and `more_sections` counts the rest. At each, `will_lose` is exact. `may_lose` has every other
   phase that they could really lose there, and none that's disconnected now or would be live.
@@ -214,12 +226,15 @@ pages, at once.
   the loops, that a loop's route is a shortest one, that nobody is in `may_lose` unless a route to
   them is cut, and that lists are only cut when they have to be.
 - That a page has as many customers as fit, up to `limit`.
+- That marks change nothing but the list's order and its `is_critical` fields. (12) What's proved
+  above of the counts, `risk` and `sections` holds whatever the marks are.
 - That main serves the snapshot that it read, that the work ends in time and a reply is sent, and
   taking turns under load.
 
 On 3,000 small random networks, the reply's JSON and its list's pages are compared with a model that
 tries every state of the unknown switches. Their sections may lack phases, any pole may differ from
-its switch, and a request may move one switch's poles in separate changes.
+its switch, and a request may move one switch's poles in separate changes. Each is then asked
+again with some rows marked, and has to give the same reply and the same entries, reordered.
 
 ## The code
 In src/, wiring.stet has the search, and supply.stet, loss.stet and loops.stet use it on one phase.
