@@ -55,6 +55,8 @@ spec fn selected_in_group(
   is_critical: Bool,
   end: Int,
 ) -> [Int] {
+  claim every customer in result { 0 <= customer < end }
+
   range_list(0, end).filter(customer => {
     network.customers.is_critical.get(customer) == is_critical
       and is_selected(network, losses, only, after, customer)
