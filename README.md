@@ -165,7 +165,8 @@ that's handed to the JSON writer. The numbers in brackets are those of the rules
 - It's accepted exactly when its section, switches and poles are there, it moves no pole twice, and
   it has at most 64 changes. Each change then opens or closes just the poles that it names.
 
-**The answer,** for any accepted request:
+**Supply and the counts,** for any accepted request. These compare the snapshot with the state after
+all of the changes, so an outage partway through them isn't counted or listed.
 - A phase is called live exactly when closed switches join it to a source, and disconnected exactly
   when no source would reach it even if every unknown switch were closed. (1, 2)
 - `sources` names just those that closed switches join to the section, and `possible_sources` just
@@ -176,42 +177,48 @@ that's handed to the JSON writer. The numbers in brackets are those of the rules
   (3)
 - `will_lose` is exact. Both counts are of customers, so nobody is counted twice for their phases.
   (4)
-- Make the changes in order. Closing an open or unknown switch whose ends are joined by closed ones
-  just then is reported as a loop on that phase. (5)
+
+**Loops,** for any accepted request, on each phase. A closing is a change that closes an open or
+unknown switch. If the request closes an unknown switch, it counts as open until then, so a loop
+that might run through it earlier isn't reported.
+- Make the changes in order. If closed switches join a closing's ends just then, a loop is reported
+  for it. That may be an uncertain one by another route, as "Asking" warns. (5)
 - If its ends are joined by a route that the request leaves as it is, the loop isn't called
   temporary, and it's called certain if that route is closed all the way. (5)
-- A loop that's called temporary has a switch that's open, on each of its phases, once all of the
-  changes are made. (5)
-- More exactly, make the openings first and then the closings in order. A closing has a lasting loop
-  exactly when its ends may be joined by then. Any other has a temporary one exactly when they may
-  be joined with only the earlier openings made. Each is certain exactly when closed switches join
-  them. Its `switches` and `sources` are those on such a route, in order. (5)
+- A loop that's called temporary has a switch that's open once all of the changes are made. (5)
+- A closing has a lasting loop exactly when its ends may be joined once the earlier closings and all
+  of the openings are made. Failing that, it has a temporary one exactly when they may be joined
+  with just the earlier changes made. (5)
+- A loop is called certain exactly when closed switches join those ends, in that same state. Its
+  `switches` and `sources` are those on one route between them, in order. (5)
 - No two loops differ only in their phases. That holds of a reply too, unless its lists are cut. (8)
 
-**The list,** for any accepted request that has one:
+**The list,** for any accepted request that has one. Following the pages means beginning without
+`after`, and getting them all from the same snapshot.
 - A page has the first customers that the request selects, at most `limit` and at least one if
   there's any, and `remaining` counts the rest.
-- Following the pages from the first ends, whatever their sizes. It lists each selected customer
-  once, and nobody else. Those with each `risk` are as many as its count. (9)
-- The critical customers come first, on any page and across the pages, and each group is in order
-  of id. So once a list has reached someone who isn't critical, it has had every selected customer
-  who is. An entry has the mark exactly when its customer is critical. (11)
+- Following the pages always ends, whatever their sizes. It lists each selected customer once, and
+  nobody else. Those with each `risk` are as many as its count. (9)
+- The critical customers come first on any page, and each group is in order of id. A display that
+  follows the pages gets every selected critical customer before anyone else. An entry has the mark
+  exactly when its customer is critical. (11)
 - A customer's `sections` are the first ten at which they're affected, in the order given above,
   and `more_sections` counts the rest. At each, `will_lose` is exact. `may_lose` has every other
   phase that they could really lose there, and none that's disconnected now or would be live.
-- A page of more than one customer fits, so it never gets `needs_padding`.
+- A page of more than one customer fits in a datagram and, for another machine, in three times the
+  request's size, so it needs no more padding.
 
 **The reply:**
-- An accepted request's reply has that answer, less only the names that `lists_cut_to` says were
-  cut, and it names a source for each phase that has one. It has a page just if one was asked for.
-  Any other request's is a refusal.
+- An accepted request's reply has its supply, counts and loops, less only the names that
+  `lists_cut_to` says were cut, and it names a source for each phase that has one. It has a page
+  just if one was asked for. Any other request's is a refusal.
 - Working it out can't panic while memory lasts, unless it can't be cut to fit in a datagram. That
   it fits is checked on every call, and tested on the largest reply that there can be.
 - A datagram gets at most one reply, which goes to its sender. That's worked out from that datagram,
   whether it came from this machine, and the loaded network, or else is `busy` or `needs_padding`.
   Each has that datagram's id. (6, 10)
 - No reply to another machine is more than three times the size of its request. Telling another
-  machine from this one is only tested.
+  machine from this one is only tested, and so is that this one never gets `needs_padding`.
 
 The compiler checks that working out an answer only reads the network and can't reach anything
 outside, and that the server sends nothing but replies. (6) Tests also have displays ask, and follow
