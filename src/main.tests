@@ -218,6 +218,28 @@ test "the server doesn't start without a good snapshot" {
   })
 }
 
+// The town with `value` in place of one of its lists, or else without that list.
+fn town_with_list(name: Str, value: Str?) -> Text {
+  (before, rest) = town_json.cut_text(",\n  \"{name}\": [")
+  after = rest?.cut(']').1 else panic("the town has no {name}")
+  before + (value.map(text => ",\"{name}\":{text}") else "") + after
+}
+
+test "the server doesn't start without a source, a switch and a customer, and names the list" {
+  name = each("sources", "switches", "customers")
+  text = town_with_list(name, each("[]", "null", none))
+  scenarios.run(main, autostart: false, files: [("town.json", text)], () => {
+    ended = run_command("--listen 127.0.0.1:8090 --snapshot town.json")
+    expect ended.exit_code == 2 and ended.stdout == "" and ended.stderr.contains(name)
+  })
+}
+
+test "a snapshot needs no joints" {
+  with_server(snapshot: town_with_list("joints", each("[]", none)), () => {
+    expect ask("desk", `{"id":"1","section":"market"}`).count(`"before":{"supply":"live"`) == 3
+  })
+}
+
 // The town with its fuse F1 open, apart from these poles.
 fn town_with_poles(poles: Str) -> Text {
   town_json.replace(
