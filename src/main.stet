@@ -18,6 +18,9 @@ import ./turns { Turns, in_turn }
 // The limits in package.stet rule out any other way to send, so it can't operate equipment.
 claim never uses Udp.reply except [handle_datagram]
 
+// No answer comes from a network that has lost all of its sources, switches or customers.
+claim before protocol.respond(network, _, _, _) { network.has_essentials() }
+
 // A request that isn't answered by then is told that the server is busy.
 const time_limit = 30s
 

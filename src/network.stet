@@ -93,6 +93,7 @@ pub fn Network.new(snapshot: Snapshot) -> Network {
   }
 
   claim if succeeds { has_marks(result.customers, snapshot.customers) }
+  claim if succeeds { result.has_essentials() }
 
   var network = Network {
     name: snapshot.name,

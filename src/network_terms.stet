@@ -95,6 +95,13 @@ spec fn has_switches(network: Network, first: Int, switches: [snapshot.Switch]) 
   }
 }
 
+// Whether the network has a source, a switch and a customer, as any real one does.
+pub spec fn Network.has_essentials(self) -> Bool {
+  (any device in @devices { device is :source(_) })
+    and (any device in @devices { device is :switch(_) })
+    and @customers.count() > 0
+}
+
 spec fn are_numbered(by_id: Map<Text, Section>) -> Bool {
   every at, entry in by_id.entry_list() { entry.value.node == at + 1 }
 }
