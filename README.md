@@ -132,9 +132,14 @@ Fields in brackets are optional.
 | `name` | A label, which every answer repeats. Give each snapshot its own, so that a display can tell when it changes |
 | `sections` | `id`, [`phases`], which are all three by default |
 | `sources` | `id`, `section`, [`phases`], which are the section's by default |
-| [`switches`] | `id`, `from`, `to`, `position` (`open`, `closed` or `unknown`), [`phases`], which by default are all that both ends carry, and [`poles`] for those that differ, as in `{"B":"open"}` |
+| `switches` | `id`, `from`, `to`, `position` (`open`, `closed` or `unknown`), [`phases`], which by default are all that both ends carry, and [`poles`] for those that differ, as in `{"B":"open"}` |
 | [`joints`] | Permanent connections: `from`, `to`, [`phases`] |
 | `customers` | `id`, `section`, `phases`, [`is_critical`]. Rows with the same id are one customer |
+
+**A snapshot needs at least one source, one switch and one customer.** Otherwise the server doesn't
+start, and names a list that's empty or missing. **Other lost rows can't be noticed,** unless they're
+sections that another row names. If an export drops just some of the sources, switches or joints, a
+live line may be called disconnected, and a customer whom it drops is never counted or listed.
 
 **Mark a customer who must be phoned first,** such as a hospital or someone on life support, with
 `"is_critical":true` on any of their rows, whether or not that row would lose supply. Left out or
@@ -155,6 +160,8 @@ The proofs run from the snapshot and the request, once they've been read as JSON
 that's handed to the JSON writer. The numbers in brackets are those of the rules in NOTES.md.
 
 **Loading,** for any snapshot that's accepted:
+- It has a source, a switch and a customer, and the server answers from no network without them.
+  (13)
 - The network has just the snapshot's sections, sources, switches and joints, with the same ends.
   Each pole has the position that it was given, and one that isn't there conducts nothing. (1, 2)
 - Every customer's row is kept, and two rows are one customer exactly when they have the same id.

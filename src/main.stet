@@ -55,6 +55,7 @@ spec fn is_own_id(id: Str) -> Bool {
 }
 
 fn handle_datagram(socket: net.Socket, network: Network, datagram: Datagram) {
+  proved require network.has_essentials()
   claim before Udp.reply(_, to, bytes) {
     is_on_this_machine(to) or bytes.size <= 3 * datagram.bytes.size
   }
@@ -104,6 +105,8 @@ fn handle_datagram(socket: net.Socket, network: Network, datagram: Datagram) {
 // Gives each datagram a task of its own. Returns true if it was canceled, and false if the socket
 // failed.
 fn serve(socket: net.Socket, network: Network) -> Bool {
+  proved require network.has_essentials()
+
   with Turns = turns.new() {
     tasks.workers<Datagram>(
       limits: tasks.request_limits,

@@ -202,13 +202,8 @@ test "a datagram whose id has a control character gets no reply" {
 }
 
 test "the server doesn't start without a good snapshot" {
-  files: List<(Str, [u8])> = [
-    ("cut.json", town_json[..20]),
-    (
-      "twice.json",
-      `{"name":"town","sections":[{"id":"a"},{"id":"a"}],"sources":[],"customers":[]}`,
-    ),
-  ]
+  twice = town_json.replace(`{"id": "pier"}`, `{"id": "pier"}, {"id": "pier"}`)
+  files: List<(Str, [u8])> = [("cut.json", town_json[..20]), ("twice.json", twice)]
   scenarios.run(main, autostart: false, files: files, () => {
     for name in ["missing.json", "cut.json", "twice.json"] {
       ended = run_command("--listen 127.0.0.1:8090 --snapshot {name}")

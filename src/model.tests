@@ -579,7 +579,7 @@ fn add_some_link(edit rng: random.Rng, edit plan: Snapshot, id: Name, from: Name
 
 // The first links make a tree, so that most sections can be fed, and any more make rings.
 fn some_plan(edit rng: random.Rng) -> Snapshot {
-  var plan = Snapshot { name: "model", sections: [], sources: [], customers: [] }
+  var plan = Snapshot { name: "model", sections: [], sources: [], switches: [], customers: [] }
   for i in 0..section_count {
     phases = maybe_phases(edit rng, all_phases) else all_phases
     plan.sections.push(Section { id: "n{i}", phases })

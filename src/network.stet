@@ -76,8 +76,16 @@ pub BadSnapshot is Shown {
   fn text(self) -> LogLine { "{system.unquoted_line(@list)}[{@index}] {describe(@fault)}" }
 }
 
-// Refuses a snapshot whose parts don't fit together, since a part that was skipped could be the one
-// that makes a line live.
+pub data EmptyList { list: Text }
+
+pub EmptyList is Shown {
+  fn text(self) -> LogLine {
+    "{system.unquoted_line(@list)} is empty, and needs at least one row"
+  }
+}
+
+// Refuses a snapshot that has lost a whole list, or whose parts don't fit together, since a part
+// that was skipped could be the one that makes a line live.
 pub fn Network.new(snapshot: Snapshot) -> Network {
   claim if succeeds {
     result.name == snapshot.name and has_sections(result.sections, snapshot.sections)
@@ -95,6 +103,10 @@ pub fn Network.new(snapshot: Snapshot) -> Network {
   claim if succeeds { has_marks(result.customers, snapshot.customers) }
   claim if succeeds { result.has_essentials() }
 
+  if snapshot.sources.is_empty() { fail EmptyList { list: "sources" } }
+  if snapshot.switches.is_empty() { fail EmptyList { list: "switches" } }
+  if snapshot.customers.is_empty() { fail EmptyList { list: "customers" } }
+
   var network = Network {
     name: snapshot.name,
     wiring: Wiring.new(snapshot.sections.size + 1),
@@ -105,6 +117,12 @@ pub fn Network.new(snapshot: Snapshot) -> Network {
   network.add_switches(snapshot.switches)
   network.add_joints(snapshot.joints)
   network.customers = numbered_customers(network.sections, snapshot.customers)
+
+  // Each list's first row is in the network.
+  prove network.wires()[0] == source_wire(network.sections, snapshot.sources[0])
+  prove network.devices[0] is :source(_)
+  prove network.switches.get(snapshot.switches[0].id) is not none
+  prove network.customers.services[0].customer < network.customers.count()
   network
 }
 

@@ -2,7 +2,12 @@ import json
 import ./helpers { customer_row, marked }
 
 // Loads three sections, which carry ABC, AB and C, with these other lists.
-fn load(sources: Str = "", switches: Str = "", joints: Str = "", customers: Str = "") -> Network {
+fn load(
+  sources: Str = `{"id":"g","section":"abc"}`,
+  switches: Str = `{"id":"s","from":"abc","to":"ab","position":"open"}`,
+  joints: Str = "",
+  customers: Str = `{"id":"ann","section":"c","phases":"C"}`,
+) -> Network {
   sections = `{"id":"abc"},{"id":"ab","phases":"AB"},{"id":"c","phases":"C"}`
   lists = `"sections":[`
     + sections
@@ -27,6 +32,13 @@ test "a link is open on the phases that it doesn't have, and a pole can differ f
   expect network.positions(:a) == [:closed, :closed, :open]
   expect network.positions(:b) == [:open, :unknown, :open]
   expect network.positions(:c) == [:closed, :open, :closed]
+}
+
+test "one source, one switch and one customer are enough, and each is needed" {
+  expect load().devices == [:source("g"), :switch("s")] and load().customers.ids == ["ann"]
+  expect load(sources: "") fails EmptyList { list: "sources" }
+  expect load(switches: "", joints: `{"from":"c","to":"abc"}`) fails EmptyList { list: "switches" }
+  expect load(customers: "") fails EmptyList { list: "customers" }
 }
 
 test "a source that doesn't fit is refused" {
@@ -81,7 +93,7 @@ test "a pole that's listed has the position that's written for it, or the snapsh
       continue
     }
 
-    expect phase != :c and json.quote(network.positions(phase)[0].name) == written
+    expect phase != :c and json.quote(network.positions(phase)[1].name) == written
   }
 }
 

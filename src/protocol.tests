@@ -4,7 +4,7 @@ import ./helpers {
 import ./listing { Entry, ListRequest, SectionLoss }
 import ./phases { Phase, Phases }
 import ./question { ChangeRequest, max_changes }
-import ./snapshot { Section, Snapshot, Switch }
+import ./snapshot { Customer, Section, Snapshot, Source, Switch }
 import ./study { PhaseAnswer }
 
 // The longest that a name can be in JSON.
@@ -161,7 +161,7 @@ test "an entry for several phases has the place of the first" {
 test "loops that differ only in names that are cut stay apart" {
   // T is across a long chain, whose last step has one switch for A and another for B and C.
   length = 1000
-  var plan = Snapshot { name: "chain", sections: [], sources: [], customers: [] }
+  var plan = Snapshot { name: "chain", sections: [], sources: [], switches: [], customers: [] }
   nodes = List<Name>.filled_by(length + 1, i => if i == 0 { "market" } else { "n{i}" })
   plan.sections = nodes.map(id => Section { id })
   plan.switches = List.filled_by(length, i => {
@@ -171,6 +171,8 @@ test "loops that differ only in names that are cut stay apart" {
   plan.switches.push(Switch { ..plan.switches[length - 1], id: "BC", phases: Phases.read("BC") })
   plan.switches[length - 1].phases = Phases.read("A")
   plan.switches.push(Switch { id: "T", from: "market", to: nodes[length], position: :open })
+  plan.sources.push(Source { id: "north", section: "market" })
+  plan.customers.push(Customer { id: "flat", section: "market", phases: Phases { a: true } })
 
   reply = json.decode<Reply>(ask(Network.new(plan), [close("T")]))
   expect reply.loops.map(made => "{made.phases}") == ["A", "BC"]

@@ -12,7 +12,7 @@ pub data Snapshot is Json {
   name: Name,
   sections: List<Section>,
   sources: List<Source>,
-  switches: List<Switch> = [],
+  switches: List<Switch>,
   joints: List<Joint> = [],
   customers: List<Customer>,
 }
