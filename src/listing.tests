@@ -79,11 +79,27 @@ test "a critical customer has a place even if the request doesn't select them" {
     == "bakery clinic crusher farm +0"
 }
 
-test "a name that's nobody's id has its place among those who aren't critical" {
+test "a name that's before every id gives the whole list" {
+  expect ids_for(ListRequest { after: "0" }, ["clinic"]) == "clinic bakery crusher farm flat +0"
+  expect ids_for(ListRequest { after: "0", limit: 1 }, ["clinic"]) == "clinic +4"
+}
+
+test "a name that's nobody's id selects the later ids, with the critical ones first" {
   critical = ["flat", "crusher"]
-  expect ids_for(ListRequest { after: "a" }, critical) == "bakery clinic farm +0"
-  expect ids_for(ListRequest { after: each("crushe", "crusher2") }, critical) == "farm +0"
+  expect ids_for(ListRequest { after: "a" }, critical) == "crusher flat bakery clinic farm +0"
+  expect ids_for(ListRequest { after: "crushe" }, critical) == "crusher flat farm +0"
+  expect ids_for(ListRequest { after: "crusher2" }, critical) == "flat farm +0"
   expect ids_for(ListRequest { after: "zoo" }, critical) == " +0"
+}
+
+test "a real id is a place in the list, even if a made-up name led to it" {
+  critical = ["bakery", "flat"]
+  expect ids_for(ListRequest { after: "d" }) == "farm flat +0"
+  expect ids_for(ListRequest { after: "d" }, critical) == "flat farm +0"
+  expect ids_for(ListRequest { after: "flat" }, critical) == "clinic crusher farm +0"
+  expect ids_for(ListRequest { after: "bakery" }, critical) == "flat clinic crusher farm +0"
+  expect ids_for(ListRequest { after: "clinic" }, critical) == "crusher farm +0"
+  expect ids_for(ListRequest { after: "ice-house" }, critical) == " +0"
 }
 
 test "only the phases and sections that are affected are given" {
