@@ -373,8 +373,22 @@ data Tap { customer: Text, section: Text, phase: Phase }
 
 fn customer_count(taps: Set<Tap>) -> Int { Set.of(taps.map(tap => copy tap.customer)).size }
 
-// Follows the pages to the end, and returns the customers on them all. Apart from its page, each
-// reply has to be the `usual` one.
+// Apart from its page, the reply has to be the `usual` one.
+fn page_for(
+  network: Network,
+  request: Request,
+  usual: Reply,
+  limit: Int,
+  only: Text?,
+  after: Text?,
+) -> Page {
+  asked = json.object().put("limit", limit).put("only", only).put("after", after).finish()
+  reply = ask(network, request_json(request, `,"list":` + asked))
+  expect Reply { ..reply, list: none } == usual
+  reply.list else panic("the reply has no list")
+}
+
+// Follows the pages to the end, and returns the customers on them all.
 fn whole_list(
   network: Network,
   request: Request,
@@ -386,11 +400,7 @@ fn whole_list(
   var entries = List<Entry>(), total: Int? = none
   loop {
     last = entries.last().map(entry => copy entry.id) else after
-    asked = json.object().put("limit", limit).put("only", only).put("after", last).finish()
-    reply = ask(network, request_json(request, `,"list":` + asked))
-    expect Reply { ..reply, list: none } == usual
-
-    page = reply.list else panic("the reply has no list")
+    page = page_for(network, request, usual, limit, only, last)
     entries += page.customers
     expect total is none or total == entries.size + page.remaining
     total = entries.size + page.remaining
@@ -458,10 +468,23 @@ fn check_marks(
   expect whole_list(network, request, usual, limit: 1 + rng.below(4)) == entries
 
   only = ["will_lose", "may_lose"][rng.below(2)]
-  after = "c{rng.below(8)}{["", "x"][rng.below(2)]}"
+  var after = "c{rng.below(8)}{["", "x"][rng.below(2)]}"
+  limit = 1 + rng.below(4)
+  wanted = entries.filter(entry => entry.risk == only)
+
+  // Only the first page goes by a made-up name, since the rest follow a real id.
+  if not plan.customers.any(row => row.id == after) {
+    later = wanted.filter(entry => entry.id > after)
+    page = page_for(network, request, usual, limit, only, after)
+    expect page.customers == later.first_items(limit)
+    expect page.remaining == later.size - page.customers.size
+    last = page.customers.last() else return
+    after = last.id
+  }
+
   place = (not critical.has(after), after[..])
-  expect whole_list(network, request, usual, 1 + rng.below(4), only, after)
-    == entries.filter(it => it.risk == only and (it.is_critical is none, it.id[..]) > place)
+  expect whole_list(network, request, usual, limit, only, after)
+    == wanted.filter(entry => (entry.is_critical is none, entry.id[..]) > place)
 }
 
 fn check(edit rng: random.Rng, plan: Snapshot, request: Request) {

@@ -8,11 +8,17 @@ spec fn next_after(pages: [Page]) -> Name? {
   entry.id
 }
 
-// Whether a display could get these pages by asking for the first, and then for the next as long as
-// any customers remain.
-spec fn are_followed(network: Network, losses: Losses, only: Risk?, pages: [Page]) -> Bool {
+// Whether a display could get these pages by asking for the one after `start`, and then for the
+// next as long as any customers remain.
+spec fn are_followed(
+  network: Network,
+  losses: Losses,
+  only: Risk?,
+  start: Name?,
+  pages: [Page],
+) -> Bool {
   pages.size > 0 and every i, page in pages {
-    is_page(network, losses, only, next_after(pages[..i]), page)
+    is_page(network, losses, only, if i == 0 { start } else { next_after(pages[..i]) }, page)
       and (page.remaining > 0 or i == pages.size - 1)
   }
 }
@@ -98,7 +104,7 @@ proof fn selection_resumes(network: Network, losses: Losses, only: Risk?, place:
 // The pages so far have the first selected customers, and the last says how many are left. Each
 // has a new one, so they can't go on forever.
 pub proof fn pages_join_up(network: Network, losses: Losses, only: Risk?, pages: [Page]) {
-  require are_followed(network, losses, only, pages)
+  require are_followed(network, losses, only, none, pages)
   claim entries_on(pages).size + pages[pages.size - 1].remaining
     == selected(network, losses, only, none).size
   claim every i, entry in entries_on(pages) {
@@ -123,7 +129,7 @@ pub proof fn pages_join_up(network: Network, losses: Losses, only: Risk?, pages:
 
 // Nobody who's selected misses a notice or gets two, and nobody else gets one.
 pub proof fn everyone_is_listed_once(network: Network, losses: Losses, only: Risk?, pages: [Page]) {
-  require are_followed(network, losses, only, pages), pages[pages.size - 1].remaining == 0
+  require are_followed(network, losses, only, none, pages), pages[pages.size - 1].remaining == 0
   claim every customer, id in network.customers.ids {
     is_selected(network, losses, only, none, customer)
       == any entry in entries_on(pages) { entry.id == id }
@@ -135,6 +141,51 @@ pub proof fn everyone_is_listed_once(network: Network, losses: Losses, only: Ris
   }
 
   pages_join_up(network, losses, only, pages)
+}
+
+// A selected customer who isn't on a page remains, and is selected by the request for the next.
+proof fn page_passes_nobody(
+  network: Network,
+  losses: Losses,
+  only: Risk?,
+  after: Name?,
+  page: Page,
+  customer: Int,
+) {
+  require is_page(network, losses, only, after, page)
+  require is_selected(network, losses, only, after, customer)
+  claim (any entry in page.customers { entry.id == network.customers.ids[customer] })
+    or page.remaining > 0 and is_selected(network, losses, only, next_after([page]), customer)
+
+  prove selected(network, losses, only, after).has(customer)
+}
+
+// A display that begins after a made-up name misses no selected customer whose id comes after it.
+// They're on one of its pages, or else more remain and its next request selects them.
+pub proof fn made_up_name_skips_nobody(
+  network: Network,
+  losses: Losses,
+  only: Risk?,
+  name: Name,
+  pages: [Page],
+  customer: Int,
+) {
+  require not network.customers.ids.has(name), are_followed(network, losses, only, name, pages)
+  require is_selected(network, losses, only, none, customer), network.customers.ids[customer] > name
+  claim (any entry in entries_on(pages) { entry.id == network.customers.ids[customer] })
+    or pages[pages.size - 1].remaining > 0
+      and is_selected(network, losses, only, next_after(pages), customer)
+  decreases pages.size
+
+  earlier = pages[..pages.size - 1]
+  if pages.size == 1 {
+    page_passes_nobody(network, losses, only, name, pages[0], customer)
+  } else {
+    made_up_name_skips_nobody(network, losses, only, name, earlier, customer)
+    if is_selected(network, losses, only, next_after(earlier), customer) {
+      page_passes_nobody(network, losses, only, next_after(earlier), pages[pages.size - 1], customer)
+    }
+  }
 }
 
 spec fn has_marks_first(entries: [Entry]) -> Bool {
@@ -165,7 +216,7 @@ pub proof fn critical_customers_come_first(
   only: Risk?,
   pages: [Page],
 ) {
-  require are_followed(network, losses, only, pages)
+  require are_followed(network, losses, only, none, pages)
   claim has_marks_first(entries_on(pages))
   claim if any entry in entries_on(pages) { entry.is_critical is none } {
     every customer, id in network.customers.ids {
@@ -189,7 +240,7 @@ pub proof fn list_matches_counts(
   risk: Risk,
 ) {
   require fits(network, losses), study.are_counts_of(network, losses, counts)
-  require are_followed(network, losses, only, pages), pages[pages.size - 1].remaining == 0
+  require are_followed(network, losses, only, none, pages), pages[pages.size - 1].remaining == 0
   require only is none or only == risk
   claim entries_on(pages).count(entry => entry.risk == risk)
     == if risk == :will_lose { counts.will_lose } else { counts.may_lose }
