@@ -1,11 +1,5 @@
 # Notes
 
-## Open questions about the spec
-- Where should a page begin if `after` is nobody's id? The ticket on critical customers doesn't say.
-  For now, such a name counts as a customer who isn't critical, so the page is past all who are.
-  A display that asks for its first page with a made-up name, such as `0`, would miss them. It has
-  to leave `after` out, as README.md's client does.
-
 ## Rules that must always hold
 1. A section that could be fed through a switch of unknown position is never called disconnected.
 2. A section is called live only if closed switches join it to a source, on that same phase.
@@ -26,6 +20,7 @@
 12. A critical mark never changes a count, who is in a whole list, or anyone's `risk` or `sections`.
     With no critical customer, a list is in order of id, and no reply has `is_critical`.
 13. The server never answers from a snapshot that has no source, no switch or no customer.
+14. An `after` that's nobody's id never leaves out a selected customer whose id comes after it.
 
 ## Other rules
 - `phases` and `customers` compare the snapshot with the state after all of the changes, whatever
@@ -37,9 +32,10 @@
 - `only` goes by a customer's `risk`, and doesn't filter their `sections`. So one who will lose a
   phase is never listed under `may_lose`, and is listed with the phases that they may lose too.
 - A customer is critical if any of their rows says so, even one that wouldn't lose supply.
-- `after` is a place in the list's order, or rule 9 would break. After a critical customer come the
-  critical ones with later ids, and then all of the others. After any other name come just the
-  others with later ids. That's so whether or not the request selects the customer who's named.
+- An `after` that's a customer's id is a place in the list's order, or rule 9 would break. After a
+  critical customer come the critical ones with later ids, and then all of the others. After any
+  other customer come just the others with later ids. That's so whether or not the request selects
+  the customer who's named.
 - Joining two sources is a loop, since the grid behind them closes it.
 - A loop through several switches that are being closed is listed once, under the last of them in
   the request. Its route is a shortest one, and uses only closed switches if the loop is certain.

@@ -65,7 +65,7 @@ To see who is in those counts, add a `list` object to the request. Its fields ar
 |-|-|
 | `limit` | The most customers wanted, from 1 to 1,000. The default is 100 |
 | `only` | `will_lose` or `may_lose`, for just the customers in that count. The default is both |
-| `after` | A name. Only customers who come after it in the list's order are listed. It needn't be anyone's id, and then it has its place among those who aren't critical |
+| `after` | A name. If it's a customer's id, only those who come after them in the list's order are listed. If it's nobody's, those whose ids come after it are, with the critical ones first |
 
 The reply then also has a page of them. **Critical customers come first,** whatever their `risk`,
 and then the others. Each group is in the order of its ids' UTF-8 bytes.
@@ -88,8 +88,12 @@ request's size. So it may have fewer than `limit`, but it has one if any is sele
 room for that one are other lists cut further, or is more padding needed. `lists_cut_to` never
 applies to the page.
 
-**To fetch a whole list,** ask without `after`, since a made-up name would skip the critical
-customers. Then repeat the request with the page's last id as `after`, until `remaining` is 0.
+**A made-up `after` only applies to its own page.** All of the others come after a critical customer,
+so a page that follows one may have ids from before the made-up name, and more may remain than the
+last page said.
+
+**To fetch a whole list,** ask without `after`. Then repeat the request with the page's last id as
+`after`, until `remaining` is 0.
 **Begin again if `snapshot` changes between pages,** since they're then about different networks.
 The server keeps nothing between pages, so they may be asked for in any order, or twice. In Python:
 
@@ -209,6 +213,8 @@ that might run through it earlier isn't reported.
 - The critical customers come first on any page, and each group is in order of id. A display that
   follows the pages gets every selected critical customer before anyone else. An entry has the mark
   exactly when its customer is critical. (11)
+- A display that begins after a name that's nobody's id instead, and goes on until `remaining` is 0,
+  gets every selected customer whose id comes after that name. (14)
 - A customer's `sections` are the first ten at which they're affected, in the order given above,
   and `more_sections` counts the rest. At each, `will_lose` is exact. `may_lose` has every other
   phase that they could really lose there, and none that's disconnected now or would be live.

@@ -121,20 +121,21 @@ fn entry_of(network: Network, losses: Losses, customer: Size, risk: Risk) -> Ent
 }
 
 // Returns the number from which the critical customers come after a name in the list, and the
-// number from which the others do. A name that's nobody's id has its place among the others.
+// number from which the others do. A name that's nobody's id is in neither group, so both begin at
+// the next id.
 fn starts_after(network: Network, after: Name?) -> (Size, Size) {
   claim never panics
   claim result.0 <= network.customers.count() and result.1 <= network.customers.count()
   claim every customer, id in network.customers.ids {
     first = if network.customers.is_critical[customer] { result.0 } else { result.1 }
-    (customer >= first) == if after is some(name) { comes_before(network, name, id) }
+    (customer >= first) == if after is some(name) { is_after(network, name, id) }
   }
 
   name = after else return (0, 0)
   ids = network.customers.ids
   next = ids.partition_point(id => id <= name)
-  is_critical = next > 0 and ids[next - 1] == name and network.customers.is_critical[next - 1]
-  if is_critical { (next, 0) } else { (ids.size, next) }
+  if next == 0 or ids[next - 1] != name { return (next, next) }
+  if network.customers.is_critical[next - 1] { (next, 0) } else { (ids.size, next) }
 }
 
 // Returns the numbers of the customers that a request selects, with the critical ones first.

@@ -18,7 +18,6 @@ spec fn risk_of(network: Network, losses: Losses, customer: Int) -> Risk? {
   if has_hit(network.customers.services, losses.at_risk, customer) { :may_lose } else { none }
 }
 
-// A name that's nobody's id isn't critical.
 spec fn is_critical_id(network: Network, name: Str) -> Bool {
   any customer, id in network.customers.ids {
     id == name and network.customers.is_critical[customer]
@@ -34,6 +33,12 @@ spec fn comes_before(network: Network, first: Str, second: Str) -> Bool {
   }
 }
 
+// A customer's id is a place in the list's order. Any other name is just compared with the ids.
+spec fn is_after(network: Network, name: Str, id: Str) -> Bool {
+  is_an_id = any other in network.customers.ids { other == name }
+  if is_an_id { comes_before(network, name, id) } else { name < id }
+}
+
 spec fn is_selected(
   network: Network,
   losses: Losses,
@@ -43,7 +48,7 @@ spec fn is_selected(
 ) -> Bool {
   id = network.customers.ids.get(customer) else return false
   risk = risk_of(network, losses, customer) else return false
-  (only is none or only == risk) and if after is some(name) { comes_before(network, name, id) }
+  (only is none or only == risk) and if after is some(name) { is_after(network, name, id) }
 }
 
 // Of the first `end` customers, the selected ones who are critical, or those who aren't.

@@ -106,8 +106,16 @@ fn check_list(display: net.Socket, opened: [Text]) {
     panic("the others don't follow the critical customers")
   }
 
-  // These are the other customers of feeders 7, 8 and 9.
-  var last = "n7", listed = 0, will_lose = 0
+  // After this made-up name come feeders 7, 8 and 9, with the same critical customers first.
+  later = json.parse(ask_for_page(display, opened, "n7"))
+  later_entries = later.at("list").at("customers").items().map(entry => entry.json())
+  if later_entries[..300] != entries[..300]
+      or later_entries.size + later.at("list").at("remaining").int() != 4500 {
+    panic("a made-up name skips customers")
+  }
+
+  // These are their other customers, who follow the last id of feeder 69.
+  var last = "n69-99-4", listed = 0, will_lose = 0
   while listed < 4200 {
     reply = ask_for_page(display, opened, last)
     document = json.parse(reply)

@@ -183,7 +183,14 @@ pub proof fn made_up_name_skips_nobody(
   } else {
     made_up_name_skips_nobody(network, losses, only, name, earlier, customer)
     if is_selected(network, losses, only, next_after(earlier), customer) {
-      page_passes_nobody(network, losses, only, next_after(earlier), pages[pages.size - 1], customer)
+      page_passes_nobody(
+        network,
+        losses,
+        only,
+        next_after(earlier),
+        pages[pages.size - 1],
+        customer,
+      )
     }
   }
 }
