@@ -2,7 +2,12 @@
 import json
 import tasks
 import server/scenarios { checkpoint, host, run_command, send_sigterm, udp_connect_to, write_bytes }
-import ./helpers { crowd_ids, customer_row, marked, town_json, town_json_marking }
+import ./helpers {
+  close, crowd_ids, customer_row, feeders, marked, open, town_json, town_json_marking,
+}
+import ./listing { ListRequest }
+import ./question { Request }
+import ./snapshot { Name }
 
 with scenarios
 
@@ -137,6 +142,28 @@ test "another machine only has to pad its request for one customer" {
     expect ids_in(reply) == ["clinic"] and remaining_in(reply) == 3002
     expect ask_from_elsewhere(request.pad_end(min_size - 1)) == note
     expect ask_from_elsewhere(request.pad_end(30_000)) == ask("desk", request)
+  })
+}
+
+test "another machine that pads to 21,836 bytes gets the same pages as this one" {
+  (change_count, page_count) = each((2, 4), (1, 3))
+  changes = copy [open("s2-1"), close("t0")][..change_count]
+  with_server(snapshot: json.encode(feeders([0, 1, 2], served: 2)), () => {
+    var ids = List<Text>()
+    for _ in 0..page_count {
+      list = ListRequest {
+        limit: 1000,
+        after: if ids.last() is some(id) { Name.of(id) } else { none },
+      }
+
+      request = json.encode(Request { id: "1", section: "n0-300", changes, list })
+      reply = ask_from_elsewhere(request.pad_end(21_836))
+      expect reply == ask("desk", request) and reply.size <= 3 * 21_836
+      ids += ids_in(reply)
+      expect remaining_in(reply) == 1995 - ids.size
+    }
+
+    expect ids.size == 1995
   })
 }
 

@@ -189,6 +189,15 @@ fn room_for(request_size: Size, is_remote: Bool) -> Size {
   if is_remote { min(max_growth * request_size, max_datagram_size) } else { max_datagram_size }
 }
 
+// README.md tells displays to pad this far for a list, so that its pages are full from anywhere.
+pub proof fn full_padding_is_enough(network: Network, id: Name, datagram: [u8]) {
+  require datagram.size >= 21_836
+  claim if respond(network, id, datagram, true) returns remote
+      and respond(network, id, datagram, false) returns local {
+    remote == local
+  }
+}
+
 data PaddingReply is Json { reply_to: Name, error: Text = "needs_padding", min_size: Int }
 
 // Returns what may be sent to another machine for a request of this size. That's the reply if it's

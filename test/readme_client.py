@@ -69,6 +69,9 @@ def check(changes, most_requests):
     for request, reply in zip(requests, replies, strict=True):
         assert reply <= 3 * request, f"a request of {request} bytes had a reply of {reply}"
 
+    # With this much, full_padding_is_enough in protocol.stet proves that for any plan and network.
+    assert min(requests) >= 21_836
+
 
 Path("feeders.json").write_text(json.dumps(snapshot()))
 command = [os.environ["PROGRAM"], "--listen", f"127.0.0.1:{PORT}", "--snapshot", "feeders.json"]
