@@ -56,6 +56,5 @@
   has 100 in progress, if it waits 5 seconds for its turn, if it takes 30 seconds in all, or if the
   whole server has too much work waiting. So one that needs over 30 seconds is always `busy`, and a
   short one can wait behind other addresses' long ones.
-- Lists are cut to fit a datagram, and never to spare another machine from padding. For a page,
-  `min_size` is just enough for its first customer.
+- Lists are cut to fit a datagram, and never to spare another machine from padding.
 - A request from another machine that's too short even for `needs_padding` gets no reply.

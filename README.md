@@ -53,9 +53,15 @@ A refusal looks like `{"reply_to":"7","error":"unknown_switch","detail":"N9"}`. 
 `bad_request`, `unknown_section`, `unknown_pole`, `repeated_pole`, `too_many_changes` and `busy`. A
 datagram gets no reply unless it's a JSON object whose `id` is a name, as defined below.
 
-**A display on another machine should pad its requests with spaces,** to 1,200 bytes or so. It's
-never sent more than three times what it sent, so that a forged address can't be used for a flood. A
-request that's too short gets `{"reply_to":"7","error":"needs_padding","min_size":132}`.
+**A display on another machine should pad its requests with spaces.** It's never sent more than
+three times what it sent, so that a forged address can't be used for a flood.
+- **With a `list`, always pad to 21,836 bytes.** That's a third of the largest datagram, so it's
+  enough for any reply, and each page is full. With less, pages get shorter without any warning, and
+  the server traces the network again for each one.
+- Without one, 1,200 bytes or so is usually enough.
+
+A request that's too short gets `{"reply_to":"7","error":"needs_padding","min_size":132}`. Don't go
+by `min_size` for a list, since it only makes room for one customer.
 
 ## Listing the customers
 To see who is in those counts, add a `list` object to the request. Its fields are optional, and a
@@ -104,7 +110,8 @@ The server keeps nothing between pages, so they may be asked for in any order, o
     server.settimeout(35)
 
     question = {"section": "market", "changes": [{"switch": "N1", "action": "open"}]}
-    customers, snapshot, size, asked = [], None, 1200, 0
+    size = 21836  # This gets full pages from any machine.
+    customers, snapshot, asked = [], None, 0
     while True:
         asked += 1
         after = customers[-1]["id"] if customers else None
@@ -112,9 +119,7 @@ The server keeps nothing between pages, so they may be asked for in any order, o
         server.send(json.dumps(request).encode().ljust(size))
         while (reply := json.loads(server.recv(65507)))["reply_to"] != request["id"]:
             pass
-        if reply.get("error") == "needs_padding":
-            size = reply["min_size"]
-        elif "error" in reply:
+        if "error" in reply:
             raise SystemExit(reply)
         elif customers and reply["snapshot"] != snapshot:
             customers = []
@@ -220,6 +225,8 @@ that might run through it earlier isn't reported.
   phase that they could really lose there, and none that's disconnected now or would be live.
 - A page of more than one customer fits in a datagram and, for another machine, in three times the
   request's size, so it needs no more padding.
+- A request of 21,836 bytes or more has the same answer worked out for another machine as for this
+  one.
 
 **The reply:**
 - An accepted request's reply has its supply, counts and loops, less only the names that
@@ -250,6 +257,7 @@ pages, at once.
   above of the counts, `risk` and `sections` holds whatever the marks are.
 - That main serves the snapshot that it read, that the work ends in time and a reply is sent, and
   taking turns under load.
+- The Python client above, which a script runs against the built server.
 
 On 3,000 small random networks, the reply's JSON and its list's pages are compared with a model that
 tries every state of the unknown switches. Their sections may lack phases, any pole may differ from
