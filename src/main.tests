@@ -262,6 +262,36 @@ test "a snapshot needs no joints" {
   })
 }
 
+// The town, with another id in clinic's row at high-st.
+fn town_with_clinic_as(id: Str) -> Text {
+  town_json.replace(`"clinic", "section": "high-st"`, json.quote(id) + `, "section": "high-st"`)
+}
+
+test "the server doesn't start if a customer's id has a space at an end, and says which row" {
+  text = town_with_clinic_as(each("clinic ", " clinic", " "))
+  scenarios.run(main, autostart: false, files: [("town.json", text)], () => {
+    ended = run_command("--listen 127.0.0.1:8090 --snapshot town.json")
+    expect ended.exit_code == 2 and ended.stdout == "" and ended.stderr.contains("customers[5]")
+  })
+}
+
+test "customers' ids are otherwise compared byte for byte" {
+  id = each("the clinic", "Clinic", "clinic\u{a0}")
+  with_server(snapshot: town_with_clinic_as(id), () => {
+    reply = ask("desk", list_request(none).replace("N2", "N1"))
+    expect reply.contains(`"affected":6`)
+    expect ids_in(reply) == [copy id, "bakery", "clinic", "crusher", "farm", "flat"].sorted()
+  })
+}
+
+test "any other name may have a space at an end" {
+  text = town_json.replace("N2", " N2").replace("north", "north ").replace("market", " market ")
+  with_server(snapshot: text, () => {
+    request = list_request("clinic ").replace("N2", " N2").replace("market", " market ")
+    expect ids_in(ask("desk", request)) == ["crusher", "flat"]
+  })
+}
+
 // The town with its fuse F1 open, apart from these poles.
 fn town_with_poles(poles: Str) -> Text {
   town_json.replace(
