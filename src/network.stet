@@ -50,6 +50,9 @@ pub type Network {
   claim are_numbered(@sections) and @sections.size + 1 == @wiring.node_count()
   claim are_ascending(@customers.ids) and are_in_order(@sections, @customers.services)
 
+  // No customer is another's double because of a stray space.
+  claim every id in @customers.ids { not id.starts_with(" ") and not id.ends_with(" ") }
+
 pub type Device = source(Name) | switch(Name) | joint
 pub data Section { node: Size, phases: Phases } where node != grid
 pub data Switch { link: Size, phases: Phases }
