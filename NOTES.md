@@ -19,7 +19,8 @@
 11. A list never has a customer who isn't critical ahead of one who is, on one page or across them.
 12. A critical mark never changes a count, who is in a whole list, or anyone's `risk` or `sections`.
     With no critical customer, a list is in order of id, and no reply has `is_critical`.
-13. The server never answers from a snapshot that has no source, no switch or no customer.
+13. The server never answers from a snapshot that has no source, no switch or no customer, or that
+    has a customer's id with a space at either end.
 14. An `after` that's nobody's id never leaves out a selected customer whose id comes after it.
 
 ## Other rules

@@ -150,6 +150,10 @@ start, and names a list that's empty or missing. **Other lost rows can't be noti
 sections that another row names. If an export drops just some of the sources, switches or joints, a
 live line may be called disconnected, and a customer whom it drops is never counted or listed.
 
+**A customer's id can't begin or end with a space** (U+0020). The server doesn't start if one does,
+and says which row it is. Ids are otherwise compared byte for byte, so `clinic` and `Clinic` are two
+customers, and so are two that differ only in a no-break space or in how an accent is encoded.
+
 **Mark a customer who must be phoned first,** such as a hospital or someone on life support, with
 `"is_critical":true` on any of their rows, whether or not that row would lose supply. Left out or
 `null`, it's `false`, and with any other value the server doesn't start. The mark only moves an
@@ -175,6 +179,7 @@ that's handed to the JSON writer. The numbers in brackets are those of the rules
   Each pole has the position that it was given, and one that isn't there conducts nothing. (1, 2)
 - Every customer's row is kept, and two rows are one customer exactly when they have the same id.
   (4)
+- No customer's id begins or ends with a space. (13)
 - A customer is critical exactly when one of their rows says `true`.
 
 **Looking up a request:**

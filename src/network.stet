@@ -6,7 +6,7 @@ part network_terms
 import system
 import ./customers { Customers, Service }
 import ./phases { Phase, Phases }
-import ./snapshot { Name, Poles, Snapshot }
+import ./snapshot { CustomerId, Name, Poles, Snapshot }
 import ./supply { Position }
 import ./wiring { Link, Wiring }
 
@@ -51,7 +51,7 @@ pub type Network {
   claim are_ascending(@customers.ids) and are_in_order(@sections, @customers.services)
 
   // No customer is another's double because of a stray space.
-  claim every id in @customers.ids { not id.starts_with(" ") and not id.ends_with(" ") }
+  claim are_trimmed(@customers.ids)
 
 pub type Device = source(Name) | switch(Name) | joint
 pub data Section { node: Size, phases: Phases } where node != grid
@@ -186,7 +186,7 @@ fn Network.add_joints(edit self, joints: [snapshot.Joint]) {
 }
 
 // A customer's row, with its section looked up.
-data Row { id: read Name, section: Str, node: Size, phases: Phases, is_critical: Bool }
+data Row { id: read CustomerId, section: Str, node: Size, phases: Phases, is_critical: Bool }
 
 fn checked_rows(sections: Map<Text, Section>, listed: [snapshot.Customer]) -> List<Row> {
   claim if succeeds { are_rows_for(sections, listed, result) }
@@ -218,7 +218,7 @@ fn sort_rows(edit rows: List<Row>) {
 fn customers_in(rows: [Row]) -> Customers {
   proved require are_sorted(rows)
   claim are_ascending(result.ids) and has_rows(result, rows)
-  claim has_row_marks(result, rows)
+  claim has_row_marks(result, rows) and are_trimmed(result.ids)
 
   var customers = Customers {}
   for at, row in rows {
@@ -247,7 +247,7 @@ fn customers_in(rows: [Row]) -> Customers {
 fn numbered_customers(sections: Map<Text, Section>, listed: [snapshot.Customer]) -> Customers {
   proved require are_numbered(sections)
   claim if succeeds { has_customers(result, sections, listed) }
-  claim if succeeds { has_marks(result, listed) }
+  claim if succeeds { has_marks(result, listed) and are_trimmed(result.ids) }
   claim if succeeds { are_in_order(sections, result.services) }
 
   var rows = checked_rows(sections, listed)

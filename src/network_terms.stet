@@ -118,6 +118,10 @@ pub spec fn are_ascending(ids: [Name]) -> Bool {
   }
 }
 
+spec fn are_trimmed(ids: [Name]) -> Bool {
+  every id in ids { not id.starts_with(" ") and not id.ends_with(" ") }
+}
+
 // The services are in order of customer, and then of their sections' ids.
 spec fn are_in_order(by_id: Map<Text, Section>, services: [Service]) -> Bool {
   every i, service in services {

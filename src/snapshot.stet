@@ -54,6 +54,10 @@ pub fn Poles.get(self, phase: Phase) -> Position? {
 // A permanent connection between two sections.
 pub data Joint { from: Name, to: Name, phases: Phases? = none }
 
+// A stray space would make two customers of one, and there's no telling what was meant.
+pub type CustomerId = Name
+  where not it.starts_with(" ") and not it.ends_with(" "), "must not begin or end with a space"
+
 // Rows with the same id are one customer, who takes supply in several places or on several phases.
 // They're critical if any of their rows says so.
-pub data Customer { id: Name, section: Name, phases: Phases, is_critical: Bool? = none }
+pub data Customer { id: CustomerId, section: Name, phases: Phases, is_critical: Bool? = none }
