@@ -1,7 +1,7 @@
 import ./helpers {
-  close, crowd_ids, customer_row, marked, open, town, town_marking, town_with_customers,
+  close, crowd_ids, customer_row, feeders, marked, open, town, town_marking, town_with_customers,
 }
-import ./listing { Entry, ListRequest, SectionLoss }
+import ./listing { Entry, Limit, ListRequest, SectionLoss }
 import ./phases { Phase, Phases }
 import ./question { ChangeRequest, max_changes }
 import ./snapshot { Customer, Section, Snapshot, Source, Switch }
@@ -338,6 +338,44 @@ test "a mark that's false or null changes nothing" {
     (`"farm",`, `"farm", "is_critical": null,`),
   ])
   expect ask_with_list(network, open("N1")) == ask_with_list(town(), open("N1"))
+}
+
+// The feeders that `ask_with_ties` needs.
+fn tied_feeders() -> Network {
+  Network.new(feeders([0, 400] + List.filled_by(44, i => 100 + i), served: 400))
+}
+
+// Cuts off 1,995 customers, and closes ties that each make a loop of 798 other switches.
+fn ask_with_ties(network: Network, tie_count: Size, list: ListRequest?) -> Reply {
+  changes = [open("s400-1")] + List.filled_by(tie_count, i => close("t{100 + 2 * i}"))
+  request = Request { id: "1", section: "n0-300", changes, list }
+  json.decode<Reply>(respond(network, "1", json.encode(request)))
+}
+
+test "loops' names are cut further if they'd crowd the customers off a page" {
+  network = tied_feeders()
+  var asked = ListRequest { limit: 1000 }
+  for (count, remaining) in [(510, 1485), (510, 975), (510, 465), (465, 0)] {
+    reply = ask_with_ties(network, 22, asked)
+    page = page_in(reply)
+    expect page.customers.size == count and page.remaining == remaining
+    expect reply.loops.size == 22 and reply.lists_cut_to == 64
+    asked.after = page.customers[count - 1].id
+  }
+
+  reply = ask_with_ties(network, 22, ListRequest {})
+  expect page_in(reply).customers.size == 100 and page_in(reply).remaining == 1895
+  expect reply.lists_cut_to == 64
+}
+
+test "they aren't cut further for a page that fits, or if they leave it half of the datagram" {
+  network = tied_feeders()
+  for (tie_count, limit, count) in [(22, 5, 5), (10, 1000, 385)] {
+    usual = ask_with_ties(network, tie_count, none)
+    reply = ask_with_ties(network, tie_count, ListRequest { limit: Limit(limit) })
+    expect usual.lists_cut_to == 256 and Reply { ..reply, list: none } == usual
+    expect page_in(reply).customers.size == count and page_in(reply).remaining == 1995 - count
+  }
 }
 
 // The largest that a customer can be in a list.
