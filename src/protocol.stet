@@ -144,7 +144,8 @@ pub fn respond(network: Network, id: Name, datagram: [u8], is_remote: Bool = fal
   // That the shortest form of a reply fits in a datagram is only tested.
   claim never panics except [reply_is_too_large]
 
-  // A request that can be looked up is sent its answer, and any other is refused as a whole.
+  // A request that can be looked up is sent its answer, and any other is refused as a whole. If the
+  // datagram's size shortens a page, the rest takes at most half of it, or can't be cut further.
   claim if json.decode_strict<Request>(datagram) returns request
       and Question.new(network, request) returns question {
     answer = study.answer(network, question)
@@ -152,6 +153,9 @@ pub fn respond(network: Network, id: Name, datagram: [u8], is_remote: Bool = fal
       result == json.encode(sent)
         and is_reply_for(network, id, request, answer, sent)
         and (not is_remote or result.size <= 3 * datagram.size or listed_count(sent) <= 1)
+        and (if is_short_page(request, sent) and (not is_remote or datagram.size >= 21_836) {
+          2 * json.encode(Reply { ..sent, list: none }).size <= 65_507 or sent.lists_cut_to == 0
+        })
         and if sent.lists_cut_to is none { study.are_listed_once(sent.loops) }
     }
   } else {

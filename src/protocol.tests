@@ -1,3 +1,4 @@
+import random
 import ./helpers {
   close, crowd_ids, customer_row, feeders, marked, open, town, town_marking, town_with_customers,
 }
@@ -441,4 +442,44 @@ test "a small room shortens the page to one customer, and cuts no other list" {
   page = Page { customers: List.filled(3, large_entry()), remaining: 0 }
   whole = Reply { ..nearly_full_reply(page, spare: 0), list: page }
   expect whole.encoded_to_fit(room: 3600) == json.encode(Reply { ..whole, list: page.shortened(1) })
+}
+
+// The least cut that leaves room for the whole page or half of a datagram, or else the greatest.
+fn expected_cut(whole: Reply) -> Reply {
+  var forms: List<Reply> = [whole]
+  for size in [256, 64, 16, 4, 0] {
+    var cut = copy whole
+    cut.cut_lists(size)
+    forms.push(cut)
+  }
+
+  enough = forms.first_where(form => {
+    json.encode(form).size <= 65_507 or json.encode(Reply { ..form, list: none }).size <= 32_753
+  })
+
+  enough else forms[5]
+}
+
+test "lists are cut just as far as a page needs, whatever the room, and the page is then filled" {
+  var cuts = Set<Int>()
+  for seed in 0..300 {
+    var rng = random.new(seed)
+    var whole = large_reply(rng.below(3))
+    whole.loops.truncate(1 + rng.below([2, 8, 40, 192][rng.below(4)]))
+    names = List<Name>.filled(rng.below(400), "s".repeat(1 + rng.below(64)))
+    for edit made in whole.loops { made.switches = names }
+    page = Page { customers: List.filled(1 + rng.below(40), large_entry()), remaining: 7 }
+    whole.list = page
+
+    room = [max_datagram_size, rng.below(max_datagram_size)][rng.below(2)]
+    text = whole.encoded_to_fit(room)
+    sent = json.decode<Reply>(text)
+    count = page_in(sent).customers.size
+    expect sent == Reply { ..expected_cut(whole), list: page.shortened(count) }
+    expect text.size <= room or count == 1
+    expect count == page.customers.size or size_with(sent, large_entry()) > room
+    cuts.add(sent.lists_cut_to else -1)
+  }
+
+  expect cuts == Set.of([-1, 256, 64, 16, 4, 0])
 }

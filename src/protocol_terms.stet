@@ -44,6 +44,14 @@ spec fn listed_count(reply: Reply) -> Int {
   if reply.list is some(page) { page.customers.size } else { 0 }
 }
 
+// Whether the page has fewer customers than its request allows, though more remain.
+spec fn is_short_page(request: Request, sent: Reply) -> Bool {
+  request.list is some(asked)
+    and sent.list is some(page)
+    and page.customers.size < (asked.limit else 100)
+    and page.remaining > 0
+}
+
 // Whether `sent` has all that `whole` does, except for the names that it says were cut, and the
 // customers that it says remain.
 spec fn is_sent_as(whole: Reply, sent: Reply) -> Bool {
