@@ -42,7 +42,7 @@ A request may have up to 64 `changes`, or none. Each `action` is `open` or `clos
 | `will_lose` | Customers, anywhere in the network, with a phase that's live and would be disconnected |
 | `may_lose` | Other customers who could lose a phase, depending on unknown switches. It's never too low. It can include some who'd be safe, but only if a route to them is cut and their other routes all need an unknown switch |
 | `affected` | Those two added together |
-| `lists_cut_to` | Only there if the reply wouldn't fit in a datagram. Each list of names then has at most this many, except that those in `phases` always keep their first four. The counts are whole, and every loop is still there |
+| `lists_cut_to` | Only there if the reply wouldn't fit in a datagram, with any page as long as its `limit` allows. Each list of names then has at most this many, except that those in `phases` always keep their first four. The counts are whole, and every loop is still there |
 
 **An uncertain loop might also join sources that it doesn't name,** since it gives one shortest
 route. And a closing has at most one loop on each phase, so an uncertain one that lasts is listed in
@@ -91,8 +91,13 @@ and then the others. Each group is in the order of its ids' UTF-8 bytes.
 
 A page has as many customers as fit in a datagram and, for another machine, in three times the
 request's size. So it may have fewer than `limit`, but it has one if any is selected. Only to make
-room for that one are other lists cut further, or is more padding needed. `lists_cut_to` never
-applies to the page.
+room for that one is more padding needed.
+
+If the customers that `limit` allows wouldn't all fit in a datagram, the other lists are cut to 256
+names, and then to 64, 16, 4 and 0. That stops as soon as they do fit, or the reply without its
+`list` takes at most 32,753 bytes, which is half of a datagram. So to see more of the loops' names,
+ask without `list`. Where the request came from and its padding make no difference to the cut, and
+`lists_cut_to` never applies to the page.
 
 **A made-up `after` only applies to its own page.** All of the others come after a critical customer,
 so a page that follows one may have ids from before the made-up name, and more may remain than the
@@ -230,6 +235,9 @@ that might run through it earlier isn't reported.
   phase that they could really lose there, and none that's disconnected now or would be live.
 - A page of more than one customer fits in a datagram and, for another machine, in three times the
   request's size, so it needs no more padding.
+- If a page has fewer customers than `limit` though more remain, the rest of the reply takes at most
+  half of a datagram, or its lists are cut to 0. That's for a request from this machine, or one of
+  21,836 bytes or more. (15)
 - A request of 21,836 bytes or more has the same answer worked out for another machine as for this
   one.
 
@@ -257,7 +265,8 @@ pages, at once.
 - That no source is listed twice, that a closing has at most one loop on each phase, the order of
   the loops, that a loop's route is a shortest one, that nobody is in `may_lose` unless a route to
   them is cut, and that lists are only cut when they have to be.
-- That a page has as many customers as fit, up to `limit`.
+- That a page has as many customers as fit, up to `limit`, and that a request with less padding has
+  the same cut.
 - That marks change nothing but the list's order and its `is_critical` fields. (12) What's proved
   above of the counts, `risk` and `sections` holds whatever the marks are.
 - That main serves the snapshot that it read, that the work ends in time and a reply is sent, and

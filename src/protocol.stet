@@ -58,28 +58,34 @@ fn Reply.cut_lists(edit self, size: Size) {
 
 fn reply_is_too_large() -> never { panic("the limits on names and changes make a reply fit") }
 
-// Shortens the lists of names until the reply fits in a datagram, and returns its text. It keeps
-// each phase's supply and first sources, each loop, the counts and the page.
-fn Reply.cut_to_fit(edit self) -> Text {
-  proved require @lists_cut_to is none
-  claim result == json.encode(self) and is_sent_as(old self, self) and @list == old @list
-  claim result.size <= max_datagram_size
+const half_datagram_size = max_datagram_size / 2
 
-  var text = json.encode(self)
-  for size in [256, 64, 16, 4, 0] {
-    invariant text == json.encode(self) and is_sent_as(old self, self) and @list == old @list
-
-    if text.size <= max_datagram_size { break }
-    @cut_lists(size)
-    text = json.encode(self)
-  }
-
-  if text.size > max_datagram_size { reply_is_too_large() }
-  text
+// Whether this reply, which has no page yet, fits in a datagram with all of `page`, or else leaves
+// half of the datagram for it.
+fn Reply.has_room_for(self, page: Page?) -> Bool {
+  size = json.encode(self).size
+  size <= half_datagram_size
+    or size <= max_datagram_size
+      and json.encode(Reply { ..self, list: page }).size <= max_datagram_size
 }
 
-// Other lists are only cut to make room in the datagram for a page's first customer. The page then
-// has as many more as fit in `room` bytes.
+// Shortens the lists of names until there's room for `page`, or they can't be cut further. It keeps
+// each phase's supply and first sources, each loop and the counts.
+fn Reply.cut_to_fit(edit self, page: Page?) {
+  proved require @lists_cut_to is none, @list is none
+  claim is_sent_as(old self, self) and @list is none
+  claim @lists_cut_to == 0 or @has_room_for(page)
+
+  for size in [256, 64, 16, 4, 0] {
+    invariant is_sent_as(old self, self) and @list is none
+
+    if @has_room_for(page) { return }
+    @cut_lists(size)
+  }
+}
+
+// The other lists are cut for a whole datagram, whatever `room` is. The page then has its first
+// customer, and as many more as fit in `room` bytes.
 fn Reply.encoded_to_fit(take self, room: Size = max_datagram_size) -> Text {
   proved require @lists_cut_to is none
   proved require room <= max_datagram_size
@@ -92,13 +98,22 @@ fn Reply.encoded_to_fit(take self, room: Size = max_datagram_size) -> Text {
       and (result.size <= room or listed_count(sent) <= 1)
       and if @list is some(page) and listed_count(sent) < page.customers.size {
         json.encode(Reply { ..sent, list: page.shortened(listed_count(sent) + 1) }).size > room
+          and (room < max_datagram_size
+            or json.encode(Reply { ..sent, list: none }).size <= half_datagram_size
+            or sent.lists_cut_to == 0)
       }
   }
 
   var reply = self
-  page = reply.list.take() else return reply.cut_to_fit()
-  reply.list = page.shortened(1)
-  var text = reply.cut_to_fit()
+  asked = reply.list.take()
+  reply.cut_to_fit(asked)
+  whole = json.encode(Reply { ..reply, list: asked })
+  if whole.size <= room { return whole }
+
+  reply.list = asked.map(page => page.shortened(1))
+  var text = json.encode(reply)
+  if text.size > max_datagram_size { reply_is_too_large() }
+  page = asked else return text
 
   // A customer adds more bytes than `remaining` loses digits, so a longer page is always larger.
   var kept: Size = 1, too_many = page.customers.size + 1

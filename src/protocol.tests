@@ -418,24 +418,39 @@ fn nearly_full_reply(page: Page, spare: Int) -> Reply {
   reply
 }
 
-test "other lists are cut only if the first customer wouldn't fit, or an empty page" {
-  count = each(0, 1, 1000)
-  page = Page { customers: List.filled(count, large_entry()), remaining: 0 }
-  snug = nearly_full_reply(page.shortened(1), spare: 0)
-  expect Reply { ..snug, list: page }.encoded_to_fit() == json.encode(snug)
-
-  over = nearly_full_reply(page.shortened(1), spare: -1)
-  sent = json.decode<Reply>(Reply { ..over, list: page }.encoded_to_fit())
-  expect sent.lists_cut_to == 256 and page_in(sent).customers.size >= min(count, 2)
-}
-
-test "a page that fits to the byte is whole, though its remaining has one digit less" {
-  page = Page { customers: List.filled(3, large_entry()), remaining: 9 }
+test "other lists are cut only if the page wouldn't fit, even an empty one" {
+  page = Page { customers: List.filled(each(0, 1, 3), large_entry()), remaining: 0 }
   snug = nearly_full_reply(page, spare: 0)
   expect snug.encoded_to_fit() == json.encode(snug)
 
-  over = nearly_full_reply(page, spare: -1)
-  expect over.encoded_to_fit() == json.encode(Reply { ..over, list: page.shortened(2) })
+  sent = json.decode<Reply>(nearly_full_reply(page, spare: -1).encoded_to_fit())
+  expect sent.lists_cut_to == 256 and sent.list == page
+}
+
+// A reply with this page, which takes `size` bytes without it once its lists are cut to 256.
+fn reply_cut_to_size(page: Page, size: Int) -> Reply {
+  var reply = Reply { ..large_reply(0), snapshot: "" }
+  reply.loops.truncate(1)
+  reply.loops[0].switches = List.filled(400, "s".repeat(64))
+  var cut = copy reply
+  cut.cut_lists(256)
+  Reply { ..reply, snapshot: "x".repeat(size - json.encode(cut).size), list: page }
+}
+
+test "for a page that doesn't fit, the cutting stops at 32,753 bytes" {
+  page = Page { customers: List.filled(1000, large_entry()), remaining: 0 }
+  (size, cut_to) = each((32_753, 256), (32_754, 64))
+  expect json.decode<Reply>(reply_cut_to_size(page, size).encoded_to_fit()).lists_cut_to == cut_to
+}
+
+test "a page that fits to the byte is whole, though its remaining has one digit less" {
+  page = Page { customers: List.filled(20, large_entry()), remaining: 9 }
+  var reply = Reply { ..large_reply(0), snapshot: "", loops: [], list: page }
+  reply.snapshot = "x".repeat(max_datagram_size - json.encode(reply).size)
+  expect reply.encoded_to_fit() == json.encode(reply)
+
+  reply.snapshot += "x"
+  expect reply.encoded_to_fit() == json.encode(Reply { ..reply, list: page.shortened(19) })
 }
 
 test "a small room shortens the page to one customer, and cuts no other list" {

@@ -156,6 +156,14 @@ fn main() {
   reply = ask(display, closings)
   if reply.count("closed_by") != 64 or not reply.contains("lists_cut_to") { panic("wrong loops") }
 
+  // With an opening in place of one of those, the loops leave half of the datagram for a page.
+  crowding = [change("open", "s400-1")] + List.filled_by(63, feeder => change("close", "t{feeder}"))
+  crowded = ask_for_page(display, crowding, none)
+  (rest, page) = crowded.cut_text(`,"list":`)
+  if rest.count("closed_by") != 63 or rest.size >= 32_753 or (page?.size else 0) < 32_000 {
+    panic("the loops crowd out the page")
+  }
+
   // The most transfers that fit close 32 ties, and then open a feed beside each.
   transfers = List.filled_by(32, pair => change("close", "t{2 * pair}"))
     + List.filled_by(32, pair => change("open", "s{2 * pair}-100"))
