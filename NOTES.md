@@ -22,8 +22,8 @@
 13. The server never answers from a snapshot that has no source, no switch or no customer, or that
     has a customer's id with a space at either end.
 14. An `after` that's nobody's id never leaves out a selected customer whose id comes after it.
-15. When a datagram's size shortens a page, the rest of the reply takes at most half of the datagram,
-    unless it can't be cut further.
+15. When a datagram's size shortens a page, the rest of the reply takes at most half of the
+    datagram, unless it can't be cut further.
 
 ## Other rules
 - `phases` and `customers` compare the snapshot with the state after all of the changes, whatever

@@ -99,14 +99,14 @@ names, and then to 64, 16, 4 and 0. That stops as soon as they do fit, or the re
 ask without `list`. Where the request came from and its padding make no difference to the cut, and
 `lists_cut_to` never applies to the page.
 
-**A made-up `after` only applies to its own page.** All of the others come after a critical customer,
-so a page that follows one may have ids from before the made-up name, and more may remain than the
-last page said.
+**A made-up `after` only applies to its own page.** Everyone who isn't critical comes after everyone
+who is. So a page that follows a critical customer may have ids from before the made-up name, and
+more may remain than the last page said.
 
 **To fetch a whole list,** ask without `after`. Then repeat the request with the page's last id as
-`after`, until `remaining` is 0.
-**Begin again if `snapshot` changes between pages,** since they're then about different networks.
-The server keeps nothing between pages, so they may be asked for in any order, or twice. In Python:
+`after`, until `remaining` is 0. **Begin again if `snapshot` changes between pages,** since they're
+then about different networks. The server keeps nothing between pages, so they may be asked for in
+any order, or twice. In Python:
 
     import json, socket
 
