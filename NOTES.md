@@ -8,21 +8,19 @@
 5. Closing a switch between two points that closed switches join, at that place in the request, is
    always reported as a loop. A loop that's still there after all of the changes is never called
    temporary.
-6. An imagined change never alters another request's answer, and never operates equipment.
-7. A pole for which the snapshot writes `null` is never taken to be open or closed.
+6. An answer depends only on its own request, whether that came from this machine, and the snapshot.
+   So an imagined change never alters another request's answer or page. Nor does it operate
+   equipment.
+7. The server never answers from a snapshot that has no source, no switch or no customer, that has a
+   customer's id with a space at either end, or that writes `null` for a pole.
 8. No two loops in an uncut reply differ only in their phases.
 9. Following a list's pages from the first until `remaining` is 0 always ends, and lists each
    selected customer exactly once and nobody else, whatever the pages' sizes. Those listed with each
    `risk` are as many as its count.
-10. A page depends only on its own request, whether that came from this machine, and the snapshot.
-    Pages may be asked for in any order, twice, or by different displays.
+10. An `after` that's nobody's id never leaves out a selected customer whose id comes after it.
 11. A list never has a customer who isn't critical ahead of one who is, on one page or across them.
 12. A critical mark never changes a count, who is in a whole list, or anyone's `risk` or `sections`.
-    With no critical customer, a list is in order of id, and no reply has `is_critical`.
-13. The server never answers from a snapshot that has no source, no switch or no customer, or that
-    has a customer's id with a space at either end.
-14. An `after` that's nobody's id never leaves out a selected customer whose id comes after it.
-15. When a datagram's size shortens a page, the rest of the reply takes at most half of the
+13. When a datagram's size shortens a page, the rest of the reply takes at most half of the
     datagram, unless it can't be cut further.
 
 ## Other rules

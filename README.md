@@ -179,12 +179,12 @@ that's handed to the JSON writer. The numbers in brackets are those of the rules
 
 **Loading,** for any snapshot that's accepted:
 - It has a source, a switch and a customer, and the server answers from no network without them.
-  (13)
+  (7)
 - The network has just the snapshot's sections, sources, switches and joints, with the same ends.
   Each pole has the position that it was given, and one that isn't there conducts nothing. (1, 2)
 - Every customer's row is kept, and two rows are one customer exactly when they have the same id.
   (4)
-- No customer's id begins or ends with a space. (13)
+- No customer's id begins or ends with a space. (7)
 - A customer is critical exactly when one of their rows says `true`.
 
 **Looking up a request:**
@@ -229,7 +229,7 @@ that might run through it earlier isn't reported.
   follows the pages gets every selected critical customer before anyone else. An entry has the mark
   exactly when its customer is critical. (11)
 - A display that begins after a name that's nobody's id instead, and goes on until `remaining` is 0,
-  gets every selected customer whose id comes after that name. (14)
+  gets every selected customer whose id comes after that name. (10)
 - A customer's `sections` are the first ten at which they're affected, in the order given above,
   and `more_sections` counts the rest. At each, `will_lose` is exact. `may_lose` has every other
   phase that they could really lose there, and none that's disconnected now or would be live.
@@ -237,7 +237,7 @@ that might run through it earlier isn't reported.
   request's size, so it needs no more padding.
 - If a page has fewer customers than `limit` though more remain, the rest of the reply takes at most
   half of a datagram, or its lists are cut to 0. That's for a request from this machine, or one of
-  21,836 bytes or more. (15)
+  21,836 bytes or more. (13)
 - A request of 21,836 bytes or more has the same answer worked out for another machine as for this
   one.
 
@@ -249,7 +249,7 @@ that might run through it earlier isn't reported.
   it fits is checked on every call, and tested on the largest reply that there can be.
 - A datagram gets at most one reply, which goes to its sender. That's worked out from that datagram,
   whether it came from this machine, and the loaded network, or else is `busy` or `needs_padding`.
-  Each has that datagram's id. (6, 10)
+  Each has that datagram's id. (6)
 - No reply to another machine is more than three times the size of its request. Telling another
   machine from this one is only tested, and so is that this one never gets `needs_padding`.
 
