@@ -1,11 +1,15 @@
 import json
-import ./helpers { close, customer_row, open, town, town_marking, town_with_customers }
-import ./question { ChangeRequest, Question, Request }
-import ./study
+import ./helpers {
+  answer_to, close, customer_row, network_from, open, town, town_json_with_customers, town_marking,
+}
+import ./question { ChangeRequest }
 
-fn ask(network: Network, changes: [ChangeRequest], asked: ListRequest = ListRequest {}) -> Page {
-  request = Request { id: "1", section: "market", changes: copy changes }
-  page(network, study.answer(network, Question.new(network, request)).losses, asked)
+fn page_for(
+  network: Network,
+  changes: [ChangeRequest],
+  asked: ListRequest = ListRequest {},
+) -> Page {
+  page(network, answer_to(network, changes).losses, asked)
 }
 
 fn describe_loss(loss: SectionLoss) -> Text {
@@ -22,7 +26,7 @@ fn describe(found: Page) -> List<Text> {
 }
 
 test "each affected customer is listed once, in order, with where they'd lose supply" {
-  found = ask(town(), [open("N1")])
+  found = page_for(town(), [open("N1")])
   expect found.remaining == 0
     and describe(found) == [
       "bakery will_lose: will ABC at high-st",
@@ -35,7 +39,7 @@ test "each affected customer is listed once, in order, with where they'd lose su
 
 // The ids on a page when N1 is opened, and how many remain.
 fn ids_for(asked: ListRequest, critical: [Str] = []) -> Text {
-  found = ask(town_marking(critical), [open("N1")], asked)
+  found = page_for(town_marking(critical), [open("N1")], asked)
   "{found.customers.map(entry => copy entry.id).join(" ")} +{found.remaining}"
 }
 
@@ -58,7 +62,7 @@ test "critical customers come first whatever their risk, unless `only` leaves th
   expect ids_for(ListRequest { limit: 1 }, critical) == "crusher +4"
   expect ids_for(ListRequest { only: :will_lose }, critical) == "flat bakery clinic farm +0"
   expect ids_for(ListRequest { only: :may_lose }, critical) == "crusher +0"
-  expect ask(town_marking(critical), [open("N1")]).customers[0].risk == :may_lose
+  expect page_for(town_marking(critical), [open("N1")]).customers[0].risk == :may_lose
 }
 
 test "a page goes on from the place in the list of the customer that `after` names" {
@@ -103,7 +107,7 @@ test "a real id is a place in the list, even if a made-up name led to it" {
 }
 
 test "only the phases and sections that are affected are given" {
-  expect describe(ask(town(), [open("N1", "B"), close("TIE", "A")])) == [
+  expect describe(page_for(town(), [open("N1", "B"), close("TIE", "A")])) == [
     "bakery will_lose: will B at high-st",
     "clinic will_lose: will B at high-st",
     "crusher may_lose: may B at quarry",
@@ -112,16 +116,18 @@ test "only the phases and sections that are affected are given" {
 }
 
 test "a customer's rows at one section are one, which may have both kinds of loss" {
-  network = town_with_customers(
-    [customer_row("clinic", "quarry", "C"), customer_row("clinic", "quarry", "A")],
-    [(`"unknown"`, `"unknown", "poles": {"B": "closed"}`)],
+  network = network_from(
+    town_json_with_customers(
+      [customer_row("clinic", "quarry", "C"), customer_row("clinic", "quarry", "A")],
+      [(`"unknown"`, `"unknown", "poles": {"B": "closed"}`)],
+    )
   )
-  expect describe(ask(network, [open("N2")])) == [
+  expect describe(page_for(network, [open("N2")])) == [
     "clinic will_lose: will A at market, may AC at quarry",
     "crusher will_lose: will B may AC at quarry",
     "flat will_lose: will A at market",
   ]
-  expect ask(network, [open("N2")], ListRequest { only: :may_lose })
+  expect page_for(network, [open("N2")], ListRequest { only: :may_lose })
     == Page { customers: [], remaining: 0 }
 }
 
@@ -136,16 +142,16 @@ fn town_with_lamps(count: Size) -> Network {
       .finish()
   })
 
-  town_with_customers(lamps.map(id => customer_row("Streetlights", id, "A")), [
+  network_from(town_json_with_customers(lamps.map(id => customer_row("Streetlights", id, "A")), [
     (`"sections": [`, `"sections": [` + sections.join(",") + ","),
     (`"joints": [`, `"joints": [` + joints.join(",") + ","),
-  ])
+  ]))
 }
 
 test "sections with a sure loss come first, and only ten are given" {
   unsure = List.filled_by(9, i => "may A at lamp-0{i + 1}").join(", ")
   (count, more) = each((10, ""), (11, ", and 1 more"), (12, ", and 2 more"))
-  found = ask(town_with_lamps(count), [open("N2")], ListRequest { limit: 1 })
+  found = page_for(town_with_lamps(count), [open("N2")], ListRequest { limit: 1 })
   expect describe(found) == ["Streetlights will_lose: will A at lamp-{count}, {unsure}{more}"]
   expect found.remaining == 3
 }

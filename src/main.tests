@@ -3,10 +3,10 @@ import json
 import tasks
 import server/scenarios { checkpoint, host, run_command, send_sigterm, udp_connect_to, write_bytes }
 import ./helpers {
-  close, crowd_ids, customer_row, feeders, marked, open, town_json, town_json_marking,
+  close, crowd_ids, crowded_town_json, edited_town_json, feeders, ids_in, open, remaining_in,
+  request_for, town_json, town_json_marking,
 }
-import ./listing { ListRequest }
-import ./question { Request }
+import ./listing { Limit, ListRequest }
 import ./snapshot { Name }
 
 with scenarios
@@ -78,29 +78,17 @@ test "a display on another machine has to pad a short request" {
   })
 }
 
-fn crowded_town_json(critical: [Text] = []) -> Text {
-  start = `"customers": [`
-  rows = crowd_ids().map(id => customer_row(id, "market", "A"))
-    + critical.map(id => marked(customer_row(id, "pier", "A")))
-  town_json.replace(start, start + rows.join(",") + ",")
+// Asks for a page of those who'd lose supply if N2 opened.
+fn page_request(after: Str?, limit: Int = 1000) -> Text {
+  list = ListRequest { limit: Limit(limit), after: after.map(id => Name(id)) }
+  json.encode(request_for([open("N2")], list))
 }
-
-fn list_request(after: Str?, limit: Int = 1000) -> Text {
-  list = json.object().put("limit", limit).put("after", after).finish()
-  `{"id":"1","section":"market","changes":[{"switch":"N2","action":"open"}],"list":` + list + "}"
-}
-
-fn ids_in(reply: Str) -> List<Text> {
-  json.parse(reply).at("list").at("customers").items().map(entry => copy entry.at("id").text())
-}
-
-fn remaining_in(reply: Str) -> Int { json.parse(reply).at("list").at("remaining").int() }
 
 // Follows the pages from the first, and returns the ids on them all.
 fn whole_list(limit: Int, send: fn(Text) -> Text) -> List<Text> {
   var ids = List<Text>()
   loop {
-    reply = send(list_request(ids.last(), limit))
+    reply = send(page_request(ids.last(), limit))
     ids += ids_in(reply)
     if remaining_in(reply) == 0 { return ids }
   }
@@ -133,7 +121,7 @@ test "another machine's pages list everyone once when the critical customers fil
 
 test "another machine only has to pad its request for one customer" {
   with_server(snapshot: crowded_town_json(), () => {
-    request = list_request(none)
+    request = page_request(none)
     note = ask_from_elsewhere(request)
     expect note.contains(`"error":"needs_padding"`)
 
@@ -156,7 +144,7 @@ test "another machine that pads to 21,836 bytes gets the same pages as this one"
         after: if ids.last() is some(id) { Name.of(id) } else { none },
       }
 
-      request = json.encode(Request { id: "1", section: "n0-300", changes, list })
+      request = json.encode(request_for(changes, list, section: "n0-300"))
       reply = ask_from_elsewhere(request.pad_end(21_836))
       expect reply == ask("desk", request) and reply.size <= 3 * 21_836
       ids += ids_in(reply)
@@ -170,7 +158,7 @@ test "another machine that pads to 21,836 bytes gets the same pages as this one"
 test "displays that page through a list at once each get all of it" {
   limits = [1000, 300, 170]
   with_server(snapshot: crowded_town_json(), () => {
-    later = list_request("flat")
+    later = page_request("flat")
     asked_first = ask("desk", later)
     lists = simulate(only: [], () => tasks.map_index(3, i => {
       whole_list(limits[i], request => ask("desk-{i}", request))
@@ -229,7 +217,7 @@ test "a datagram whose id has a control character gets no reply" {
 }
 
 test "the server doesn't start without a good snapshot" {
-  twice = town_json.replace(`{"id": "pier"}`, `{"id": "pier"}, {"id": "pier"}`)
+  twice = edited_town_json([(`{"id": "pier"}`, `{"id": "pier"}, {"id": "pier"}`)])
   files: List<(Str, [u8])> = [("cut.json", town_json[..20]), ("twice.json", twice)]
   scenarios.run(main, autostart: false, files: files, () => {
     for name in ["missing.json", "cut.json", "twice.json"] {
@@ -241,7 +229,7 @@ test "the server doesn't start without a good snapshot" {
 }
 
 // The town with `value` in place of one of its lists, or else without that list.
-fn town_with_list(name: Str, value: Str?) -> Text {
+fn town_json_with_list(name: Str, value: Str?) -> Text {
   (before, rest) = town_json.cut_text(",\n  \"{name}\": [")
   after = rest?.cut(']').1 else panic("the town has no {name}")
   before + (value.map(text => ",\"{name}\":{text}") else "") + after
@@ -249,7 +237,7 @@ fn town_with_list(name: Str, value: Str?) -> Text {
 
 test "the server doesn't start without a source, a switch and a customer, and names the list" {
   name = each("sources", "switches", "customers")
-  text = town_with_list(name, each("[]", "null", none))
+  text = town_json_with_list(name, each("[]", "null", none))
   scenarios.run(main, autostart: false, files: [("town.json", text)], () => {
     ended = run_command("--listen 127.0.0.1:8090 --snapshot town.json")
     expect ended.exit_code == 2 and ended.stdout == "" and ended.stderr.contains(name)
@@ -257,18 +245,18 @@ test "the server doesn't start without a source, a switch and a customer, and na
 }
 
 test "a snapshot needs no joints" {
-  with_server(snapshot: town_with_list("joints", each("[]", none)), () => {
+  with_server(snapshot: town_json_with_list("joints", each("[]", none)), () => {
     expect ask("desk", `{"id":"1","section":"market"}`).count(`"before":{"supply":"live"`) == 3
   })
 }
 
 // The town, with another id in clinic's row at high-st.
-fn town_with_clinic_as(id: Str) -> Text {
-  town_json.replace(`"clinic", "section": "high-st"`, json.quote(id) + `, "section": "high-st"`)
+fn town_json_with_clinic_as(id: Str) -> Text {
+  edited_town_json([(`"clinic", "section": "high-st"`, json.quote(id) + `, "section": "high-st"`)])
 }
 
 test "the server doesn't start if a customer's id has a space at an end, and says which row" {
-  text = town_with_clinic_as(each("clinic ", " clinic", " "))
+  text = town_json_with_clinic_as(each("clinic ", " clinic", " "))
   scenarios.run(main, autostart: false, files: [("town.json", text)], () => {
     ended = run_command("--listen 127.0.0.1:8090 --snapshot town.json")
     expect ended.exit_code == 2 and ended.stdout == "" and ended.stderr.contains("customers[5]")
@@ -277,33 +265,32 @@ test "the server doesn't start if a customer's id has a space at an end, and say
 
 test "customers' ids are otherwise compared byte for byte" {
   id = each("the clinic", "Clinic", "clinic\u{a0}")
-  with_server(snapshot: town_with_clinic_as(id), () => {
-    reply = ask("desk", list_request(none).replace("N2", "N1"))
+  with_server(snapshot: town_json_with_clinic_as(id), () => {
+    reply = ask("desk", json.encode(request_for([open("N1")], ListRequest {})))
     expect reply.contains(`"affected":6`)
     expect ids_in(reply) == [copy id, "bakery", "clinic", "crusher", "farm", "flat"].sorted()
   })
 }
 
 test "any other name may have a space at an end" {
-  text = town_json.replace("N2", " N2").replace("north", "north ").replace("market", " market ")
+  text = edited_town_json([("N2", " N2"), ("north", "north "), ("market", " market ")])
   with_server(snapshot: text, () => {
-    request = list_request("clinic ").replace("N2", " N2").replace("market", " market ")
-    expect ids_in(ask("desk", request)) == ["crusher", "flat"]
+    request = request_for([open(" N2")], ListRequest { after: "clinic " }, section: " market ")
+    expect ids_in(ask("desk", json.encode(request))) == ["crusher", "flat"]
   })
 }
 
 // The town with its fuse F1 open, apart from these poles.
-fn town_with_poles(poles: Str) -> Text {
-  town_json.replace(
-    `"farm-spur", "position": "closed"`,
-    `"farm-spur", "position": "open", "poles": ` + poles,
-  )
+fn town_json_with_poles(poles: Str) -> Text {
+  edited_town_json([
+    (`"farm-spur", "position": "closed"`, `"farm-spur", "position": "open", "poles": ` + poles),
+  ])
 }
 
 // F1 has only the pole B.
 test "the server doesn't start if a pole is null, and says which" {
   pole = each("A", "B", "C")
-  text = town_with_poles("\{\"{pole}\": null}")
+  text = town_json_with_poles("\{\"{pole}\": null}")
   scenarios.run(main, autostart: false, files: [("town.json", text)], () => {
     ended = run_command("--listen 127.0.0.1:8090 --snapshot town.json")
     expect ended.exit_code == 2 and ended.stdout == ""
@@ -313,7 +300,7 @@ test "the server doesn't start if a pole is null, and says which" {
 
 test "the server doesn't start if a mark isn't true, false or null, and says which row" {
   value = each(`"yes"`, `1`, `0`, `"true"`, `""`, `[true]`, `{}`)
-  text = town_json.replace(`"flat",`, `"flat", "is_critical": ` + value + ",")
+  text = edited_town_json([(`"flat",`, `"flat", "is_critical": ` + value + ",")])
   scenarios.run(main, autostart: false, files: [("town.json", text)], () => {
     ended = run_command("--listen 127.0.0.1:8090 --snapshot town.json")
     expect ended.exit_code == 2 and ended.stdout == ""
@@ -322,7 +309,7 @@ test "the server doesn't start if a mark isn't true, false or null, and says whi
 }
 
 test "a section beyond a pole whose reading is lost is uncertain" {
-  with_server(snapshot: town_with_poles(`{"B": "unknown"}`), () => {
+  with_server(snapshot: town_json_with_poles(`{"B": "unknown"}`), () => {
     expect ask("desk", `{"id":"1","section":"farm-spur"}`)
       .contains(`"before":{"supply":"uncertain","sources":[],"possible_sources":["north"]}`)
   })

@@ -1,6 +1,7 @@
 import random
 import ./helpers {
-  close, crowd_ids, customer_row, feeders, marked, open, town, town_marking, town_with_customers,
+  close, crowd_ids, crowded_town_json, customer_row, feeders, ids_in, marked, network_from, open,
+  reply_to, request_for, town, town_json_with_customers, town_marking,
 }
 import ./listing { Entry, Limit, ListRequest, SectionLoss }
 import ./phases { Phase, Phases }
@@ -85,10 +86,6 @@ test "a datagram that's too short even for that gets nothing" {
   expect limit_growth(respond(town(), "1", `{"id":"1"}`), "1", 10) is none
 }
 
-fn ask(network: Network, changes: [ChangeRequest]) -> Text {
-  respond(network, "1", json.encode(Request { id: "1", section: "market", changes: copy changes }))
-}
-
 // Each loop in a reply, as it's written.
 fn loops_in(reply: Str) -> List<Text> { json.parse(reply).at("loops").items().map(it => it.json()) }
 
@@ -98,7 +95,7 @@ fn tie_loop(fields: Str) -> Text {
 }
 
 test "a transfer makes a temporary loop if its closing comes first, and is otherwise the same" {
-  reply = ask(town(), [close("TIE"), open("N2")])
+  reply = reply_to(town(), [close("TIE"), open("N2")])
   made = tie_loop(`"closed_by":"TIE","phases":"ABC","is_certain":true,"is_temporary":true`)
   expect loops_in(reply) == [made]
   expect reply.count(
@@ -106,25 +103,25 @@ test "a transfer makes a temporary loop if its closing comes first, and is other
       + `"after":{"supply":"live","sources":["south"],"possible_sources":[]}`
   ) == 3
   expect reply.contains(`"customers":{"affected":0,"will_lose":0,"may_lose":0}`)
-  expect ask(town(), [open("N2"), close("TIE")]) == reply.replace(made, "")
+  expect reply_to(town(), [open("N2"), close("TIE")]) == reply.replace(made, "")
 }
 
 test "a loop is temporary only on the phases that are opened" {
-  expect loops_in(ask(town(), [close("TIE"), open("N2", "A")])) == [
+  expect loops_in(reply_to(town(), [close("TIE"), open("N2", "A")])) == [
     tie_loop(`"closed_by":"TIE","phases":"A","is_certain":true,"is_temporary":true`),
     tie_loop(`"closed_by":"TIE","phases":"BC","is_certain":true`),
   ]
 }
 
 test "an opening elsewhere doesn't make a loop temporary" {
-  reply = ask(town(), [close("TIE"), open("F1")])
+  reply = reply_to(town(), [close("TIE"), open("F1")])
   expect loops_in(reply) == [tie_loop(`"closed_by":"TIE","phases":"ABC","is_certain":true`)]
   expect reply.contains(`"will_lose":1,"may_lose":0`)
 }
 
 test "a temporary loop through an unknown switch isn't certain" {
   network = town([(`"high-st", "position": "closed"`, `"high-st", "position": "unknown"`)])
-  expect loops_in(ask(network, [close("TIE"), open(each("N2", "N1"))]))
+  expect loops_in(reply_to(network, [close("TIE"), open(each("N2", "N1"))]))
     == [tie_loop(`"closed_by":"TIE","phases":"ABC","is_certain":false,"is_temporary":true`)]
 }
 
@@ -143,9 +140,9 @@ fn town_with_three_joints() -> Network {
 
 test "a loop whose phases run through different joints is one entry" {
   network = town_with_three_joints()
-  expect loops_in(ask(network, [close("T2")]))
+  expect loops_in(reply_to(network, [close("T2")]))
     == [tie_loop(`"closed_by":"T2","phases":"ABC","is_certain":true`)]
-  expect loops_in(ask(network, [close("T2"), close("TIE"), open("N2")])) == [
+  expect loops_in(reply_to(network, [close("T2"), close("TIE"), open("N2")])) == [
     tie_loop(`"closed_by":"T2","phases":"ABC","is_certain":true,"is_temporary":true`),
     `{"closed_by":"TIE","phases":"ABC","is_certain":true,"sources":[],"switches":["T2"]}`,
   ]
@@ -153,7 +150,7 @@ test "a loop whose phases run through different joints is one entry" {
 
 test "an entry for several phases has the place of the first" {
   changes = [close("T2", "C"), close("T2", "B"), close("T2", "A"), open("N2", "B")]
-  expect loops_in(ask(town_with_three_joints(), changes)) == [
+  expect loops_in(reply_to(town_with_three_joints(), changes)) == [
     tie_loop(`"closed_by":"T2","phases":"AC","is_certain":true`),
     tie_loop(`"closed_by":"T2","phases":"B","is_certain":true,"is_temporary":true`),
   ]
@@ -175,23 +172,22 @@ test "loops that differ only in names that are cut stay apart" {
   plan.sources.push(Source { id: "north", section: "market" })
   plan.customers.push(Customer { id: "flat", section: "market", phases: Phases { a: true } })
 
-  reply = json.decode<Reply>(ask(Network.new(plan), [close("T")]))
+  reply = json.decode<Reply>(reply_to(Network.new(plan), [close("T")]))
   expect reply.loops.map(made => "{made.phases}") == ["A", "BC"]
   expect reply.lists_cut_to == 256 and reply.loops[0].switches == reply.loops[1].switches
 }
 
-// Asks about the market, with this text as the request's `list`.
-fn ask_for_list(list: Str, opened: Str = "N1") -> Text {
-  changes = if opened.is_empty() { "" } else { `{"action":"open","switch":"` + opened + `"}` }
-  request = `{"id":"1","section":"market","changes":[` + changes + `],"list":` + list + "}"
-  respond(town(), "1", request)
+// Asks about the town with `list` written as it is, so it needn't be a valid one.
+fn reply_to_raw_list(list: Str, changes: [ChangeRequest] = [open("N1")]) -> Text {
+  request = json.encode(request_for(changes))
+  respond(town(), "1", request[..request.size - 1] + `,"list":` + list + "}")
 }
 
 test "a reply with a list is the usual one, and a page" {
-  usual = ask(town(), [open("N1")])
+  usual = reply_to(town(), [open("N1")])
   expect usual.ends_with(`"customers":{"affected":5,"will_lose":4,"may_lose":1}}`)
-  expect ask_for_list("null") == usual
-  expect ask_for_list(`{"limit":2,"after":"bakery"}`)
+  expect reply_to_raw_list("null") == usual
+  expect reply_to_raw_list(`{"limit":2,"after":"bakery"}`)
     == usual[..usual.size - 1]
       + `,"list":{"customers":[{"id":"clinic","risk":"will_lose","sections":[`
       + `{"section":"high-st","will_lose":"BC"},{"section":"market","will_lose":"A"}]},`
@@ -200,8 +196,8 @@ test "a reply with a list is the usual one, and a page" {
 }
 
 test "a null in a list is as if it were left out" {
-  expect ask_for_list(`{"limit":null,"only":null,"after":null}`) == ask_for_list("\{}")
-  expect ask_for_list(`{"after":null}`, opened: "")
+  expect reply_to_raw_list(`{"limit":null,"only":null,"after":null}`) == reply_to_raw_list("\{}")
+  expect reply_to_raw_list(`{"after":null}`, changes: [])
     .ends_with(`"list":{"customers":[],"remaining":0}}`)
 }
 
@@ -227,20 +223,12 @@ test "any other value or field in a list is a bad request" {
     `[1,null,null]`,
     `""`,
   )
-  expect ask_for_list(list).starts_with(`{"reply_to":"1","error":"bad_request"`)
+  expect reply_to_raw_list(list).starts_with(`{"reply_to":"1","error":"bad_request"`)
 }
 
 test "a refusal has no list" {
-  expect ask_for_list("\{}", opened: "N9")
+  expect reply_to_raw_list("\{}", changes: [open("N9")])
     == `{"reply_to":"1","error":"unknown_switch","detail":"N9"}`
-}
-
-fn crowded_town() -> Network {
-  town_with_customers(crowd_ids().reversed().map(id => customer_row(id, "market", "A")))
-}
-
-fn list_request(list: ListRequest) -> Text {
-  json.encode(Request { id: "1", section: "market", changes: [open("N2")], list })
 }
 
 fn page_in(reply: Reply) -> Page { reply.list else panic("the reply has no list") }
@@ -253,15 +241,16 @@ fn size_with(reply: Reply, next: Entry) -> Size {
 }
 
 test "a page has a hundred customers by default" {
-  page = page_in(json.decode<Reply>(respond(crowded_town(), "1", list_request(ListRequest {}))))
+  reply = reply_to(network_from(crowded_town_json()), [open("N2")], ListRequest {})
+  page = page_in(json.decode<Reply>(reply))
   expect page.customers.size == 100 and page.remaining == 2903
 }
 
 test "pages are shortened to fit a datagram, and together list everyone" {
-  network = crowded_town()
+  network = network_from(crowded_town_json())
   var ids = List<Text>(), asked = ListRequest { limit: 1000 }, earlier: Reply? = none
   loop {
-    text = respond(network, "1", list_request(asked))
+    text = reply_to(network, [open("N2")], asked)
     reply = json.decode<Reply>(text)
     page = page_in(reply)
     expect text.size <= max_datagram_size and reply.lists_cut_to is none
@@ -280,18 +269,9 @@ test "pages are shortened to fit a datagram, and together list everyone" {
   expect ids == ["clinic", "crusher", "flat"] + crowd_ids()
 }
 
-fn ask_with_list(network: Network, change: ChangeRequest) -> Text {
-  request = Request { id: "1", section: "market", changes: [change], list: ListRequest {} }
-  respond(network, "1", json.encode(request))
-}
-
-fn ids_in(reply: Str) -> List<Text> {
-  page_in(json.decode<Reply>(reply)).customers.map(entry => copy entry.id)
-}
-
 test "a critical customer is first and has the mark, and nothing else changes" {
   network = town_marking(["clinic"])
-  reply = ask_with_list(network, open("N1"))
+  reply = reply_to(network, [open("N1")], ListRequest {})
   expect ids_in(reply) == ["clinic", "bakery", "crusher", "farm", "flat"]
   expect reply.count("is_critical") == 1 and reply.ends_with(`"remaining":0}}`)
   expect reply.contains(
@@ -299,7 +279,7 @@ test "a critical customer is first and has the mark, and nothing else changes" {
       + `"list":{"customers":[{"id":"clinic","is_critical":true,"risk":"will_lose","sections":[`
       + `{"section":"high-st","will_lose":"BC"},{"section":"market","will_lose":"A"}]},`
   )
-  expect ask(network, [open("N1")]) == ask(town(), [open("N1")])
+  expect reply_to(network, [open("N1")]) == reply_to(town(), [open("N1")])
 }
 
 test "a customer is critical even if the marked row keeps its supply" {
@@ -307,7 +287,7 @@ test "a customer is critical even if the marked row keeps its supply" {
     (`"clinic", "section": "market"`, `"clinic", "is_critical": true, "section": "market"`),
     (`"clinic", "section": "high-st"`, `"clinic", "is_critical": false, "section": "high-st"`),
   ])
-  reply = ask_with_list(network, open("N1", "B"))
+  reply = reply_to(network, [open("N1", "B")], ListRequest {})
   expect ids_in(reply) == ["clinic", "bakery", "crusher", "farm"]
   expect reply.contains(
     `{"id":"clinic","is_critical":true,"risk":"will_lose",`
@@ -317,8 +297,9 @@ test "a customer is critical even if the marked row keeps its supply" {
 
 test "a critical customer is only listed if they're affected" {
   network = town_marking(["ice-house"])
-  expect ask_with_list(network, open("N1")) == ask_with_list(town(), open("N1"))
-  expect ask_with_list(network, open("S1")).ends_with(
+  expect reply_to(network, [open("N1")], ListRequest {})
+    == reply_to(town(), [open("N1")], ListRequest {})
+  expect reply_to(network, [open("S1")], ListRequest {}).ends_with(
     `"list":{"customers":[{"id":"ice-house","is_critical":true,"risk":"will_lose",`
       + `"sections":[{"section":"pier","will_lose":"ABC"}]}],"remaining":0}}`
   )
@@ -328,7 +309,7 @@ test "a critical customer with the last id is on the first page" {
   ids = List.filled_by(2999, i => "z{i.zero_pad(4)}")
   rows =
     ids.map(id => customer_row(id, "market", "A")) + [marked(customer_row("z2999", "market", "A"))]
-  reply = ask_with_list(town_with_customers(rows), open("N2"))
+  reply = reply_to(network_from(town_json_with_customers(rows)), [open("N2")], ListRequest {})
   expect ids_in(reply) == ["z2999", "clinic", "crusher", "flat"] + ids[..96]
   expect reply.ends_with(`"remaining":2903}}`)
 }
@@ -338,7 +319,8 @@ test "a mark that's false or null changes nothing" {
     (`"flat",`, `"flat", "is_critical": false,`),
     (`"farm",`, `"farm", "is_critical": null,`),
   ])
-  expect ask_with_list(network, open("N1")) == ask_with_list(town(), open("N1"))
+  expect reply_to(network, [open("N1")], ListRequest {})
+    == reply_to(town(), [open("N1")], ListRequest {})
 }
 
 // The feeders that `ask_with_ties` needs.
@@ -349,8 +331,7 @@ fn tied_feeders() -> Network {
 // Cuts off 1,995 customers, and closes ties that each make a loop of 798 other switches.
 fn ask_with_ties(network: Network, tie_count: Size, list: ListRequest?) -> Reply {
   changes = [open("s400-1")] + List.filled_by(tie_count, i => close("t{100 + 2 * i}"))
-  request = Request { id: "1", section: "n0-300", changes, list }
-  json.decode<Reply>(respond(network, "1", json.encode(request)))
+  json.decode<Reply>(reply_to(network, changes, list, section: "n0-300"))
 }
 
 test "loops' names are cut further if they'd crowd the customers off a page" {

@@ -1,9 +1,5 @@
-import ./helpers { close, open, town }
-import ./question { ChangeRequest, Request }
-
-fn ask(network: Network, section: Name, changes: [ChangeRequest] = []) -> Answer {
-  answer(network, Question.new(network, Request { id: "1", section, changes: copy changes }))
-}
+import ./helpers { answer_to, close, open, town }
+import ./question { ChangeRequest }
 
 fn live_from(sources: [Name]) -> Feed {
   Feed { supply: :live, sources: copy sources, possible_sources: [] }
@@ -12,22 +8,22 @@ fn live_from(sources: [Name]) -> Feed {
 const no_feed = Feed { supply: :disconnected, sources: [], possible_sources: [] }
 
 test "a section's source is named, and not the others on the grid" {
-  expect ask(town(), "market").phases.map(given => given.before) == [live_from(["north"]); 3]
-  expect ask(town(), "pier").phases[0].before == live_from(["south"])
+  expect answer_to(town()).phases.map(given => given.before) == [live_from(["north"]); 3]
+  expect answer_to(town(), section: "pier").phases[0].before == live_from(["south"])
 }
 
 test "only the phases that a section carries are answered" {
-  expect ask(town(), "farm-spur").phases.map(given => given.phase) == [:b]
+  expect answer_to(town(), section: "farm-spur").phases.map(given => given.phase) == [:b]
 }
 
 test "a source beyond an unknown switch is a possible one" {
-  expect ask(town(), "quarry").phases[0].before
+  expect answer_to(town(), section: "quarry").phases[0].before
     == Feed { supply: :uncertain, sources: [], possible_sources: ["north"] }
 }
 
 test "each phase has its own sources" {
   network = town([(`"open"`, `"open", "poles": {"B": "closed", "C": "unknown"}`)])
-  expect ask(network, "market").phases.map(given => given.before) == [
+  expect answer_to(network).phases.map(given => given.before) == [
     live_from(["north"]),
     live_from(["north", "south"]),
     Feed { supply: :live, sources: ["north"], possible_sources: ["south"] },
@@ -36,33 +32,36 @@ test "each phase has its own sources" {
 
 test "a source feeds only its own phases" {
   network = town([(`"section": "south-bus"`, `"section": "south-bus", "phases": "C"`)])
-  expect ask(network, "pier").phases.map(given => given.before)
+  expect answer_to(network, section: "pier").phases.map(given => given.before)
     == [no_feed, no_feed, live_from(["south"])]
 }
 
 test "a section can be moved to another source" {
-  given = ask(town(), "market", [open("N2"), close("TIE")]).phases[0]
+  given = answer_to(town(), [open("N2"), close("TIE")]).phases[0]
   expect given.before == live_from(["north"]) and given.after == live_from(["south"])
 }
 
 test "opening one pole cuts off one phase" {
-  expect ask(town(), "market", [open("N1", "B")]).phases.map(given => given.after)
+  expect answer_to(town(), [open("N1", "B")]).phases.map(given => given.after)
     == [live_from(["north"]), no_feed, live_from(["north"])]
 }
 
 test "a change settles an unknown switch" {
-  expect ask(town(), "quarry", [open("Q1")]).phases[0].after == no_feed
-  expect ask(town(), "quarry", [close("Q1")]).phases[0].after == live_from(["north"])
+  expect answer_to(town(), [open("Q1")], section: "quarry").phases[0].after == no_feed
+  expect answer_to(town(), [close("Q1")], section: "quarry").phases[0].after == live_from(["north"])
 }
 
 test "a section that an unknown switch could feed from behind isn't called disconnected" {
-  expect ask(town([(`"open"`, `"unknown"`)]), "high-st", [open("N1")]).phases[0].after
-    == Feed { supply: :uncertain, sources: [], possible_sources: ["south"] }
+  expect answer_to(
+    town([(`"open"`, `"unknown"`)]),
+    [open("N1")],
+    section: "high-st",
+  ).phases[0].after == Feed { supply: :uncertain, sources: [], possible_sources: ["south"] }
 }
 
 // Returns how many customers will lose supply, and how many more may.
 fn losses(network: Network, changes: [ChangeRequest]) -> (Size, Size) {
-  counts = ask(network, "market", changes).customers
+  counts = answer_to(network, changes).customers
   expect counts.affected == counts.will_lose + counts.may_lose
   (counts.will_lose, counts.may_lose)
 }
@@ -104,7 +103,7 @@ test "customers whose only route is left alone aren't counted, though it has an 
 
 // Describes each loop that the changes make.
 fn loops_of(network: Network, changes: [ChangeRequest]) -> List<Text> {
-  ask(network, "farm-spur", changes).loops.map(made => {
+  answer_to(network, changes, section: "farm-spur").loops.map(made => {
     doubt = if made.is_certain { "" } else { "?" }
     span = if made.is_temporary is none { "" } else { " for now" }
     "{made.closed_by}{doubt} {made.phases}{span}: {(made.switches + made.sources).join(" ")}"
