@@ -20,6 +20,22 @@ fn with_server(snapshot: Str = town_json, scenario: fn()) {
   )
 }
 
+// Starts the server with this snapshot, or with no file at all. It has to exit with 2, print
+// nothing, and say `complaint` on standard error.
+fn expect_no_start(
+  snapshot: Str?,
+  complaint: Str,
+  options: Str = "--listen 127.0.0.1:8090 --snapshot town.json",
+) {
+  var files = List<(Str, [u8])>()
+  if snapshot is some(text) { files.push(("town.json", text.bytes)) }
+  scenarios.run(main, autostart: false, files: files, () => {
+    ended = run_command(options)
+    expect ended.exit_code == 2 and ended.stdout == ""
+    expect ended.stderr.contains(complaint)
+  })
+}
+
 // Sends one datagram from the named display, and returns the reply, which is empty if none came.
 fn ask(display: Str, request: Str) -> Text {
   udp_connect_to(display, 8090)
@@ -216,16 +232,20 @@ test "a datagram whose id has a control character gets no reply" {
   })
 }
 
+test "the server stops promptly when it's told to" {
+  with_server(() => {
+    since = checkpoint()
+    send_sigterm()
+    expect since.exit_codes() == [0] and checkpoint().at - since.at < 1000
+  })
+}
+
 test "the server doesn't start without a good snapshot" {
   twice = edited_town_json([(`{"id": "pier"}`, `{"id": "pier"}, {"id": "pier"}`)])
-  files: List<(Str, [u8])> = [("cut.json", town_json[..20]), ("twice.json", twice)]
-  scenarios.run(main, autostart: false, files: files, () => {
-    for name in ["missing.json", "cut.json", "twice.json"] {
-      ended = run_command("--listen 127.0.0.1:8090 --snapshot {name}")
-      expect ended.exit_code == 2 and ended.stdout == ""
-      expect ended.stderr.contains("can't load the snapshot")
-    }
-  })
+  complaint = "can't load the snapshot"
+  expect_no_start(none, complaint)
+  expect_no_start(town_json[..20], complaint)
+  expect_no_start(twice, complaint)
 }
 
 // The town with `value` in place of one of its lists, or else without that list.
@@ -238,10 +258,7 @@ fn town_json_with_list(name: Str, value: Str?) -> Text {
 test "the server doesn't start without a source, a switch and a customer, and names the list" {
   name = each("sources", "switches", "customers")
   text = town_json_with_list(name, each("[]", "null", none))
-  scenarios.run(main, autostart: false, files: [("town.json", text)], () => {
-    ended = run_command("--listen 127.0.0.1:8090 --snapshot town.json")
-    expect ended.exit_code == 2 and ended.stdout == "" and ended.stderr.contains(name)
-  })
+  expect_no_start(text, complaint: name)
 }
 
 test "a snapshot needs no joints" {
@@ -257,10 +274,7 @@ fn town_json_with_clinic_as(id: Str) -> Text {
 
 test "the server doesn't start if a customer's id has a space at an end, and says which row" {
   text = town_json_with_clinic_as(each("clinic ", " clinic", " "))
-  scenarios.run(main, autostart: false, files: [("town.json", text)], () => {
-    ended = run_command("--listen 127.0.0.1:8090 --snapshot town.json")
-    expect ended.exit_code == 2 and ended.stdout == "" and ended.stderr.contains("customers[5]")
-  })
+  expect_no_start(text, complaint: "customers[5]")
 }
 
 test "customers' ids are otherwise compared byte for byte" {
@@ -291,34 +305,18 @@ fn town_json_with_poles(poles: Str) -> Text {
 test "the server doesn't start if a pole is null, and says which" {
   pole = each("A", "B", "C")
   text = town_json_with_poles("\{\"{pole}\": null}")
-  scenarios.run(main, autostart: false, files: [("town.json", text)], () => {
-    ended = run_command("--listen 127.0.0.1:8090 --snapshot town.json")
-    expect ended.exit_code == 2 and ended.stdout == ""
-    expect ended.stderr.contains("switches[2].poles.{pole}")
-  })
+  expect_no_start(text, complaint: "switches[2].poles.{pole}")
 }
 
 test "the server doesn't start if a mark isn't true, false or null, and says which row" {
   value = each(`"yes"`, `1`, `0`, `"true"`, `""`, `[true]`, `{}`)
   text = edited_town_json([(`"flat",`, `"flat", "is_critical": ` + value + ",")])
-  scenarios.run(main, autostart: false, files: [("town.json", text)], () => {
-    ended = run_command("--listen 127.0.0.1:8090 --snapshot town.json")
-    expect ended.exit_code == 2 and ended.stdout == ""
-    expect ended.stderr.contains("customers[1].is_critical")
-  })
+  expect_no_start(text, complaint: "customers[1].is_critical")
 }
 
 test "a section beyond a pole whose reading is lost is uncertain" {
   with_server(snapshot: town_json_with_poles(`{"B": "unknown"}`), () => {
     expect ask("desk", `{"id":"1","section":"farm-spur"}`)
       .contains(`"before":{"supply":"uncertain","sources":[],"possible_sources":["north"]}`)
-  })
-}
-
-test "the server stops promptly when it's told to" {
-  with_server(() => {
-    since = checkpoint()
-    send_sigterm()
-    expect since.exit_codes() == [0] and checkpoint().at - since.at < 1000
   })
 }
