@@ -106,6 +106,11 @@ test "a real id is a place in the list, even if a made-up name led to it" {
   expect ids_for(ListRequest { after: "ice-house" }, critical) == " +0"
 }
 
+test "more may remain after a critical customer than after the made-up name that led to them" {
+  expect ids_for(ListRequest { limit: 1, after: "d" }, ["flat"]) == "flat +1"
+  expect ids_for(ListRequest { limit: 1, after: "flat" }, ["flat"]) == "bakery +3"
+}
+
 test "only the phases and sections that are affected are given" {
   expect describe(page_for(town(), [open("N1", "B"), close("TIE", "A")])) == [
     "bakery will_lose: will B at high-st",
@@ -113,6 +118,20 @@ test "only the phases and sections that are affected are given" {
     "crusher may_lose: may B at quarry",
     "farm will_lose: will B at farm-spur",
   ]
+}
+
+test "a closed bypass keeps a customer off the list only if their supply is certain" {
+  bypass = (
+    `{"id": "Q1"`,
+    `{"id": "F2", "from": "high-st", "to": "farm-spur", "position": "closed"}, {"id": "Q1"`,
+  )
+  network = town([bypass, (`"high-st", "position": "closed"`, `"high-st", "position": "unknown"`)])
+  expect answer_to(network, [open("F1")]).customers
+    == Counts { affected: 1, will_lose: 0, may_lose: 1 }
+  expect describe(page_for(network, [open("F1")])) == ["farm may_lose: may B at farm-spur"]
+
+  expect answer_to(town([bypass]), [open("F1")]).customers.affected == 0
+  expect page_for(town([bypass]), [open("F1")]).customers.is_empty()
 }
 
 test "a customer's rows at one section are one, which may have both kinds of loss" {

@@ -240,6 +240,19 @@ test "the server stops promptly when it's told to" {
   })
 }
 
+test "a second server on the same address exits with 1" {
+  with_server(() => {
+    ended = run_command("--listen 0.0.0.0:8090 --snapshot town.json")
+    expect ended.exit_code == 1 and ended.stdout == ""
+    expect ended.stderr.contains("in use")
+  })
+}
+
+test "the server doesn't start without each of its options, and names it" {
+  expect_no_start(town_json, complaint: "--snapshot", options: "--listen 127.0.0.1:8090")
+  expect_no_start(town_json, complaint: "--listen", options: "--snapshot town.json")
+}
+
 test "the server doesn't start without a good snapshot" {
   twice = edited_town_json([(`{"id": "pier"}`, `{"id": "pier"}, {"id": "pier"}`)])
   complaint = "can't load the snapshot"
@@ -265,6 +278,15 @@ test "a snapshot needs no joints" {
   with_server(snapshot: town_json_with_list("joints", each("[]", none)), () => {
     expect ask("desk", `{"id":"1","section":"market"}`).count(`"before":{"supply":"live"`) == 3
   })
+}
+
+test "the server doesn't start with a field that it doesn't know, or with null for the joints" {
+  misspelled = edited_town_json([(`"flat",`, `"flat", "is_critcal": true,`)])
+  expect_no_start(misspelled, complaint: "customers[1]")
+
+  with_fuses = edited_town_json([(`"joints":`, `"fuses": [], "joints":`)])
+  expect_no_start(with_fuses, complaint: "isn't allowed here")
+  expect_no_start(town_json_with_list("joints", "null"), complaint: "joints")
 }
 
 // The town, with another id in clinic's row at high-st.

@@ -201,6 +201,8 @@ test "a null in a list is as if it were left out" {
     .ends_with(`"list":{"customers":[],"remaining":0}}`)
 }
 
+const bad_request = `{"reply_to":"1","error":"bad_request"`
+
 test "any other value or field in a list is a bad request" {
   list = each(
     `{"limit":0}`,
@@ -223,12 +225,40 @@ test "any other value or field in a list is a bad request" {
     `[1,null,null]`,
     `""`,
   )
-  expect reply_to_raw_list(list).starts_with(`{"reply_to":"1","error":"bad_request"`)
+  expect reply_to_raw_list(list).starts_with(bad_request)
 }
 
 test "a refusal has no list" {
   expect reply_to_raw_list("\{}", changes: [open("N9")])
     == `{"reply_to":"1","error":"unknown_switch","detail":"N9"}`
+}
+
+test "a limit is written in plain digits" {
+  expect reply_to_raw_list(each(`{"limit":100.0}`, `{"limit":1e2}`)).starts_with(bad_request)
+  expect ids_in(reply_to_raw_list(`{"limit":100}`)).size == 5
+}
+
+test "a request's changes can't be null" {
+  expect respond(town(), "1", `{"id":"1","section":"market","changes":null}`)
+    .starts_with(bad_request)
+}
+
+test "a refusal names the switch or the limit that's at fault" {
+  expect reply_to(town(), [open("F1", "A")])
+    == `{"reply_to":"1","error":"unknown_pole","detail":"F1"}`
+  expect reply_to(town(), [open("N1"), close("N1", "C")])
+    == `{"reply_to":"1","error":"repeated_pole","detail":"N1"}`
+  expect reply_to(town(), List.filled(65, open("N9")))
+    == `{"reply_to":"1","error":"too_many_changes","detail":"the limit is 64"}`
+}
+
+test "a request's first fault is the one that's reported" {
+  expect reply_to(town(), [open("N9"), open("F1", "A")])
+    == `{"reply_to":"1","error":"unknown_switch","detail":"N9"}`
+  expect reply_to(town(), [open("F1", "A"), open("N9")])
+    == `{"reply_to":"1","error":"unknown_pole","detail":"F1"}`
+  expect reply_to(town(), List.filled(65, open("N9")), section: "low-st")
+    == `{"reply_to":"1","error":"unknown_section","detail":"low-st"}`
 }
 
 fn page_in(reply: Reply) -> Page { reply.list else panic("the reply has no list") }

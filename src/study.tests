@@ -1,4 +1,5 @@
 import ./helpers { answer_to, close, open, town }
+import ./phases { all_phases }
 import ./question { ChangeRequest }
 
 fn live_from(sources: [Name]) -> Feed {
@@ -174,4 +175,19 @@ test "a loop whose phases run through different joints is listed once" {
     (`"market", "to": "harbour"`, `"market", "to": "pier"`),
   ])
   expect loops_of(network, [close("TIE")]) == ["TIE ABC: N2 N1 S1 north south"]
+}
+
+test "a switch may share its id with a source or a section" {
+  network = town([(`"N1"`, `"north"`), (`"N2"`, `"market"`)])
+  made = NewLoop {
+    closed_by: "TIE",
+    phases: all_phases,
+    is_certain: true,
+    sources: ["north", "south"],
+    switches: ["market", "north", "S1"],
+  }
+
+  expect answer_to(network, [close("TIE")]).loops == [made]
+  expect answer_to(network, [open("market")]).customers
+    == Counts { affected: 3, will_lose: 2, may_lose: 1 }
 }
