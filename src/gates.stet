@@ -27,8 +27,8 @@ pub proof fn gate_comes_first(
 ) {
   require are_gates(links, conducts, origin, gates)
   claim every node in 0..gates.size {
-    if is_within(links, conducts, [origin], node, steps) {
-      is_within(links, conducts, [origin], gates[node], steps)
+    if is_within(links, conducts, origin, node, steps) {
+      is_within(links, conducts, origin, gates[node], steps)
     }
   }
 

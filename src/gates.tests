@@ -25,7 +25,7 @@ fn first_needed(wiring: Wiring, conducts: [Bool], node: Size, route: [Size], ori
     at = wiring.links[i].other_end(at)
     var others = copy conducts
     for cut in wiring.links_at[at] { others[cut] = false }
-    if not wiring.reached(others, [origin])[node] { return at }
+    if not wiring.reached(others, origin)[node] { return at }
   }
 
   origin

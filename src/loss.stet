@@ -28,7 +28,7 @@ pub spec fn is_possible(real: Reality, before: [Position], after: [Position]) ->
 }
 
 pub spec fn loses_supply(links: [Link], real: Reality, origin: Size, node: Int) -> Bool {
-  is_joined(links, real.before, [origin], node) and not is_joined(links, real.after, [origin], node)
+  is_joined(links, real.before, origin, node) and not is_joined(links, real.after, origin, node)
 }
 
 // Whether `outlook` is right for this node.

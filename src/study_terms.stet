@@ -287,7 +287,7 @@ spec fn warns_in_time(
   link = network.wiring.links.get(change.link) else return true
   so_far = imagined(network.positions(phase), phase, changes[..place])
   if is_closing(network, change, phase)
-      and is_joined(network.wiring.links, closed(so_far), [link.from], link.to) {
+      and is_joined(network.wiring.links, closed(so_far), link.from, link.to) {
     any made in loops {
       network.devices[change.link] == :switch(made.closed_by) and made.phases.has(phase)
     }

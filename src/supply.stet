@@ -18,8 +18,8 @@ pub spec fn not_open(positions: [Position]) -> [Bool] {
 
 // The supply that `node` gets from `origin`.
 pub spec fn supply_at(links: [Link], positions: [Position], origin: Size, node: Int) -> Supply {
-  if is_joined(links, closed(positions), [origin], node) { return :live }
-  if is_joined(links, not_open(positions), [origin], node) { :uncertain } else { :disconnected }
+  if is_joined(links, closed(positions), origin, node) { return :live }
+  if is_joined(links, not_open(positions), origin, node) { :uncertain } else { :disconnected }
 }
 
 // Returns the supply that each node gets from `origin`.
@@ -28,8 +28,8 @@ pub fn trace_from(wiring: Wiring, positions: [Position], origin: Size) -> List<S
   claim result.size == wiring.node_count()
   claim every node, supply in result { supply == supply_at(wiring.links, positions, origin, node) }
 
-  is_sure = wiring.reached(positions.map(position => position == :closed), [origin])
-  is_possible = wiring.reached(positions.map(position => position != :open), [origin])
+  is_sure = wiring.reached(positions.map(position => position == :closed), origin)
+  is_possible = wiring.reached(positions.map(position => position != :open), origin)
   List.filled_by(wiring.node_count(), node => {
     if is_sure[node] { Supply.live } else if is_possible[node] { :uncertain } else { :disconnected }
   })
@@ -52,15 +52,15 @@ pub proof fn supply_never_misleads(
   node: Int,
 ) {
   require could_be(positions, conducts)
-  claim if is_joined(links, conducts, [origin], node) {
+  claim if is_joined(links, conducts, origin, node) {
     supply_at(links, positions, origin, node) != :disconnected
   } else {
     supply_at(links, positions, origin, node) != :live
   }
 
   // What's closed really conducts.
-  closing_keeps_joined(links, closed(positions), conducts, [origin], node)
+  closing_keeps_joined(links, closed(positions), conducts, origin, node)
 
   // What really conducts isn't open.
-  closing_keeps_joined(links, conducts, not_open(positions), [origin], node)
+  closing_keeps_joined(links, conducts, not_open(positions), origin, node)
 }

@@ -39,50 +39,37 @@ pub fn Link.other_end(self, node: Size) -> Size {
   if node == @from { @to } else { @from }
 }
 
-// Whether a walk of at most `steps` links, which all conduct, leads from a start to `node`.
-pub spec fn is_within(
-  links: [Link],
-  conducts: [Bool],
-  starts: [Size],
-  node: Int,
-  steps: Int,
-) -> Bool {
+// Whether a walk of at most `steps` links, which all conduct, leads from `start` to `node`.
+pub spec fn is_within(links: [Link], conducts: [Bool], start: Size, node: Int, steps: Int) -> Bool {
   decreases steps
 
-  if steps <= 0 {
-    return any start in starts { start == node }
-  }
-
-  is_within(links, conducts, starts, node, steps - 1) or any i, link in links {
+  if steps <= 0 { return node == start }
+  is_within(links, conducts, start, node, steps - 1) or any i, link in links {
     i < conducts.size
       and conducts[i]
-      and (link.to == node and is_within(links, conducts, starts, link.from, steps - 1)
-        or link.from == node and is_within(links, conducts, starts, link.to, steps - 1))
+      and (link.to == node and is_within(links, conducts, start, link.from, steps - 1)
+        or link.from == node and is_within(links, conducts, start, link.to, steps - 1))
   }
 }
 
 pub spec data Steps { count: Int }
 
 // The same, for a walk of any length.
-pub spec fn is_joined(links: [Link], conducts: [Bool], starts: [Size], node: Int) -> Bool {
-  any steps: Steps { is_within(links, conducts, starts, node, steps.count) }
+pub spec fn is_joined(links: [Link], conducts: [Bool], start: Size, node: Int) -> Bool {
+  any steps: Steps { is_within(links, conducts, start, node, steps.count) }
 }
 
-// Returns a flag for each node, which is set if links that conduct join it to one of `starts`.
-pub fn Wiring.reached(self, conducts: [Bool], starts: [Size]) -> List<Bool> {
-  require conducts.size == @links.size, starts.all(start => start < @node_count())
+// Returns a flag for each node, which is set if links that conduct join it to `start`.
+pub fn Wiring.reached(self, conducts: [Bool], start: Size) -> List<Bool> {
+  require conducts.size == @links.size, start < @node_count()
   claim result.size == @node_count()
-  claim every node, is_reached in result { is_reached == is_joined(@links, conducts, starts, node) }
+  claim every node, is_reached in result { is_reached == is_joined(@links, conducts, start, node) }
 
-  var is_reached = List.filled(@node_count(), false), queue = List<Size>(), done: Size = 0
-  for start in starts {
-    is_reached[start] = true
-    queue.push(start)
-  }
-
+  var is_reached = List.filled(@node_count(), false), queue: List<Size> = [start], done: Size = 0
+  is_reached[start] = true
   while done < queue.size {
     // Only joined nodes are flagged, and each waits in the queue until its links are followed.
-    invariant is_sound(@links, conducts, starts, is_reached) and is_queued(is_reached, queue)
+    invariant is_sound(@links, conducts, start, is_reached) and is_queued(is_reached, queue)
 
     node = queue[done]
     for at, i in @links_at[node] {
@@ -94,7 +81,7 @@ pub fn Wiring.reached(self, conducts: [Bool], starts: [Size]) -> List<Bool> {
 
       next = @links[i].other_end(node)
       if conducts[i] and not is_reached[next] {
-        proof link_joins(@links, conducts, starts, i)
+        proof link_joins(@links, conducts, start, i)
         is_reached[next] = true
         queue.push(next)
       }
@@ -103,7 +90,7 @@ pub fn Wiring.reached(self, conducts: [Bool], starts: [Size]) -> List<Bool> {
     done += 1
   }
 
-  proof settled_has_all_joined(@links, conducts, starts, is_reached)
+  proof settled_has_all_joined(@links, conducts, start, is_reached)
   is_reached
 }
 
@@ -127,7 +114,7 @@ pub fn Wiring.route(self, conducts: [Bool], from: Size, to: Size) -> List<Size>?
   claim if result is some(route) {
     end_of(@links, conducts, from, route) == to
   } else {
-    not is_joined(@links, conducts, [from], to)
+    not is_joined(@links, conducts, from, to)
   }
 
   // The search starts at `to`, so each node learns which link leads on toward there.
@@ -144,7 +131,7 @@ pub fn Wiring.route(self, conducts: [Bool], from: Size, to: Size) -> List<Size>?
       proof settled_has_all_joined(
         @links,
         conducts,
-        [from],
+        from,
         on_the_way(to, onward).map(is_on => not is_on),
       )
       return none

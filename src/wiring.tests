@@ -6,17 +6,11 @@ fn sample() -> Wiring {
 }
 
 test "a search follows links that conduct, in either direction" {
-  expect sample().reached([true, true, false, false, true], [0]) == [true, true, true, true, false]
+  expect sample().reached([true, true, false, false, true], 0) == [true, true, true, true, false]
 }
 
 test "a search stops at links that don't" {
-  expect sample().reached([true, false, false, true, true], [0])
-    == [true, true, false, false, false]
-}
-
-test "a search can have several starts, or none" {
-  expect sample().reached([false; 5], [4, 1, 4]) == [false, true, false, false, true]
-  expect sample().reached([true; 5], []) == [false; 5]
+  expect sample().reached([true, false, false, true, true], 0) == [true, true, false, false, false]
 }
 
 test "a route is a shortest one among the links that conduct" {

@@ -133,8 +133,8 @@ proof fn unmoved_links_join(
   if links.get(change.link) is some(link) and changes.find(change) is some(place) {
     fewer = unmoved(network, changes, phase)
     more = positions_between(network.positions(phase), phase, changes, changes[place..])
-    closing_keeps_joined(links, closed(fewer), closed(more), [link.from], link.to)
-    closing_keeps_joined(links, not_open(fewer), not_open(more), [link.from], link.to)
+    closing_keeps_joined(links, closed(fewer), closed(more), link.from, link.to)
+    closing_keeps_joined(links, not_open(fewer), not_open(more), link.from, link.to)
   }
 }
 
@@ -153,7 +153,7 @@ proof fn earlier_changes_join(
   if links.get(changes[place].link) is some(link) {
     so_far = imagined(before, phase, changes[..place])
     at_place = positions_between(before, phase, changes[..place], changes[place..])
-    closing_keeps_joined(links, closed(so_far), closed(at_place), [link.from], link.to)
+    closing_keeps_joined(links, closed(so_far), closed(at_place), link.from, link.to)
   }
 }
 

@@ -78,16 +78,16 @@ proof fn losses_are_flagged(
   require is_exposure(links, before, after, gates, supply_after, is_exposed, []),
     node < is_exposed.size
   require are_gates(links, real.before, origin, gates)
-  require is_within(links, real.before, [origin], node, steps)
-  claim is_joined(links, real.after, [origin], node)
+  require is_within(links, real.before, origin, node, steps)
+  claim is_joined(links, real.after, origin, node)
     or supply_after[node] == :disconnected
     or is_exposed[node]
   decreases steps
 
   if steps <= 0 {
     // The node is the origin, which always has supply.
-    start_is_joined(links, real.after, [origin], 0)
-  } else if is_within(links, real.before, [origin], node, steps - 1) {
+    start_is_joined(links, real.after, origin)
+  } else if is_within(links, real.before, origin, node, steps - 1) {
     losses_are_flagged(
       links,
       before,
@@ -104,8 +104,8 @@ proof fn losses_are_flagged(
     prove every i, link in links {
       if real.before[i]
           and (link.from == node or link.to == node)
-          and is_within(links, real.before, [origin], link.other_end(node), steps - 1) {
-        is_joined(links, real.after, [origin], node)
+          and is_within(links, real.before, origin, link.other_end(node), steps - 1) {
+        is_joined(links, real.after, origin, node)
           or supply_after[node] == :disconnected
           or is_exposed[node]
       }
@@ -127,8 +127,8 @@ proof fn losses_are_flagged(
           other,
           steps - 1,
         )
-        link_joins(links, real.after, [origin], i)
-        link_joins(links, not_open(after), [origin], i)
+        link_joins(links, real.after, origin, i)
+        link_joins(links, not_open(after), origin, i)
 
         // If the other end really has supply, it isn't called disconnected.
         supply_never_misleads(links, after, real.after, origin, other)
@@ -169,7 +169,7 @@ proof fn risk_is_right(
     }
   } by {
     prove every steps: Steps {
-      if is_within(links, real.before, [origin], node, steps.count) {
+      if is_within(links, real.before, origin, node, steps.count) {
         supply_after[node] == :disconnected or is_exposed[node]
       }
     } by {

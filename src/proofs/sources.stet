@@ -10,7 +10,7 @@ spec fn is_off_grid(links: [Link], conducts: [Bool], inner: [Bool]) -> Bool {
 
 spec fn has_source(links: [Link], conducts: [Bool], inner: [Bool], node: Size) -> Bool {
   any i, link in links {
-    link.from == grid and conducts.get(i) == true and is_joined(links, inner, [node], link.to)
+    link.from == grid and conducts.get(i) == true and is_joined(links, inner, node, link.to)
   }
 }
 
@@ -24,8 +24,8 @@ proof fn reached_is_fed_alike(
 ) {
   require is_off_grid(links, conducts, inner)
   claim every other: Size {
-    if is_within(links, inner, [node], other, steps) {
-      is_joined(links, conducts, [grid], other) == is_joined(links, conducts, [grid], node)
+    if is_within(links, inner, node, other, steps) {
+      is_joined(links, conducts, grid, other) == is_joined(links, conducts, grid, node)
     }
   }
 
@@ -35,10 +35,10 @@ proof fn reached_is_fed_alike(
     reached_is_fed_alike(links, conducts, inner, node, steps - 1)
     prove every i, link in links {
       if conducts[i] {
-        is_joined(links, conducts, [grid], link.from) == is_joined(links, conducts, [grid], link.to)
+        is_joined(links, conducts, grid, link.from) == is_joined(links, conducts, grid, link.to)
       }
     } by {
-      link_joins(links, conducts, [grid], i)
+      link_joins(links, conducts, grid, i)
     }
   }
 }
@@ -47,8 +47,8 @@ proof fn reached_is_fed_alike(
 proof fn walks_stay_apart(links: [Link], conducts: [Bool], inner: [Bool], node: Size, steps: Int) {
   require is_off_grid(links, conducts, inner), not has_source(links, conducts, inner, node)
   claim every other: Size {
-    if other != grid and is_within(links, conducts, [grid], other, steps) {
-      not is_joined(links, inner, [node], other)
+    if other != grid and is_within(links, conducts, grid, other, steps) {
+      not is_joined(links, inner, node, other)
     }
   }
 
@@ -58,36 +58,36 @@ proof fn walks_stay_apart(links: [Link], conducts: [Bool], inner: [Bool], node: 
     walks_stay_apart(links, conducts, inner, node, steps - 1)
     prove every i, link in links {
       if inner[i] {
-        is_joined(links, inner, [node], link.from) == is_joined(links, inner, [node], link.to)
+        is_joined(links, inner, node, link.from) == is_joined(links, inner, node, link.to)
       }
     } by {
-      link_joins(links, inner, [node], i)
+      link_joins(links, inner, node, i)
     }
   }
 }
 
 proof fn fed_only_by_sources(links: [Link], conducts: [Bool], inner: [Bool], node: Size) {
   require is_off_grid(links, conducts, inner), node != grid
-  claim is_joined(links, conducts, [grid], node) == has_source(links, conducts, inner, node)
+  claim is_joined(links, conducts, grid, node) == has_source(links, conducts, inner, node)
 
   if has_source(links, conducts, inner, node) {
-    start_is_joined(links, conducts, [grid], 0)
+    start_is_joined(links, conducts, grid)
     prove every i, link in links {
-      if link.from == grid and conducts[i] and is_joined(links, inner, [node], link.to) {
-        is_joined(links, conducts, [grid], node)
+      if link.from == grid and conducts[i] and is_joined(links, inner, node, link.to) {
+        is_joined(links, conducts, grid, node)
       }
     } by {
-      link_joins(links, conducts, [grid], i)
+      link_joins(links, conducts, grid, i)
       prove every steps: Steps {
-        if is_within(links, inner, [node], link.to, steps.count) {
-          is_joined(links, conducts, [grid], node)
+        if is_within(links, inner, node, link.to, steps.count) {
+          is_joined(links, conducts, grid, node)
         }
       } by {
         reached_is_fed_alike(links, conducts, inner, node, steps.count)
       }
     }
   } else {
-    prove every steps: Steps { not is_within(links, conducts, [grid], node, steps.count) } by {
+    prove every steps: Steps { not is_within(links, conducts, grid, node, steps.count) } by {
       walks_stay_apart(links, conducts, inner, node, steps.count)
     }
   }

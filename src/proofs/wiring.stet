@@ -1,8 +1,8 @@
 part of wiring
 
-spec fn is_sound(links: [Link], conducts: [Bool], starts: [Size], is_reached: [Bool]) -> Bool {
+spec fn is_sound(links: [Link], conducts: [Bool], start: Size, is_reached: [Bool]) -> Bool {
   every node in 0..is_reached.size {
-    if is_reached[node] { is_joined(links, conducts, starts, node) }
+    if is_reached[node] { is_joined(links, conducts, start, node) }
   }
 }
 
@@ -28,9 +28,9 @@ spec fn has_spread(links: [Link], conducts: [Bool], is_reached: [Bool], node: In
   }
 }
 
-// The starts are marked, and no link that conducts leads out of what's marked.
-spec fn is_settled(links: [Link], conducts: [Bool], starts: [Size], marks: [Bool]) -> Bool {
-  (every start in starts { start < marks.size and marks[start] }) and every i, link in links {
+// The start is marked, and no link that conducts leads out of what's marked.
+spec fn is_settled(links: [Link], conducts: [Bool], start: Size, marks: [Bool]) -> Bool {
+  start < marks.size and marks[start] and every i, link in links {
     link.from < marks.size
       and link.to < marks.size
       and if i < conducts.size and conducts[i] { marks[link.from] == marks[link.to] }
@@ -40,73 +40,72 @@ spec fn is_settled(links: [Link], conducts: [Bool], starts: [Size], marks: [Bool
 pub proof fn within_is_joined(
   links: [Link],
   conducts: [Bool],
-  starts: [Size],
+  start: Size,
   node: Int,
   steps: Steps,
 ) {
-  require is_within(links, conducts, starts, node, steps.count)
-  claim is_joined(links, conducts, starts, node)
+  require is_within(links, conducts, start, node, steps.count)
+  claim is_joined(links, conducts, start, node)
 }
 
-pub proof fn start_is_joined(links: [Link], conducts: [Bool], starts: [Size], at: Int) {
-  require 0 <= at < starts.size
-  claim is_joined(links, conducts, starts, starts[at])
+pub proof fn start_is_joined(links: [Link], conducts: [Bool], start: Size) {
+  claim is_joined(links, conducts, start, start)
 }
 
-pub proof fn link_joins(links: [Link], conducts: [Bool], starts: [Size], i: Int) {
+pub proof fn link_joins(links: [Link], conducts: [Bool], start: Size, i: Int) {
   require 0 <= i < links.size, i < conducts.size, conducts[i]
-  claim is_joined(links, conducts, starts, links[i].from)
-    == is_joined(links, conducts, starts, links[i].to)
+  claim is_joined(links, conducts, start, links[i].from)
+    == is_joined(links, conducts, start, links[i].to)
 
   link = links[i]
   prove every steps: Steps {
-    if is_within(links, conducts, starts, link.from, steps.count) {
-      is_joined(links, conducts, starts, link.to)
+    if is_within(links, conducts, start, link.from, steps.count) {
+      is_joined(links, conducts, start, link.to)
     }
   } by {
-    within_is_joined(links, conducts, starts, link.to, Steps { count: max(steps.count, 0) + 1 })
+    within_is_joined(links, conducts, start, link.to, Steps { count: max(steps.count, 0) + 1 })
   }
 
   prove every steps: Steps {
-    if is_within(links, conducts, starts, link.to, steps.count) {
-      is_joined(links, conducts, starts, link.from)
+    if is_within(links, conducts, start, link.to, steps.count) {
+      is_joined(links, conducts, start, link.from)
     }
   } by {
-    within_is_joined(links, conducts, starts, link.from, Steps { count: max(steps.count, 0) + 1 })
+    within_is_joined(links, conducts, start, link.from, Steps { count: max(steps.count, 0) + 1 })
   }
 }
 
 proof fn settled_has_all_within(
   links: [Link],
   conducts: [Bool],
-  starts: [Size],
+  start: Size,
   marks: [Bool],
   steps: Int,
 ) {
-  require is_settled(links, conducts, starts, marks)
+  require is_settled(links, conducts, start, marks)
   claim every node in 0..marks.size {
-    if is_within(links, conducts, starts, node, steps) { marks[node] }
+    if is_within(links, conducts, start, node, steps) { marks[node] }
   }
 
   decreases steps
 
   if steps > 0 {
-    settled_has_all_within(links, conducts, starts, marks, steps - 1)
+    settled_has_all_within(links, conducts, start, marks, steps - 1)
   }
 }
 
-proof fn settled_has_all_joined(links: [Link], conducts: [Bool], starts: [Size], marks: [Bool]) {
-  require is_settled(links, conducts, starts, marks)
+proof fn settled_has_all_joined(links: [Link], conducts: [Bool], start: Size, marks: [Bool]) {
+  require is_settled(links, conducts, start, marks)
   claim every node in 0..marks.size {
-    if is_joined(links, conducts, starts, node) { marks[node] }
+    if is_joined(links, conducts, start, node) { marks[node] }
   }
 
   prove every steps: Steps {
     every node in 0..marks.size {
-      if is_within(links, conducts, starts, node, steps.count) { marks[node] }
+      if is_within(links, conducts, start, node, steps.count) { marks[node] }
     }
   } by {
-    settled_has_all_within(links, conducts, starts, marks, steps.count)
+    settled_has_all_within(links, conducts, start, marks, steps.count)
   }
 }
 
@@ -145,7 +144,7 @@ pub proof fn route_joins(
   route: [Size],
 ) {
   claim if end_of(links, conducts, from, route) is some(to) {
-    is_joined(links, other, [from], to)
+    is_joined(links, other, from, to)
       or any link in route { conducts.get(link) == true and other.get(link) != true }
   }
 
@@ -153,6 +152,6 @@ pub proof fn route_joins(
 
   if route.last() is some(last) {
     route_joins(links, conducts, other, from, route[..route.size - 1])
-    if last < links.size and other.get(last) == true { link_joins(links, other, [from], last) }
+    if last < links.size and other.get(last) == true { link_joins(links, other, from, last) }
   }
 }
