@@ -5,7 +5,8 @@ import ./snapshot { Name }
 // One place where a customer takes supply. Customers are numbered from 0, in order of their ids.
 pub data Service { customer: Size, node: Size, phases: Phases }
 
-pub fn Service.is_hit(self, flags: [Phases]) -> Bool { @phases.overlaps(flags[@node]) }
+// `flags` has some phases for each node.
+pub fn Service.takes_flagged(self, flags: [Phases]) -> Bool { @phases.overlaps(flags[@node]) }
 
 // The services are in order of customer, and each customer's are in order of their sections' ids.
 pub data Customers {
@@ -30,34 +31,35 @@ pub fn Customers.services_of(self, customer: Size) -> [Service] {
   rest[..rest.partition_point(service => service.customer == customer)]
 }
 
-// Returns a flag for each customer, which is set if `is_hit` flags a phase where they take it.
-pub fn Customers.hits(self, is_hit: [Phases]) -> List<Bool> {
+// Returns, for each customer, whether they take a phase that's flagged where they take it.
+pub fn Customers.who_takes_flagged(self, flags: [Phases]) -> List<Bool> {
   claim result.size == @count()
-    and every customer, flag in result { flag == has_hit(@services, is_hit, customer) }
+    and every customer, flag in result { flag == has_flagged_service(@services, flags, customer) }
 
   var is_counted = List.filled(@count(), false)
   for at, service in @services {
     invariant is_counted.size == @count() and every customer in 0..@count() {
-      is_counted[customer] == has_hit(@services[..at], is_hit, customer)
+      is_counted[customer] == has_flagged_service(@services[..at], flags, customer)
     }
 
-    if service.is_hit(is_hit) { is_counted[service.customer] = true }
+    if service.takes_flagged(flags) { is_counted[service.customer] = true }
   }
 
   is_counted
 }
 
-// Returns how many customers take some phase at a node where `is_hit` flags it.
-pub fn Customers.count_hit(self, is_hit: [Phases]) -> Size {
-  claim result == range_list(0, @count()).count(customer => has_hit(@services, is_hit, customer))
+// Returns how many customers take a phase that's flagged where they take it.
+pub fn Customers.count_flagged(self, flags: [Phases]) -> Size {
+  claim result
+    == range_list(0, @count()).count(customer => has_flagged_service(@services, flags, customer))
 
-  @hits(is_hit).count(flag => flag)
+  @who_takes_flagged(flags).count(flag => flag)
 }
 
-pub spec fn has_hit(services: [Service], is_hit: [Phases], customer: Int) -> Bool {
+pub spec fn has_flagged_service(services: [Service], flags: [Phases], customer: Int) -> Bool {
   any service in services {
-    service.customer == customer and service.node < is_hit.size and any phase: Phase {
-      service.phases.has(phase) and is_hit[service.node].has(phase)
-    }
+    service.customer == customer
+      and service.node < flags.size
+      and any phase: Phase { service.phases.has(phase) and flags[service.node].has(phase) }
   }
 }

@@ -1,19 +1,19 @@
 // Lists the customers who are in an answer's counts, a page at a time.
 part listing_terms, proofs/listing
 
-import ./customers { Service, has_hit }
+import ./customers { Service, has_flagged_service }
 import ./network { Network, grid }
 import ./phases { Phase, Phases }
 import ./snapshot { Name }
 import ./study { Counts, Losses }
 
 // The count that a customer is in.
-pub type Risk = will_lose | may_lose
+pub type CustomerRisk = will_lose | may_lose
 
 pub type Limit = Int where 1 <= it <= 1000
 
 // These have no defaults of their own, since a null is the same as a field that's left out.
-pub data ListRequest { limit: Limit? = none, only: Risk? = none, after: Name? = none }
+pub data ListRequest { limit: Limit? = none, only: CustomerRisk? = none, after: Name? = none }
 
 const default_limit = 100
 const max_sections = 10
@@ -25,7 +25,7 @@ pub data Page { customers: List<Entry>, remaining: Size }
 pub data Entry {
   id: Name,
   is_critical: Bool? = none,
-  risk: Risk,
+  risk: CustomerRisk,
   sections: List<SectionLoss>,
   more_sections: Size? = none,
 }
@@ -89,7 +89,7 @@ fn unless_empty(phases: Phases) -> Phases? {
 }
 
 fn section_loss(network: Network, losses: Losses, site: Service) -> SectionLoss {
-  proved require fits(network, losses), grid < site.node < network.wiring.node_count()
+  proved require are_consistent(network, losses), grid < site.node < network.wiring.node_count()
   claim never panics
   claim is_loss_at(network, losses, site, result)
 
@@ -101,16 +101,17 @@ fn section_loss(network: Network, losses: Losses, site: Service) -> SectionLoss 
   }
 }
 
-fn entry_of(network: Network, losses: Losses, customer: Size, risk: Risk) -> Entry {
-  proved require fits(network, losses), customer < network.customers.count()
+fn entry_of(network: Network, losses: Losses, customer: Size, risk: CustomerRisk) -> Entry {
+  proved require are_consistent(network, losses), customer < network.customers.count()
   claim never panics
   claim result.id == network.customers.ids[customer] and result.risk == risk
   claim result.is_critical == if network.customers.is_critical[customer] { true } else { none }
-  claim has_sections(network, losses, customer, result)
+  claim gives_affected_sections(network, losses, customer, result)
 
   sites = sites_of(network, customer)
-  affected = sites.filter(site => site.is_hit(losses.lost))
-    + sites.filter(site => site.is_hit(losses.at_risk) and not site.is_hit(losses.lost))
+  affected = sites.filter(site => site.takes_flagged(losses.lost)) + sites.filter(
+    site => site.takes_flagged(losses.at_risk) and not site.takes_flagged(losses.lost)
+  )
   Entry {
     id: network.customers.ids[customer],
     is_critical: if network.customers.is_critical[customer] { true } else { none },
@@ -146,15 +147,15 @@ fn selection(
   will_lose: [Bool],
   asked: ListRequest,
 ) -> List<Size> {
-  proved require fits(network, losses), will_lose.size == network.customers.count()
+  proved require are_consistent(network, losses), will_lose.size == network.customers.count()
   proved require every customer, flag in will_lose {
-    flag == has_hit(network.customers.services, losses.lost, customer)
+    flag == has_flagged_service(network.customers.services, losses.lost, customer)
   }
 
   claim never panics
   claim result == selected(network, losses, asked.only, asked.after)
 
-  is_affected = network.customers.hits(losses.at_risk)
+  is_affected = network.customers.who_takes_flagged(losses.at_risk)
   (first_critical, first_other) = starts_after(network, asked.after)
   var chosen = List<Size>()
   for (is_critical, first) in [(true, first_critical), (false, first_other)] {
@@ -180,12 +181,12 @@ fn selection(
 
 // Returns the first customers that a request selects, up to its limit.
 pub fn page(network: Network, losses: Losses, asked: ListRequest) -> Page uses nothing {
-  proved require fits(network, losses)
+  proved require are_consistent(network, losses)
   claim never panics
   claim is_page(network, losses, asked.only, asked.after, result)
   claim result.customers.size == min(asked.limit else 100, result.customers.size + result.remaining)
 
-  will_lose = network.customers.hits(losses.lost)
+  will_lose = network.customers.who_takes_flagged(losses.lost)
   chosen = selection(network, losses, will_lose, asked)
   customers = chosen.first_items(asked.limit else default_limit).map(customer => {
     entry_of(network, losses, customer, if will_lose[customer] { :will_lose } else { :may_lose })

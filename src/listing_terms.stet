@@ -2,7 +2,7 @@
 part of listing
 
 // There are flags for each node, and what will be lost is at risk.
-pub spec fn fits(network: Network, losses: Losses) -> Bool {
+pub spec fn are_consistent(network: Network, losses: Losses) -> Bool {
   losses.lost.size == network.wiring.node_count()
     and losses.at_risk.size == network.wiring.node_count()
     and every node, lost in losses.lost {
@@ -13,9 +13,13 @@ pub spec fn fits(network: Network, losses: Losses) -> Bool {
 }
 
 // The count that a customer is in, if any.
-spec fn risk_of(network: Network, losses: Losses, customer: Int) -> Risk? {
-  if has_hit(network.customers.services, losses.lost, customer) { return :will_lose }
-  if has_hit(network.customers.services, losses.at_risk, customer) { :may_lose } else { none }
+spec fn customer_risk(network: Network, losses: Losses, customer: Int) -> CustomerRisk? {
+  if has_flagged_service(network.customers.services, losses.lost, customer) { return :will_lose }
+  if has_flagged_service(network.customers.services, losses.at_risk, customer) {
+    :may_lose
+  } else {
+    none
+  }
 }
 
 spec fn is_critical_id(network: Network, name: Str) -> Bool {
@@ -42,12 +46,12 @@ spec fn is_after(network: Network, name: Str, id: Str) -> Bool {
 spec fn is_selected(
   network: Network,
   losses: Losses,
-  only: Risk?,
+  only: CustomerRisk?,
   after: Name?,
   customer: Int,
 ) -> Bool {
   id = network.customers.ids.get(customer) else return false
-  risk = risk_of(network, losses, customer) else return false
+  risk = customer_risk(network, losses, customer) else return false
   (only is none or only == risk) and if after is some(name) { is_after(network, name, id) }
 }
 
@@ -55,7 +59,7 @@ spec fn is_selected(
 spec fn selected_in_group(
   network: Network,
   losses: Losses,
-  only: Risk?,
+  only: CustomerRisk?,
   after: Name?,
   is_critical: Bool,
   end: Int,
@@ -68,7 +72,7 @@ spec fn selected_in_group(
   })
 }
 
-spec fn selected(network: Network, losses: Losses, only: Risk?, after: Name?) -> [Int] {
+spec fn selected(network: Network, losses: Losses, only: CustomerRisk?, after: Name?) -> [Int] {
   selected_in_group(network, losses, only, after, true, network.customers.count())
     + selected_in_group(network, losses, only, after, false, network.customers.count())
 }
@@ -136,7 +140,12 @@ spec fn gives_sites(network: Network, losses: Losses, affected: [Service], entry
     and (entry.more_sections else 0) == affected.size - entry.sections.size
 }
 
-spec fn has_sections(network: Network, losses: Losses, customer: Int, entry: Entry) -> Bool {
+spec fn gives_affected_sections(
+  network: Network,
+  losses: Losses,
+  customer: Int,
+  entry: Entry,
+) -> Bool {
   opaque
   any sites: List<Service> {
     are_sites(network, customer, sites)
@@ -147,15 +156,15 @@ spec fn has_sections(network: Network, losses: Losses, customer: Int, entry: Ent
 spec fn is_entry(network: Network, losses: Losses, customer: Int, entry: Entry) -> Bool {
   network.customers.ids.get(customer) == entry.id
     and entry.is_critical == (if network.customers.is_critical[customer] { true } else { none })
-    and risk_of(network, losses, customer) == entry.risk
-    and has_sections(network, losses, customer, entry)
+    and customer_risk(network, losses, customer) == entry.risk
+    and gives_affected_sections(network, losses, customer, entry)
 }
 
 // Whether `page` has the first of the selected customers, and at least one if there's any.
 pub spec fn is_page(
   network: Network,
   losses: Losses,
-  only: Risk?,
+  only: CustomerRisk?,
   after: Name?,
   page: Page,
 ) -> Bool {

@@ -10,9 +10,10 @@ import ./wiring {
   Link, Steps, Wiring, is_joined, is_within, link_joins, start_is_joined, within_is_joined,
 }
 
-pub type Risk = safe | may_lose | will_lose
+// What the changes would do to one phase's supply at one node.
+pub type NodeRisk = safe | may_lose | will_lose
 
-pub data Outlook { before: Supply, after: Supply, risk: Risk }
+pub data Outlook { before: Supply, after: Supply, risk: NodeRisk }
 
 // The real state of each link before the changes, and after them.
 pub spec data Reality { before: [Bool], after: [Bool] }
@@ -53,7 +54,7 @@ pub spec fn is_outlook(
     }
 }
 
-table risk_of(before: Supply, after: Supply, is_exposed: Bool) -> Risk {
+table node_risk(before: Supply, after: Supply, is_exposed: Bool) -> NodeRisk {
   :disconnected | _             | _     => :safe
   _             | :live         | _     => :safe
   :live         | :disconnected | _     => :will_lose
@@ -148,7 +149,7 @@ pub fn outlooks(
     is_outlook(wiring.links, before, after, origin, node, Outlook {
       before: supply_before[node],
       after: supply_after[node],
-      risk: risk_of(supply_before[node], supply_after[node], is_exposed[node]),
+      risk: node_risk(supply_before[node], supply_after[node], is_exposed[node]),
     })
   } by {
     risk_is_right(wiring.links, before, after, origin, gates, supply_after, is_exposed, node)
@@ -158,7 +159,7 @@ pub fn outlooks(
     Outlook {
       before: supply_before[node],
       after: supply_after[node],
-      risk: risk_of(supply_before[node], supply_after[node], is_exposed[node]),
+      risk: node_risk(supply_before[node], supply_after[node], is_exposed[node]),
     }
   })
 }

@@ -1,5 +1,5 @@
 // Returns each node's risk if link `opened` opens. Node 0 is the origin.
-fn risks(links: [(Size, Size, Position)], opened: Size) -> List<Risk> {
+fn risks(links: [(Size, Size, Position)], opened: Size) -> List<NodeRisk> {
   var wiring = Wiring.new(4)
   for (from, to, _) in links { wiring.add(Link { from, to }) }
   before = links.map(link => link.2)

@@ -2,9 +2,9 @@
 part study_terms, proofs/loops, proofs/sources, proofs/study
 
 import ./changes { Change, imagine, imagined, move_poles_once }
-import ./customers { has_hit }
+import ./customers { has_flagged_service }
 import ./loops { Loop, is_loop_at, loop_made_at, positions_between }
-import ./loss { Outlook, Reality, Risk, is_outlook, is_possible, loses_supply }
+import ./loss { Outlook, Reality, NodeRisk, is_outlook, is_possible, loses_supply }
 import ./network { Network, grid }
 import ./phases { Phase, Phases }
 import ./question { Question }
@@ -114,14 +114,14 @@ type LoopPhases = Map<NewLoop, Phases>
 // Adds `phase` to the entry of each loop that the changes make on it.
 fn add_loops_on(network: Network, changes: [Change], phase: Phase, edit phases_of: LoopPhases) {
   proved require are_switches(network, changes)
-  proved require has_loops(network, changes, phase, 0, phases_of)
+  proved require are_entries_on(network, changes, phase, 0, phases_of)
   claim never panics
-  claim has_loops(network, changes, phase, changes.size, phases_of)
+  claim are_entries_on(network, changes, phase, changes.size, phases_of)
   claim adds_only(phase, old phases_of, phases_of)
 
   before = network.positions(phase)
   for place, change in changes {
-    invariant has_loops(network, changes, phase, place, phases_of)
+    invariant are_entries_on(network, changes, phase, place, phases_of)
     invariant adds_only(phase, old phases_of, phases_of)
 
     if not change.closes(before, phase) { continue }
@@ -139,7 +139,7 @@ fn new_loops(network: Network, changes: [Change]) -> List<NewLoop> {
 
   var phases_of = LoopPhases()
   for done, phase in Phase.all {
-    invariant has_loops_of_first(network, changes, done, phases_of)
+    invariant are_entries_on_first(network, changes, done, phases_of)
 
     spec earlier = phases_of
     add_loops_on(network, changes, phase, edit phases_of)
@@ -170,7 +170,7 @@ fn outlooks_on(network: Network, changes: [Change], phase: Phase) -> List<Outloo
 }
 
 // Returns the phases at each node whose risk is one of `risks`.
-fn Outlooks.phases_at(self, risks: [Risk]) -> List<Phases> {
+fn Outlooks.phases_at(self, risks: [NodeRisk]) -> List<Phases> {
   require @b.size == @a.size, @c.size == @a.size
   claim result.size == @a.size and every node, phases in result {
     every phase: Phase { phases.has(phase) == risks.has(@on(phase)[node].risk) }
@@ -205,8 +205,8 @@ fn count_customers(network: Network, changes: ProofOnly<[Change]>, losses: Losse
   claim are_counts_of(network, losses, result)
 
   Losses { at_risk, lost } = losses
-  affected = network.customers.count_hit(at_risk)
-  will_lose = network.customers.count_hit(lost)
+  affected = network.customers.count_flagged(at_risk)
+  will_lose = network.customers.count_flagged(lost)
   prove will_lose == surely_losing(network, changes) by {
     flags_count_no_more(
       network,
@@ -254,7 +254,7 @@ pub fn answer(network: Network, question: Question) -> Answer uses nothing {
   claim are_listed_once(result.loops)
   claim every change in question.changes {
     every phase: Phase {
-      warns_of(network, question.changes, change, phase, result.loops)
+      reports_lasting_loop(network, question.changes, change, phase, result.loops)
     }
   } by {
     unmoved_links_join(network, question.changes, change, phase, result.loops)
@@ -262,7 +262,7 @@ pub fn answer(network: Network, question: Question) -> Answer uses nothing {
 
   claim every place in 0..question.changes.size {
     every phase: Phase {
-      warns_in_time(network, question.changes, place, phase, result.loops)
+      reports_loop_at_closing(network, question.changes, place, phase, result.loops)
     }
   } by {
     earlier_changes_join(network, question.changes, place, phase, result.loops)

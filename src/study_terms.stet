@@ -13,13 +13,15 @@ spec fn are_outlooks(
   }
 }
 
-// How many customers take a phase at a node where `is_hit` holds.
-spec fn customers_where(network: Network, is_hit: fn(Phase, Int) -> Bool) -> Int {
+// How many customers take a phase at a node where `is_affected` holds.
+spec fn customers_where(network: Network, is_affected: fn(Phase, Int) -> Bool) -> Int {
   range_list(0, network.customers.count())
     .count(customer => any service in network.customers.services {
       service.customer == customer
         and service.node < network.wiring.node_count()
-        and any phase: Phase { service.phases.has(phase) and is_hit(phase, service.node) }
+        and any phase: Phase {
+          service.phases.has(phase) and is_affected(phase, service.node)
+        }
     })
 }
 
@@ -100,8 +102,8 @@ spec fn are_losses(network: Network, changes: [Change], losses: Losses) -> Bool 
 
 // Whether these are the numbers of customers who take a phase that `losses` flags.
 pub spec fn are_counts_of(network: Network, losses: Losses, counts: Counts) -> Bool {
-  counts.will_lose == flagged(network, losses.lost)
-    and counts.will_lose + counts.may_lose == flagged(network, losses.at_risk)
+  counts.will_lose == flagged_count(network, losses.lost)
+    and counts.will_lose + counts.may_lose == flagged_count(network, losses.at_risk)
 }
 
 spec fn are_counts(network: Network, changes: [Change], counts: Counts) -> Bool {
@@ -183,7 +185,7 @@ spec fn makes_loop(
 }
 
 // Whether `changes[place]` is a closing that makes a loop.
-spec fn has_loop(network: Network, changes: [Change], phase: Phase, place: Int) -> Bool {
+spec fn makes_some_loop(network: Network, changes: [Change], phase: Phase, place: Int) -> Bool {
   changes.get(place) is some(change)
     and is_closing(network, change, phase)
     and not makes_loop(network, changes, phase, place, none)
@@ -225,7 +227,7 @@ spec fn reports(
 spec fn are_loops(network: Network, changes: [Change], loops: [NewLoop]) -> Bool {
   every phase: Phase {
     (every place in 0..changes.size {
-      if has_loop(network, changes, phase, place) {
+      if makes_some_loop(network, changes, phase, place) {
         any made in loops { reports(network, changes, phase, place, made) }
       }
     })
@@ -255,7 +257,7 @@ spec fn unmoved(network: Network, changes: [Change], phase: Phase) -> [Position]
 
 // Closing a switch across what's already joined, and stays so, is reported as a loop that lasts.
 // If closed switches join it, it's called certain. This doesn't depend on the order of the changes.
-spec fn warns_of(
+spec fn reports_lasting_loop(
   network: Network,
   changes: [Change],
   change: Change,
@@ -276,7 +278,7 @@ spec fn warns_of(
 
 // Make the changes one at a time. Closing a switch across what closed switches join just then never
 // goes unreported, whatever is opened afterwards.
-spec fn warns_in_time(
+spec fn reports_loop_at_closing(
   network: Network,
   changes: [Change],
   place: Int,

@@ -13,7 +13,7 @@ spec fn next_after(pages: [Page]) -> Name? {
 spec fn are_followed(
   network: Network,
   losses: Losses,
-  only: Risk?,
+  only: CustomerRisk?,
   start: Name?,
   pages: [Page],
 ) -> Bool {
@@ -27,7 +27,7 @@ spec fn entries_on(pages: [Page]) -> [Entry] { pages.flat_map(page => page.custo
 
 // Among the first `end` customers of one's own group, asking after their id selects just those who
 // follow them.
-proof fn group_resumes(network: Network, losses: Losses, only: Risk?, last: Int, end: Int) {
+proof fn group_resumes(network: Network, losses: Losses, only: CustomerRisk?, last: Int, end: Int) {
   require 0 <= last < end <= network.customers.count()
   claim {
     group = network.customers.is_critical[last]
@@ -42,7 +42,13 @@ proof fn group_resumes(network: Network, losses: Losses, only: Risk?, last: Int,
 }
 
 // All of the others come after a critical customer, and no critical customer comes after another.
-proof fn other_group_is_whole(network: Network, losses: Losses, only: Risk?, last: Int, end: Int) {
+proof fn other_group_is_whole(
+  network: Network,
+  losses: Losses,
+  only: CustomerRisk?,
+  last: Int,
+  end: Int,
+) {
   require 0 <= last < network.customers.count(), end <= network.customers.count()
   claim {
     id = network.customers.ids[last]
@@ -63,7 +69,7 @@ proof fn other_group_is_whole(network: Network, losses: Losses, only: Risk?, las
 proof fn place_is_count(
   network: Network,
   losses: Losses,
-  only: Risk?,
+  only: CustomerRisk?,
   group: Bool,
   place: Int,
   end: Int,
@@ -82,7 +88,7 @@ proof fn place_is_count(
 }
 
 // Asking after the customer at `place` in the whole list selects just the rest of it.
-proof fn selection_resumes(network: Network, losses: Losses, only: Risk?, place: Int) {
+proof fn selection_resumes(network: Network, losses: Losses, only: CustomerRisk?, place: Int) {
   require 0 <= place < selected(network, losses, only, none).size
   claim {
     wanted = selected(network, losses, only, none)
@@ -103,7 +109,7 @@ proof fn selection_resumes(network: Network, losses: Losses, only: Risk?, place:
 
 // The pages so far have the first selected customers, and the last says how many are left. Each
 // has a new one, so they can't go on forever.
-pub proof fn pages_join_up(network: Network, losses: Losses, only: Risk?, pages: [Page]) {
+pub proof fn pages_join_up(network: Network, losses: Losses, only: CustomerRisk?, pages: [Page]) {
   require are_followed(network, losses, only, none, pages)
   claim entries_on(pages).size + pages[pages.size - 1].remaining
     == selected(network, losses, only, none).size
@@ -128,7 +134,12 @@ pub proof fn pages_join_up(network: Network, losses: Losses, only: Risk?, pages:
 }
 
 // Nobody who's selected misses a notice or gets two, and nobody else gets one.
-pub proof fn everyone_is_listed_once(network: Network, losses: Losses, only: Risk?, pages: [Page]) {
+pub proof fn everyone_is_listed_once(
+  network: Network,
+  losses: Losses,
+  only: CustomerRisk?,
+  pages: [Page],
+) {
   require are_followed(network, losses, only, none, pages), pages[pages.size - 1].remaining == 0
   claim every customer, id in network.customers.ids {
     is_selected(network, losses, only, none, customer)
@@ -147,7 +158,7 @@ pub proof fn everyone_is_listed_once(network: Network, losses: Losses, only: Ris
 proof fn page_passes_nobody(
   network: Network,
   losses: Losses,
-  only: Risk?,
+  only: CustomerRisk?,
   after: Name?,
   page: Page,
   customer: Int,
@@ -165,7 +176,7 @@ proof fn page_passes_nobody(
 pub proof fn made_up_name_skips_nobody(
   network: Network,
   losses: Losses,
-  only: Risk?,
+  only: CustomerRisk?,
   name: Name,
   pages: [Page],
   customer: Int,
@@ -208,7 +219,7 @@ spec fn has_marks_first(entries: [Entry]) -> Bool {
 pub proof fn page_has_marks_first(
   network: Network,
   losses: Losses,
-  only: Risk?,
+  only: CustomerRisk?,
   after: Name?,
   page: Page,
 ) {
@@ -220,7 +231,7 @@ pub proof fn page_has_marks_first(
 pub proof fn critical_customers_come_first(
   network: Network,
   losses: Losses,
-  only: Risk?,
+  only: CustomerRisk?,
   pages: [Page],
 ) {
   require are_followed(network, losses, only, none, pages)
@@ -242,11 +253,11 @@ pub proof fn list_matches_counts(
   network: Network,
   losses: Losses,
   counts: Counts,
-  only: Risk?,
+  only: CustomerRisk?,
   pages: [Page],
-  risk: Risk,
+  risk: CustomerRisk,
 ) {
-  require fits(network, losses), study.are_counts_of(network, losses, counts)
+  require are_consistent(network, losses), study.are_counts_of(network, losses, counts)
   require are_followed(network, losses, only, none, pages), pages[pages.size - 1].remaining == 0
   require only is none or only == risk
   claim entries_on(pages).count(entry => entry.risk == risk)
@@ -256,23 +267,23 @@ pub proof fn list_matches_counts(
   wanted = selected(network, losses, only, none)
   everyone = range_list(0, network.customers.count())
   prove entries_on(pages).count(entry => entry.risk == risk)
-    == wanted.count(customer => risk_of(network, losses, customer) == risk)
-  prove wanted.count(customer => risk_of(network, losses, customer) == risk)
-    == everyone.count(customer => risk_of(network, losses, customer) == risk)
+    == wanted.count(customer => customer_risk(network, losses, customer) == risk)
+  prove wanted.count(customer => customer_risk(network, losses, customer) == risk)
+    == everyone.count(customer => customer_risk(network, losses, customer) == risk)
   risks_add_up(network, losses, network.customers.count())
 }
 
 // Each affected customer has just one of the two risks.
 proof fn risks_add_up(network: Network, losses: Losses, end: Int) {
-  require fits(network, losses)
+  require are_consistent(network, losses)
   claim {
     services = network.customers.services
     first = range_list(0, end)
-    will_lose = first.count(customer => risk_of(network, losses, customer) == :will_lose)
-    may_lose = first.count(customer => risk_of(network, losses, customer) == :may_lose)
-    will_lose == first.count(customer => has_hit(services, losses.lost, customer))
+    will_lose = first.count(customer => customer_risk(network, losses, customer) == :will_lose)
+    may_lose = first.count(customer => customer_risk(network, losses, customer) == :may_lose)
+    will_lose == first.count(customer => has_flagged_service(services, losses.lost, customer))
       and will_lose + may_lose
-        == first.count(customer => has_hit(services, losses.at_risk, customer))
+        == first.count(customer => has_flagged_service(services, losses.at_risk, customer))
   }
 
   decreases end

@@ -17,7 +17,7 @@ spec fn is_entry_for(
 }
 
 // The entries that have `phase` are just the loops of its first `places` changes.
-spec fn has_loops(
+spec fn are_entries_on(
   network: Network,
   changes: [Change],
   phase: Phase,
@@ -25,7 +25,7 @@ spec fn has_loops(
   phases_of: LoopPhases,
 ) -> Bool {
   (every place in 0..places {
-    if has_loop(network, changes, phase, place) {
+    if makes_some_loop(network, changes, phase, place) {
       any key, phases in phases_of {
         phases.has(phase) and is_entry_for(network, changes, phase, place, key)
       }
@@ -50,7 +50,7 @@ spec fn adds_only(phase: Phase, before: LoopPhases, after: LoopPhases) -> Bool {
 }
 
 // The entries are just the loops of the first `done` phases.
-spec fn has_loops_of_first(
+spec fn are_entries_on_first(
   network: Network,
   changes: [Change],
   done: Int,
@@ -58,7 +58,7 @@ spec fn has_loops_of_first(
 ) -> Bool {
   every phase: Phase {
     places = if Int(phase) < done { changes.size } else { 0 }
-    has_loops(network, changes, phase, places, phases_of)
+    are_entries_on(network, changes, phase, places, phases_of)
   }
 }
 
@@ -74,8 +74,8 @@ proof fn other_loops_stay(
   require other != phase,
     adds_only(phase, before, after),
     every key, phases in after { key.phases == Phases {} and phases != Phases {} }
-  require has_loops(network, changes, other, places, before)
-  claim has_loops(network, changes, other, places, after)
+  require are_entries_on(network, changes, other, places, before)
+  claim are_entries_on(network, changes, other, places, after)
 
   prove every key, phases in before {
     if phases.has(other) { after.get(key) is some(now) and now.has(other) }
@@ -89,13 +89,14 @@ proof fn earlier_loops_stay(
   before: LoopPhases,
   after: LoopPhases,
 ) {
-  require has_loops_of_first(network, changes, Int(phase), before), adds_only(phase, before, after)
-  require has_loops(network, changes, phase, changes.size, after)
-  claim has_loops_of_first(network, changes, Int(phase) + 1, after)
+  require are_entries_on_first(network, changes, Int(phase), before),
+    adds_only(phase, before, after)
+  require are_entries_on(network, changes, phase, changes.size, after)
+  claim are_entries_on_first(network, changes, Int(phase) + 1, after)
 
   prove every other: Phase {
     places = if Int(other) < Int(phase) { changes.size } else { 0 }
-    if other != phase { has_loops(network, changes, other, places, after) }
+    if other != phase { are_entries_on(network, changes, other, places, after) }
   } by {
     places = if Int(other) < Int(phase) { changes.size } else { 0 }
     if other != phase {
@@ -110,7 +111,7 @@ proof fn entries_are_loops(
   phases_of: LoopPhases,
   loops: [NewLoop],
 ) {
-  require has_loops_of_first(network, changes, 3, phases_of)
+  require are_entries_on_first(network, changes, 3, phases_of)
   require loops.size == phases_of.size and every i, entry in phases_of.entry_list() {
     loops[i] == NewLoop { ..entry.key, phases: entry.value }
   }
@@ -127,7 +128,7 @@ proof fn unmoved_links_join(
   loops: [NewLoop],
 ) {
   require are_loops(network, changes, loops), changes.has(change)
-  claim warns_of(network, changes, change, phase, loops)
+  claim reports_lasting_loop(network, changes, change, phase, loops)
 
   links = network.wiring.links
   if links.get(change.link) is some(link) and changes.find(change) is some(place) {
@@ -147,7 +148,7 @@ proof fn earlier_changes_join(
   loops: [NewLoop],
 ) {
   require are_loops(network, changes, loops), move_poles_once(changes), 0 <= place < changes.size
-  claim warns_in_time(network, changes, place, phase, loops)
+  claim reports_loop_at_closing(network, changes, place, phase, loops)
 
   (links, before) = (network.wiring.links, network.positions(phase))
   if links.get(changes[place].link) is some(link) {

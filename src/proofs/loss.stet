@@ -153,7 +153,7 @@ proof fn risk_is_right(
     node < is_exposed.size
   claim {
     supply = supply_at(links, before, origin, node)
-    risk = risk_of(supply, supply_after[node], is_exposed[node])
+    risk = node_risk(supply, supply_after[node], is_exposed[node])
     is_outlook(links, before, after, origin, node, Outlook {
       before: supply,
       after: supply_after[node],

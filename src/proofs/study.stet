@@ -1,30 +1,38 @@
 part of study
 
-spec fn flagged(network: Network, flags: [Phases]) -> Int {
+spec fn flagged_count(network: Network, flags: [Phases]) -> Int {
   range_list(0, network.customers.count())
-    .count(customer => has_hit(network.customers.services, flags, customer))
+    .count(customer => has_flagged_service(network.customers.services, flags, customer))
 }
 
-proof fn flags_count_no_more(network: Network, flags: [Phases], is_hit: fn(Phase, Int) -> Bool) {
+proof fn flags_count_no_more(
+  network: Network,
+  flags: [Phases],
+  is_affected: fn(Phase, Int) -> Bool,
+) {
   require flags.size == network.wiring.node_count()
   require every node in 0..flags.size {
     every phase: Phase {
-      if flags[node].has(phase) { is_hit(phase, node) }
+      if flags[node].has(phase) { is_affected(phase, node) }
     }
   }
 
-  claim flagged(network, flags) <= customers_where(network, is_hit)
+  claim flagged_count(network, flags) <= customers_where(network, is_affected)
 }
 
-proof fn flags_count_no_fewer(network: Network, flags: [Phases], is_hit: fn(Phase, Int) -> Bool) {
+proof fn flags_count_no_fewer(
+  network: Network,
+  flags: [Phases],
+  is_affected: fn(Phase, Int) -> Bool,
+) {
   require flags.size == network.wiring.node_count()
   require every node in 0..flags.size {
     every phase: Phase {
-      if is_hit(phase, node) { flags[node].has(phase) }
+      if is_affected(phase, node) { flags[node].has(phase) }
     }
   }
 
-  claim flagged(network, flags) >= customers_where(network, is_hit)
+  claim flagged_count(network, flags) >= customers_where(network, is_affected)
 }
 
 // Like `are_sources`, for just the sources at `links`.
@@ -58,5 +66,5 @@ proof fn fewer_flags_count_no_more(network: Network, fewer: [Phases], more: [Pha
     }
   }
 
-  claim flagged(network, fewer) <= flagged(network, more)
+  claim flagged_count(network, fewer) <= flagged_count(network, more)
 }
