@@ -1,61 +1,28 @@
-// Finds the loops that closing switches would make on one phase.
-import ./changes { Change, imagine, position_after }
-import ./phases { Phase }
-import ./supply { Position, closed, not_open, supply_at, trace_from }
-import ./wiring { Link, Wiring, end_of }
+// Finds the loop that each closing makes on each phase, names it, and merges those that are the
+// same on several phases.
+part loops_terms, proofs/loops
+
+import ./changes { Change, imagine, imagined, move_poles_once, position_after }
+import ./network { Network }
+import ./phases { Phase, Phases }
+import ./snapshot { Name }
+import ./supply { Position, closed, closing_keeps_joined, not_open, supply_at, trace_from }
+import ./wiring { Link, Wiring, end_of, is_joined, route_joins }
 
 // `route` is the rest of the loop: the links that already join the closed switch's two ends. A loop
 // isn't certain if it needs an unknown switch to be closed. It's temporary if a later change opens
 // it again.
-pub data Loop { is_certain: Bool, is_temporary: Bool = false, route: List<Size> }
+data Loop { is_certain: Bool, is_temporary: Bool = false, route: List<Size> }
 
-// How the links stand after `made`, while those that `pending` would close are still open.
-pub spec fn positions_between(
-  before: [Position],
-  phase: Phase,
-  made: [Change],
-  pending: [Change],
-) -> [Position] {
-  range_list(0, before.size).map(link => {
-    if before[link] != :closed
-        and any change in pending { change.action == :close and change.moves(link, phase) } {
-      Position.open
-    } else {
-      position_after(before[link], link, phase, made)
-    }
-  })
-}
-
-// Whether `found` is the loop that closing `link` makes, or is none if it makes none.
-pub spec fn is_right_loop(links: [Link], positions: [Position], link: Link, found: Loop?) -> Bool {
-  tie = supply_at(links, positions, link.from, link.to)
-  if found is some(made) {
-    conducts = if made.is_certain { closed(positions) } else { not_open(positions) }
-    tie != :disconnected
-      and made.is_certain == (tie == :live)
-      and end_of(links, conducts, link.from, made.route) == link.to
-  } else {
-    tie == :disconnected
-  }
-}
-
-// Whether `found` is the loop, if any, that the closing `changes[place]` makes. That's the one that
-// it makes with all of the openings made, or else a temporary one with just the earlier ones made.
-pub spec fn is_loop_at(
-  links: [Link],
-  before: [Position],
-  phase: Phase,
-  changes: [Change],
-  place: Int,
-  found: Loop?,
-) -> Bool {
-  change = changes.get(place) else return false
-  link = links.get(change.link) else return false
-  at_end = positions_between(before, phase, changes, changes[place..])
-  at_place = positions_between(before, phase, changes[..place], changes[place..])
-  lasts = supply_at(links, at_end, link.from, link.to) != :disconnected
-  is_right_loop(links, if lasts { at_end } else { at_place }, link, found)
-    and if found is some(made) { made.is_temporary == not lasts }
+// A loop as an answer gives it. `switches` are its others, in order around it, and it has `sources`
+// if it joins two. `is_temporary` is true or none, so that a reply leaves it out of a lasting loop.
+pub data NewLoop {
+  closed_by: Name,
+  phases: Phases,
+  is_certain: Bool,
+  is_temporary: Bool? = none,
+  sources: List<Name> = [],
+  switches: List<Name> = [],
 }
 
 fn loop_made_by(wiring: Wiring, positions: [Position], link: Link) -> Loop? {
@@ -94,7 +61,7 @@ fn imagine_between(
 
 // Returns the loop, if any, that the closing `changes[place]` makes. The switches are closed one at
 // a time, so that a loop through two of them is only found once.
-pub fn loop_made_at(
+fn loop_made_at(
   wiring: Wiring,
   before: [Position],
   phase: Phase,
@@ -113,4 +80,71 @@ pub fn loop_made_at(
   at_place = imagine_between(before, phase, changes[..place], changes[place..])
   if at_place == at_end { return none }  // With nothing left to open, that saves a second trace.
   Loop { ..try loop_made_by(wiring, at_place, link), is_temporary: true }
+}
+
+fn named_loop(network: Network, closing: Size, found: Loop) -> NewLoop {
+  proved require can_name(network, closing, found)
+  claim never panics
+  claim names_loop(network, closing, found, result) and result.phases == Phases {}
+
+  :switch(closed_by) = network.devices[closing] else panic("only switches are changed")
+  var named = NewLoop { closed_by, phases: Phases {}, is_certain: found.is_certain }
+  if found.is_temporary { named.is_temporary = true }
+  for link in found.route {
+    match network.devices[link] {
+      :source(name) => named.sources.push(name)
+      :switch(name) => named.switches.push(name)
+      :joint => {}
+    }
+  }
+
+  named
+}
+
+// The phases on which each loop is made. A key is the loop as it's named, with no phases, so routes
+// that differ only in their joints share an entry.
+type LoopPhases = Map<NewLoop, Phases>
+
+// Adds `phase` to the entry of each loop that the changes make on it.
+fn add_loops_on(network: Network, changes: [Change], phase: Phase, edit phases_of: LoopPhases) {
+  proved require are_switches(network, changes)
+  proved require are_entries_on(network, changes, phase, 0, phases_of)
+  claim never panics
+  claim are_entries_on(network, changes, phase, changes.size, phases_of)
+  claim adds_only(phase, old phases_of, phases_of)
+
+  before = network.positions(phase)
+  for place, change in changes {
+    invariant are_entries_on(network, changes, phase, place, phases_of)
+    invariant adds_only(phase, old phases_of, phases_of)
+
+    if not change.closes(before, phase) { continue }
+    found = loop_made_at(network.wiring, before, phase, changes, place) else continue
+    phases_of.get_or_insert(named_loop(network, change.link, found), Phases {}).add(phase)
+  }
+}
+
+// Lists a loop once if it's the same on several phases.
+pub fn new_loops(network: Network, changes: [Change]) -> List<NewLoop> {
+  proved require are_switches(network, changes), move_poles_once(changes)
+  claim never panics
+  claim are_loops(network, changes, result)
+  claim are_listed_once(result)
+  claim misses_no_loop_at_closing(network, changes, result)
+  claim misses_no_lasting_loop(network, changes, result)
+  claim no_temporary_loop_lasts(network, changes, result)
+
+  var phases_of = LoopPhases()
+  for done, phase in Phase.all {
+    invariant are_entries_on_first(network, changes, done, phases_of)
+
+    spec earlier = phases_of
+    add_loops_on(network, changes, phase, edit phases_of)
+    proof earlier_loops_stay(network, changes, phase, earlier, phases_of)
+  }
+
+  loops = phases_of.map((made, phases) => NewLoop { ..made, phases })
+  proof entries_are_loops(network, changes, phases_of, loops)
+  proof loops_never_mislead(network, changes, loops)
+  loops
 }

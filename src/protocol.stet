@@ -3,10 +3,11 @@ part protocol_terms
 
 import json { Json }
 import ./listing { Page }
+import ./loops { NewLoop, are_listed_once }
 import ./network { Network }
 import ./question { Question, Reason, Request }
 import ./snapshot { Name }
-import ./study { Answer, Counts, Feed, NewLoop, PhaseAnswer }
+import ./study { Answer, Counts, Feed, PhaseAnswer }
 
 // The most that one UDP datagram holds over IPv4.
 pub const max_datagram_size = 65_507
@@ -171,7 +172,7 @@ pub fn respond(network: Network, id: Name, datagram: [u8], is_remote: Bool = fal
         and (if is_short_page(request, sent) and (not is_remote or datagram.size >= 21_836) {
           2 * json.encode(Reply { ..sent, list: none }).size <= 65_507 or sent.lists_cut_to == 0
         })
-        and if sent.lists_cut_to is none { study.are_listed_once(sent.loops) }
+        and if sent.lists_cut_to is none { are_listed_once(sent.loops) }
     }
   } else {
     any sent: ErrorReply { json.spells(result, sent) and sent.reply_to == id }

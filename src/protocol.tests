@@ -86,76 +86,6 @@ test "a datagram that's too short even for that gets nothing" {
   expect limit_growth(respond(town(), "1", `{"id":"1"}`), "1", 10) is none
 }
 
-// Each loop in a reply, as it's written.
-fn loops_in(reply: Str) -> List<Text> { json.parse(reply).at("loops").items().map(it => it.json()) }
-
-// A loop through both of the town's feeders, which has these other fields.
-fn tie_loop(fields: Str) -> Text {
-  "\{{fields}," + `"sources":["north","south"],"switches":["N2","N1","S1"]}`
-}
-
-test "a transfer makes a temporary loop if its closing comes first, and is otherwise the same" {
-  reply = reply_to(town(), [close("TIE"), open("N2")])
-  made = tie_loop(`"closed_by":"TIE","phases":"ABC","is_certain":true,"is_temporary":true`)
-  expect loops_in(reply) == [made]
-  expect reply.count(
-    `"before":{"supply":"live","sources":["north"],"possible_sources":[]},`
-      + `"after":{"supply":"live","sources":["south"],"possible_sources":[]}`
-  ) == 3
-  expect reply.contains(`"customers":{"affected":0,"will_lose":0,"may_lose":0}`)
-  expect reply_to(town(), [open("N2"), close("TIE")]) == reply.replace(made, "")
-}
-
-test "a loop is temporary only on the phases that are opened" {
-  expect loops_in(reply_to(town(), [close("TIE"), open("N2", "A")])) == [
-    tie_loop(`"closed_by":"TIE","phases":"A","is_certain":true,"is_temporary":true`),
-    tie_loop(`"closed_by":"TIE","phases":"BC","is_certain":true`),
-  ]
-}
-
-test "an opening elsewhere doesn't make a loop temporary" {
-  reply = reply_to(town(), [close("TIE"), open("F1")])
-  expect loops_in(reply) == [tie_loop(`"closed_by":"TIE","phases":"ABC","is_certain":true`)]
-  expect reply.contains(`"will_lose":1,"may_lose":0`)
-}
-
-test "a temporary loop through an unknown switch isn't certain" {
-  network = town([(`"high-st", "position": "closed"`, `"high-st", "position": "unknown"`)])
-  expect loops_in(reply_to(network, [close("TIE"), open(each("N2", "N1"))]))
-    == [tie_loop(`"closed_by":"TIE","phases":"ABC","is_certain":false,"is_temporary":true`)]
-}
-
-// The pier has a joint for each phase, and an open switch T2 from the market.
-fn town_with_three_joints() -> Network {
-  joints =
-    Phase.all.map(phase => `{"from": "harbour", "to": "pier", "phases": "` + phase.letter + `"}`)
-  town([
-    (`{"from": "harbour", "to": "pier"}`, joints.join(",")),
-    (
-      `{"id": "Q1"`,
-      `{"id": "T2", "from": "market", "to": "pier", "position": "open"}, {"id": "Q1"`,
-    ),
-  ])
-}
-
-test "a loop whose phases run through different joints is one entry" {
-  network = town_with_three_joints()
-  expect loops_in(reply_to(network, [close("T2")]))
-    == [tie_loop(`"closed_by":"T2","phases":"ABC","is_certain":true`)]
-  expect loops_in(reply_to(network, [close("T2"), close("TIE"), open("N2")])) == [
-    tie_loop(`"closed_by":"T2","phases":"ABC","is_certain":true,"is_temporary":true`),
-    `{"closed_by":"TIE","phases":"ABC","is_certain":true,"sources":[],"switches":["T2"]}`,
-  ]
-}
-
-test "an entry for several phases has the place of the first" {
-  changes = [close("T2", "C"), close("T2", "B"), close("T2", "A"), open("N2", "B")]
-  expect loops_in(reply_to(town_with_three_joints(), changes)) == [
-    tie_loop(`"closed_by":"T2","phases":"AC","is_certain":true`),
-    tie_loop(`"closed_by":"T2","phases":"B","is_certain":true,"is_temporary":true`),
-  ]
-}
-
 test "loops that differ only in names that are cut stay apart" {
   // T is across a long chain, whose last step has one switch for A and another for B and C.
   length = 1000

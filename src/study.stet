@@ -1,9 +1,9 @@
 // Answers a dispatcher's question about the network, one phase at a time.
-part study_terms, proofs/loops, proofs/sources, proofs/study
+part study_terms, proofs/sources, proofs/study
 
 import ./changes { Change, imagine, imagined, move_poles_once }
 import ./customers { has_flagged_service }
-import ./loops { Loop, is_loop_at, loop_made_at, positions_between }
+import ./loops { NewLoop, are_switches, new_loops }
 import ./loss { Outlook, Reality, NodeRisk, is_outlook, is_possible, loses_supply }
 import ./network { Network, grid }
 import ./phases { Phase, Phases }
@@ -23,17 +23,6 @@ pub data PhaseAnswer { phase: Phase, before: Feed, after: Feed }
 
 // `possible_sources` are those that feed the section only if some unknown switch is closed.
 pub data Feed { supply: Supply, sources: List<Name>, possible_sources: List<Name> }
-
-// `switches` are the loop's others, in order around it. It has `sources` if it joins two of them.
-// `is_temporary` is true or none, so that a reply leaves it out of a loop that lasts.
-pub data NewLoop {
-  closed_by: Name,
-  phases: Phases,
-  is_certain: Bool,
-  is_temporary: Bool? = none,
-  sources: List<Name> = [],
-  switches: List<Name> = [],
-}
 
 // Each affected customer is in just one of the other two counts.
 pub data Counts { affected: Size, will_lose: Size, may_lose: Size }
@@ -86,69 +75,6 @@ fn feed_of(network: Network, positions: [Position], node: Size, supply: Supply) 
   }
 
   feed
-}
-
-fn named_loop(network: Network, closing: Size, found: Loop) -> NewLoop {
-  proved require can_name(network, closing, found)
-  claim never panics
-  claim names_loop(network, closing, found, result) and result.phases == Phases {}
-
-  :switch(closed_by) = network.devices[closing] else panic("only switches are changed")
-  var named = NewLoop { closed_by, phases: Phases {}, is_certain: found.is_certain }
-  if found.is_temporary { named.is_temporary = true }
-  for link in found.route {
-    match network.devices[link] {
-      :source(name) => named.sources.push(name)
-      :switch(name) => named.switches.push(name)
-      :joint => {}
-    }
-  }
-
-  named
-}
-
-// The phases on which each loop is made. A key is the loop as it's named, with no phases, so routes
-// that differ only in their joints share an entry.
-type LoopPhases = Map<NewLoop, Phases>
-
-// Adds `phase` to the entry of each loop that the changes make on it.
-fn add_loops_on(network: Network, changes: [Change], phase: Phase, edit phases_of: LoopPhases) {
-  proved require are_switches(network, changes)
-  proved require are_entries_on(network, changes, phase, 0, phases_of)
-  claim never panics
-  claim are_entries_on(network, changes, phase, changes.size, phases_of)
-  claim adds_only(phase, old phases_of, phases_of)
-
-  before = network.positions(phase)
-  for place, change in changes {
-    invariant are_entries_on(network, changes, phase, place, phases_of)
-    invariant adds_only(phase, old phases_of, phases_of)
-
-    if not change.closes(before, phase) { continue }
-    found = loop_made_at(network.wiring, before, phase, changes, place) else continue
-    phases_of.get_or_insert(named_loop(network, change.link, found), Phases {}).add(phase)
-  }
-}
-
-// Lists a loop once if it's the same on several phases.
-fn new_loops(network: Network, changes: [Change]) -> List<NewLoop> {
-  proved require are_switches(network, changes)
-  claim never panics
-  claim are_loops(network, changes, result)
-  claim are_listed_once(result)
-
-  var phases_of = LoopPhases()
-  for done, phase in Phase.all {
-    invariant are_entries_on_first(network, changes, done, phases_of)
-
-    spec earlier = phases_of
-    add_loops_on(network, changes, phase, edit phases_of)
-    proof earlier_loops_stay(network, changes, phase, earlier, phases_of)
-  }
-
-  loops = phases_of.map((made, phases) => NewLoop { ..made, phases })
-  proof entries_are_loops(network, changes, phases_of, loops)
-  loops
 }
 
 // Each node's outlook, on each phase.
@@ -250,34 +176,11 @@ pub fn answer(network: Network, question: Question) -> Answer uses nothing {
   claim are_counts(network, question.changes, result.customers)
   claim are_losses(network, question.changes, result.losses)
   claim are_counts_of(network, result.losses, result.customers)
-  claim are_loops(network, question.changes, result.loops)
-  claim are_listed_once(result.loops)
-  claim every change in question.changes {
-    every phase: Phase {
-      reports_lasting_loop(network, question.changes, change, phase, result.loops)
-    }
-  } by {
-    unmoved_links_join(network, question.changes, change, phase, result.loops)
-  }
-
-  claim every place in 0..question.changes.size {
-    every phase: Phase {
-      reports_loop_at_closing(network, question.changes, place, phase, result.loops)
-    }
-  } by {
-    earlier_changes_join(network, question.changes, place, phase, result.loops)
-  }
-
-  claim every made in result.loops {
-    every phase: Phase {
-      if made.is_temporary is not none and made.phases.has(phase) {
-        is_broken_at_end(network, question.changes, phase, made)
-      }
-    }
-  } by {
-    temporary_loops_are_broken(network, question.changes, phase, made)
-  }
-
+  claim loops.are_loops(network, question.changes, result.loops)
+  claim loops.are_listed_once(result.loops)
+  claim loops.misses_no_loop_at_closing(network, question.changes, result.loops)
+  claim loops.misses_no_lasting_loop(network, question.changes, result.loops)
+  claim loops.no_temporary_loop_lasts(network, question.changes, result.loops)
   claim result.phases.map(given => given.phase) == question.section.phases.list()
   claim every given in result.phases {
     before = network.positions(given.phase)

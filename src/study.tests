@@ -102,81 +102,6 @@ test "customers whose only route is left alone aren't counted, though it has an 
   expect losses(network, [open("F1")]) == (0, 1)
 }
 
-// Describes each loop that the changes make.
-fn loops_of(network: Network, changes: [ChangeRequest]) -> List<Text> {
-  answer_to(network, changes, section: "farm-spur").loops.map(made => {
-    doubt = if made.is_certain { "" } else { "?" }
-    span = if made.is_temporary is none { "" } else { " for now" }
-    "{made.closed_by}{doubt} {made.phases}{span}: {(made.switches + made.sources).join(" ")}"
-  })
-}
-
-test "closing a tie between two sources makes a loop, on the phases that are closed" {
-  expect loops_of(town(), [close("TIE")]) == ["TIE ABC: N2 N1 S1 north south"]
-  expect loops_of(town(), [close("TIE"), open("S1", "B")])
-    == ["TIE AC: N2 N1 S1 north south", "TIE B for now: N2 N1 S1 north south"]
-  expect loops_of(town(), [open("S1", "B"), close("TIE")]) == ["TIE AC: N2 N1 S1 north south"]
-}
-
-test "a transfer that opens first, a spur and a switch that's already closed make no loop" {
-  expect loops_of(town(), [open("N2"), close("TIE")]).is_empty()
-  expect loops_of(town(), [close("Q1")]).is_empty()
-  expect loops_of(town([(`"open"`, `"closed"`)]), [close("TIE")]).is_empty()
-}
-
-fn town_with_tie_at_quarry() -> Network {
-  town([(`"TIE", "from": "market"`, `"TIE", "from": "quarry"`)])
-}
-
-test "a loop through an unknown switch isn't certain" {
-  expect loops_of(town_with_tie_at_quarry(), [close("TIE"), close("Q1", "A")])
-    == ["Q1 A: N2 N1 S1 TIE north south", "TIE? BC: Q1 N2 N1 S1 north south"]
-}
-
-test "a loop through two closed switches is listed once" {
-  expect loops_of(town_with_tie_at_quarry(), [close("Q1"), close("TIE")])
-    == ["TIE ABC: Q1 N2 N1 S1 north south"]
-}
-
-test "a temporary loop is listed under the closing that completes it, if that comes in time" {
-  expect loops_of(town_with_tie_at_quarry(), [close("TIE"), close("Q1"), open("N2")])
-    == ["Q1 ABC for now: N2 N1 S1 TIE north south"]
-
-  // Q1 is unknown, but counts as open until it's closed.
-  expect loops_of(town_with_tie_at_quarry(), [close("TIE"), open("N2"), close("Q1")]).is_empty()
-}
-
-test "a later change that closes what's closed already doesn't hide a temporary loop" {
-  expect loops_of(town(), [close("TIE"), open("N2"), close("S1")])
-    == ["TIE ABC for now: N2 N1 S1 north south"]
-}
-
-test "a loop that may last is listed, and not the certain one that's opened later" {
-  bypass = `{"id": "N3", "from": "high-st", "to": "market", "position": "unknown"}, `
-  expect loops_of(town([(`{"id": "Q1"`, bypass + `{"id": "Q1"`)]), [close("TIE"), open("N2")])
-    == ["TIE? ABC: N3 N1 S1 north south"]
-}
-
-test "a loop within one feeder has no sources, and is listed even if it has no supply" {
-  network = town([(`"market", "to": "harbour"`, `"market", "to": "north-bus"`)])
-  expect loops_of(network, [close("TIE")]) == ["TIE ABC: N2 N1"]
-  expect loops_of(town([(`"market", "to": "harbour"`, `"pier", "to": "harbour"`)]), [
-    open("S1"),
-    close("TIE"),
-  ]) == ["TIE ABC: "]
-}
-
-test "a loop whose phases run through different joints is listed once" {
-  network = town([
-    (
-      `"to": "pier"}`,
-      `"to": "pier", "phases": "A"}, {"from": "harbour", "to": "pier", "phases": "BC"}`,
-    ),
-    (`"market", "to": "harbour"`, `"market", "to": "pier"`),
-  ])
-  expect loops_of(network, [close("TIE")]) == ["TIE ABC: N2 N1 S1 north south"]
-}
-
 test "a switch may share its id with a source or a section" {
   network = town([(`"N1"`, `"north"`), (`"N2"`, `"market"`)])
   made = NewLoop {

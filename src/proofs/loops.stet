@@ -1,5 +1,5 @@
 // Follows each phase's loops into the list that an answer has.
-part of study
+part of loops
 
 // Whether `key` names the loop that the closing at this place makes.
 spec fn is_entry_for(
@@ -205,7 +205,31 @@ proof fn temporary_loops_are_broken(
   }
 }
 
-spec fn can_name(network: Network, closing: Size, found: Loop) -> Bool {
-  network.devices.get(closing) is some(:switch(_))
-    and every link in found.route { link < network.devices.size }
+proof fn loops_never_mislead(network: Network, changes: [Change], loops: [NewLoop]) {
+  require are_switches(network, changes),
+    move_poles_once(changes),
+    are_loops(network, changes, loops)
+  claim every place in 0..changes.size {
+    every phase: Phase {
+      reports_loop_at_closing(network, changes, place, phase, loops)
+    }
+  } by {
+    earlier_changes_join(network, changes, place, phase, loops)
+  }
+
+  claim every change in changes {
+    every phase: Phase { reports_lasting_loop(network, changes, change, phase, loops) }
+  } by {
+    unmoved_links_join(network, changes, change, phase, loops)
+  }
+
+  claim every made in loops {
+    every phase: Phase {
+      if made.is_temporary is not none and made.phases.has(phase) {
+        is_broken_at_end(network, changes, phase, made)
+      }
+    }
+  } by {
+    temporary_loops_are_broken(network, changes, phase, made)
+  }
 }
