@@ -7,7 +7,8 @@ import ./loops { NewLoop, are_listed_once }
 import ./network { Network }
 import ./question { Question, Reason, Request }
 import ./snapshot { Name }
-import ./study { Answer, Counts, Feed, PhaseAnswer }
+import ./sources { Feed }
+import ./study { Answer, Counts, PhaseAnswer }
 
 // The most that one UDP datagram holds over IPv4.
 pub const max_datagram_size = 65_507

@@ -1,5 +1,5 @@
 // Answers a dispatcher's question about the network, one phase at a time.
-part study_terms, proofs/sources, proofs/study
+part study_terms, proofs/study
 
 import ./changes { Change, imagine, imagined, move_poles_once }
 import ./customers { has_flagged_service }
@@ -9,6 +9,7 @@ import ./network { Network, grid }
 import ./phases { Phase, Phases }
 import ./question { Question }
 import ./snapshot { Name }
+import ./sources { Feed, agrees_with_sources, feed_of, is_feed, sources_agree }
 import ./supply { Position, Supply, closed, closing_keeps_joined, not_open, supply_at, trace_from }
 import ./wiring { Link, Steps, is_joined, is_within, link_joins, route_joins, start_is_joined }
 
@@ -21,61 +22,12 @@ pub data Answer {
 
 pub data PhaseAnswer { phase: Phase, before: Feed, after: Feed }
 
-// `possible_sources` are those that feed the section only if some unknown switch is closed.
-pub data Feed { supply: Supply, sources: List<Name>, possible_sources: List<Name> }
-
 // Each affected customer is in just one of the other two counts.
 pub data Counts { affected: Size, will_lose: Size, may_lose: Size }
 
 // What the counts are made from. For each node, these are the phases that will or may be lost, and
 // those of them that will.
 pub data Losses { at_risk: List<Phases>, lost: List<Phases> }
-
-fn feed_of(network: Network, positions: [Position], node: Size, supply: Supply) -> Feed {
-  require positions.size == network.devices.size, node < network.wiring.node_count()
-  claim never panics
-  claim result.supply == supply
-  claim are_sources(network, positions, node, :live, result.sources)
-  claim are_sources(network, positions, node, :uncertain, result.possible_sources)
-
-  // Trace back from the section with the sources open, or the grid would lead to all of them.
-  source_links = network.wiring.links_at[grid]
-  var without_sources = copy positions
-  for at, link in source_links {
-    invariant without_sources.size == positions.size and every i in 0..positions.size {
-      without_sources[i] == if source_links[..at].has(i) { Position.open } else { positions[i] }
-    }
-
-    without_sources[link] = :open
-  }
-
-  prove without_sources == with_sources_open(network, positions)
-  ties = trace_from(network.wiring, without_sources, node)
-
-  var feed = Feed { supply, sources: [], possible_sources: [] }
-  for at, link in source_links {
-    invariant feed.supply == supply
-    invariant are_sources_among(network, source_links[..at], positions, node, :live, feed.sources)
-    invariant are_sources_among(
-      network,
-      source_links[..at],
-      positions,
-      node,
-      :uncertain,
-      feed.possible_sources,
-    )
-
-    if positions[link] != :closed { continue }
-    :source(name) = network.devices[link] else panic("only sources are linked to the grid")
-    match ties[network.wiring.links[link].to] {
-      :live => feed.sources.push(name)
-      :uncertain => feed.possible_sources.push(name)
-      :disconnected => {}
-    }
-  }
-
-  feed
-}
 
 // Each node's outlook, on each phase.
 data Outlooks { a: List<Outlook>, b: List<Outlook>, c: List<Outlook> }

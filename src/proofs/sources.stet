@@ -1,5 +1,28 @@
 // Shows that tracing back to each source agrees with tracing out from the grid.
-part of study
+part of sources
+
+// Like `are_sources`, for just the sources at `links`.
+spec fn are_sources_among(
+  network: Network,
+  links: [Size],
+  positions: [Position],
+  node: Size,
+  supply: Supply,
+  names: [Name],
+) -> Bool {
+  (every link in links {
+    if network.devices.get(link) is some(:source(name))
+        and supply_from(network, positions, link, node) == supply {
+      names.has(name)
+    }
+  })
+    and every name in names {
+      any link in links {
+        network.devices.get(link) == :source(name)
+          and supply_from(network, positions, link, node) == supply
+      }
+    }
+}
 
 // Whether `inner` is `conducts` without the links that leave the grid, and no link leads into it.
 spec fn is_off_grid(links: [Link], conducts: [Bool], inner: [Bool]) -> Bool {
@@ -93,7 +116,7 @@ proof fn fed_only_by_sources(links: [Link], conducts: [Bool], inner: [Bool], nod
   }
 }
 
-proof fn sources_agree(network: Network, positions: [Position], node: Size, feed: Feed) {
+pub proof fn sources_agree(network: Network, positions: [Position], node: Size, feed: Feed) {
   require positions.size == network.devices.size, node != grid
   require every link, device in network.devices {
     if device is :source(_) { positions[link] != :unknown }

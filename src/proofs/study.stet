@@ -35,29 +35,6 @@ proof fn flags_count_no_fewer(
   claim flagged_count(network, flags) >= customers_where(network, is_affected)
 }
 
-// Like `are_sources`, for just the sources at `links`.
-spec fn are_sources_among(
-  network: Network,
-  links: [Size],
-  positions: [Position],
-  node: Size,
-  supply: Supply,
-  names: [Name],
-) -> Bool {
-  (every link in links {
-    if network.devices.get(link) is some(:source(name))
-        and supply_from(network, positions, link, node) == supply {
-      names.has(name)
-    }
-  })
-    and every name in names {
-      any link in links {
-        network.devices.get(link) == :source(name)
-          and supply_from(network, positions, link, node) == supply
-      }
-    }
-}
-
 proof fn fewer_flags_count_no_more(network: Network, fewer: [Phases], more: [Phases]) {
   require fewer.size == more.size
   require every node in 0..fewer.size {
