@@ -1,11 +1,11 @@
 // Lists the customers who are in an answer's counts, a page at a time.
 part listing_terms, proofs/listing
 
+import ./counts { Counts, Losses, are_counts_of }
 import ./customers { Service, has_flagged_service }
 import ./network { Network, grid }
 import ./phases { Phase, Phases }
 import ./snapshot { Name }
-import ./study { Counts, Losses }
 
 // The count that a customer is in.
 pub type CustomerRisk = will_lose | may_lose

@@ -2,13 +2,14 @@
 part protocol_terms
 
 import json { Json }
+import ./counts { Counts }
 import ./listing { Page }
 import ./loops { NewLoop, are_listed_once }
 import ./network { Network }
 import ./question { Question, Reason, Request }
 import ./snapshot { Name }
 import ./sources { Feed }
-import ./study { Answer, Counts, PhaseAnswer }
+import ./study { Answer, PhaseAnswer }
 
 // The most that one UDP datagram holds over IPv4.
 pub const max_datagram_size = 65_507

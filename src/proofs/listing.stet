@@ -257,7 +257,7 @@ pub proof fn list_matches_counts(
   pages: [Page],
   risk: CustomerRisk,
 ) {
-  require are_consistent(network, losses), study.are_counts_of(network, losses, counts)
+  require are_consistent(network, losses), are_counts_of(network, losses, counts)
   require are_followed(network, losses, only, none, pages), pages[pages.size - 1].remaining == 0
   require only is none or only == risk
   claim entries_on(pages).count(entry => entry.risk == risk)

@@ -1,9 +1,5 @@
-part of study
-
-spec fn flagged_count(network: Network, flags: [Phases]) -> Int {
-  range_list(0, network.customers.count())
-    .count(customer => has_flagged_service(network.customers.services, flags, customer))
-}
+// Compares a count of flagged customers with the counts that the claims are about.
+part of counts
 
 proof fn flags_count_no_more(
   network: Network,

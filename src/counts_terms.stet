@@ -1,5 +1,5 @@
-// The terms in which study.stet's claims say what a right answer is.
-part of study
+// The terms in which counts.stet's claims say what the right counts are.
+part of counts
 
 spec fn are_outlooks(
   network: Network,
@@ -81,7 +81,7 @@ spec fn not_surely_safe(network: Network, changes: [Change]) -> Int {
 }
 
 // `lost` is exact. `at_risk` has each phase that could really be lost, and none that's surely safe.
-spec fn are_losses(network: Network, changes: [Change], losses: Losses) -> Bool {
+pub spec fn are_losses(network: Network, changes: [Change], losses: Losses) -> Bool {
   losses.lost.size == network.wiring.node_count()
     and losses.at_risk.size == network.wiring.node_count()
     and every node in 0..network.wiring.node_count() {
@@ -100,13 +100,19 @@ spec fn are_losses(network: Network, changes: [Change], losses: Losses) -> Bool 
     }
 }
 
+// How many customers take a phase that's flagged where they take it.
+spec fn flagged_count(network: Network, flags: [Phases]) -> Int {
+  range_list(0, network.customers.count())
+    .count(customer => has_flagged_service(network.customers.services, flags, customer))
+}
+
 // Whether these are the numbers of customers who take a phase that `losses` flags.
 pub spec fn are_counts_of(network: Network, losses: Losses, counts: Counts) -> Bool {
   counts.will_lose == flagged_count(network, losses.lost)
     and counts.will_lose + counts.may_lose == flagged_count(network, losses.at_risk)
 }
 
-spec fn are_counts(network: Network, changes: [Change], counts: Counts) -> Bool {
+pub spec fn are_counts(network: Network, changes: [Change], counts: Counts) -> Bool {
   counts.will_lose == surely_losing(network, changes)
     and counts.affected == counts.will_lose + counts.may_lose
     and counts.affected <= not_surely_safe(network, changes)
