@@ -9,12 +9,14 @@ import ./wiring { Link, Steps, is_joined, is_within, link_joins, start_is_joined
 // `possible_sources` are those that feed the section only if some unknown switch is closed.
 pub data Feed { supply: Supply, sources: List<Name>, possible_sources: List<Name> }
 
+// The caller has already traced the node's `supply` from the grid.
 pub fn feed_of(network: Network, positions: [Position], node: Size, supply: Supply) -> Feed {
   require positions.size == network.devices.size, node < network.wiring.node_count()
+  proved require node != grid, are_sources_known(network, positions)
+  proved require supply == supply_at(network.wiring.links, positions, grid, node)
   claim never panics
-  claim result.supply == supply
-  claim are_sources(network, positions, node, :live, result.sources)
-  claim are_sources(network, positions, node, :uncertain, result.possible_sources)
+  claim is_feed(network, positions, node, result)
+  claim agrees_with_sources(result)
 
   // Trace back from the section with the sources open, or the grid would lead to all of them.
   source_links = network.wiring.links_at[grid]
@@ -52,5 +54,6 @@ pub fn feed_of(network: Network, positions: [Position], node: Size, supply: Supp
     }
   }
 
+  proof sources_agree(network, positions, node, feed)
   feed
 }

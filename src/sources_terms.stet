@@ -1,5 +1,11 @@
-// The terms in which claims say that a feed names the right sources.
+// The terms in which sources.stet's claims say that a feed names the right sources.
 part of sources
+
+spec fn are_sources_known(network: Network, positions: [Position]) -> Bool {
+  every link, device in network.devices {
+    if device is :source(_) { positions.get(link) != :unknown }
+  }
+}
 
 spec fn with_sources_open(network: Network, positions: [Position]) -> [Position] {
   range_list(0, positions.size).map(link => {

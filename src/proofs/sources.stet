@@ -116,13 +116,9 @@ proof fn fed_only_by_sources(links: [Link], conducts: [Bool], inner: [Bool], nod
   }
 }
 
-pub proof fn sources_agree(network: Network, positions: [Position], node: Size, feed: Feed) {
+proof fn sources_agree(network: Network, positions: [Position], node: Size, feed: Feed) {
   require positions.size == network.devices.size, node != grid
-  require every link, device in network.devices {
-    if device is :source(_) { positions[link] != :unknown }
-  }
-
-  require is_feed(network, positions, node, feed)
+  require are_sources_known(network, positions), is_feed(network, positions, node, feed)
   claim agrees_with_sources(feed)
 
   inner = with_sources_open(network, positions)
