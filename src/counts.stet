@@ -4,8 +4,9 @@ part counts_terms, proofs/counts
 import ./changes { Change, imagine, imagined }
 import ./customers { has_flagged_service }
 import ./loss { NodeRisk, Outlook, Reality, is_outlook, is_possible, loses_supply }
-import ./network { Network, grid }
+import ./network { Network }
 import ./phases { Phase, Phases }
+import ./sections { grid }
 import ./supply { Supply, supply_at }
 
 // Each affected customer is in just one of the other two counts.

@@ -3,8 +3,9 @@ part listing_terms, proofs/listing
 
 import ./counts { Counts, Losses, are_counts_of }
 import ./customers { Service, has_flagged_service }
-import ./network { Network, grid }
+import ./network { Network }
 import ./phases { Phase, Phases }
+import ./sections { grid }
 import ./snapshot { Name }
 
 // The count that a customer is in.

@@ -3,21 +3,22 @@
 // Each section is a node. So is the grid behind the sources, and each source is a link from there.
 part network_terms
 
-import system
 import ./customers { Customers, Service }
+import ./faults { BadSnapshot, EmptyList, Fault }
 import ./phases { Phase, Phases }
+import ./sections {
+  Section, Sections, are_numbered, chosen_phases, grid, has_sections, id_at, numbered_sections,
+}
 import ./snapshot { CustomerId, Name, Poles, Snapshot }
 import ./supply { Position }
 import ./wiring { Link, Wiring }
-
-pub const grid = 0
 
 pub type Network {
   pub readonly name: Text,
   pub readonly wiring: Wiring,
   pub readonly devices: List<Device> = [],  // what each link is
   pub readonly customers: Customers = Customers {},
-  sections: Map<Text, Section> = Map(),
+  sections: Sections = Map(),
   switches: Map<Text, Switch> = Map(),
 
   // For each phase, the position of each link. A link is open on a phase that it doesn't have.
@@ -54,38 +55,12 @@ pub type Network {
   claim are_trimmed(@customers.ids)
 
 pub type Device = source(Name) | switch(Name) | joint
-pub data Section { node: Size, phases: Phases } where node != grid
 pub data Switch { link: Size, phases: Phases }
 
 pub fn Network.section(self, id: Str) -> Section? { @sections.get(id) }
 pub fn Network.section_id(self, node: Size) -> Str { @sections.key_at(node - 1) }
 pub fn Network.switch(self, id: Str) -> Switch? { @switches.get(id) }
 pub fn Network.positions(self, phase: Phase) -> [Position] { @positions_by_phase[Int(phase)] }
-
-// `list` and `index` say where the fault is in the file.
-pub data BadSnapshot { list: Text, index: Size, fault: Fault }
-
-pub type Fault = repeated_id | unknown_section | same_ends | missing_phase | missing_pole
-
-table describe(fault: Fault) -> LogLine {
-  :repeated_id     => "has the same id as an earlier one"
-  :unknown_section => "names a section that isn't listed"
-  :same_ends       => "has the same section at both ends"
-  :missing_phase   => "needs a phase that its section doesn't carry"
-  :missing_pole    => "gives a position for a pole that it doesn't have"
-}
-
-pub BadSnapshot is Shown {
-  fn text(self) -> LogLine { "{system.unquoted_line(@list)}[{@index}] {describe(@fault)}" }
-}
-
-pub data EmptyList { list: Text }
-
-pub EmptyList is Shown {
-  fn text(self) -> LogLine {
-    "{system.unquoted_line(@list)} is empty, and needs at least one row"
-  }
-}
 
 // Refuses a snapshot that has lost a whole list, or whose parts don't fit together, since a part
 // that was skipped could be the one that makes a line live.
@@ -127,22 +102,6 @@ pub fn Network.new(snapshot: Snapshot) -> Network {
   prove network.switches.get(snapshot.switches[0].id) is not none
   prove network.customers.services[0].customer < network.customers.count()
   network
-}
-
-fn numbered_sections(sections: [snapshot.Section]) -> Map<Text, Section> {
-  claim if succeeds { has_sections(result, sections) }
-  claim if succeeds { are_numbered(result) and result.size == sections.size }
-
-  var by_id = Map<Text, Section>()
-  for index, section in sections {
-    if by_id.has(section.id) {
-      fail BadSnapshot { list: "sections", index, fault: :repeated_id }
-    }
-
-    by_id[section.id] = Section { node: index + 1, phases: section.phases }
-  }
-
-  by_id
 }
 
 fn Network.add_sources(edit self, sources: [snapshot.Source]) {
@@ -188,7 +147,7 @@ fn Network.add_joints(edit self, joints: [snapshot.Joint]) {
 // A customer's row, with its section looked up.
 data Row { id: read CustomerId, section: Str, node: Size, phases: Phases, is_critical: Bool }
 
-fn checked_rows(sections: Map<Text, Section>, listed: [snapshot.Customer]) -> List<Row> {
+fn checked_rows(sections: Sections, listed: [snapshot.Customer]) -> List<Row> {
   claim if succeeds { are_rows_for(sections, listed, result) }
 
   var rows = List<Row>()
@@ -244,7 +203,7 @@ fn customers_in(rows: [Row]) -> Customers {
 }
 
 // The rows are sorted once here, so that no page of customers has to sort anything.
-fn numbered_customers(sections: Map<Text, Section>, listed: [snapshot.Customer]) -> Customers {
+fn numbered_customers(sections: Sections, listed: [snapshot.Customer]) -> Customers {
   proved require are_numbered(sections)
   claim if succeeds { has_customers(result, sections, listed) }
   claim if succeeds { has_marks(result, listed) and are_trimmed(result.ids) }
@@ -294,12 +253,6 @@ fn Network.link_between(self, from_id: Str, to_id: Str, listed: Phases?) -> (Lin
   to = @section(to_id) else fail Fault.unknown_section
   if from == to { fail Fault.same_ends }
   (Link { from: from.node, to: to.node }, chosen_phases(listed, from.phases.shared_with(to.phases)))
-}
-
-fn chosen_phases(listed: Phases?, carried: Phases) -> Phases {
-  phases = listed else carried
-  if phases == Phases {} or not carried.includes(phases) { fail Fault.missing_phase }
-  phases
 }
 
 fn Network.add_link(

@@ -176,6 +176,3 @@ test "a customer that doesn't fit is refused" {
     ..,
   }
 }
-
-expect "{BadSnapshot { list: "joints", index: 0, fault: :same_ends }}"
-  == "joints[0] has the same section at both ends"

@@ -1,18 +1,6 @@
 // The terms in which network.stet's claims say what it means to load a snapshot faithfully.
 part of network
 
-// Each section has a node of its own, and no other id is a section's.
-spec fn has_sections(by_id: Map<Text, Section>, sections: [snapshot.Section]) -> Bool {
-  (every i, listed in sections {
-    by_id.get(listed.id) is some(section)
-      and section.node == i + 1
-      and section.phases == listed.phases
-  })
-    and every id, section in by_id {
-      1 <= section.node <= sections.size and sections[section.node - 1].id == id
-    }
-}
-
 // What the network holds about one link, with its position on each phase.
 spec data Wire { device: Device, from: Int, to: Int, a: Position, b: Position, c: Position }
 
@@ -48,7 +36,7 @@ spec fn wire_of(
   }
 }
 
-spec fn source_wire(by_id: Map<Text, Section>, source: snapshot.Source) -> Wire? {
+spec fn source_wire(by_id: Sections, source: snapshot.Source) -> Wire? {
   section = try by_id.get(source.section)
   phases = source.phases else section.phases
   wire_of(:source(source.id), grid, section.node, phases, :closed, Poles {})
@@ -63,13 +51,13 @@ spec fn phases_between(from: Section, to: Section, listed: Phases?) -> Phases {
   }
 }
 
-spec fn switch_wire(by_id: Map<Text, Section>, switch: snapshot.Switch) -> Wire? {
+spec fn switch_wire(by_id: Sections, switch: snapshot.Switch) -> Wire? {
   (from, to) = (try by_id.get(switch.from), try by_id.get(switch.to))
   phases = phases_between(from, to, switch.phases)
   wire_of(:switch(switch.id), from.node, to.node, phases, switch.position, switch.poles)
 }
 
-spec fn joint_wire(by_id: Map<Text, Section>, joint: snapshot.Joint) -> Wire? {
+spec fn joint_wire(by_id: Sections, joint: snapshot.Joint) -> Wire? {
   (from, to) = (try by_id.get(joint.from), try by_id.get(joint.to))
   wire_of(:joint, from.node, to.node, phases_between(from, to, joint.phases), :closed, Poles {})
 }
@@ -102,14 +90,6 @@ pub spec fn Network.has_essentials(self) -> Bool {
     and @customers.count() > 0
 }
 
-spec fn are_numbered(by_id: Map<Text, Section>) -> Bool {
-  every at, entry in by_id.entry_list() { entry.value.node == at + 1 }
-}
-
-spec fn id_at(by_id: Map<Text, Section>, node: Int) -> Str {
-  if 1 <= node <= by_id.size { by_id.key_at(node - 1) } else { "" }
-}
-
 pub spec fn Network.id_of(self, node: Int) -> Str { id_at(@sections, node) }
 
 pub spec fn are_ascending(ids: [Name]) -> Bool {
@@ -123,7 +103,7 @@ spec fn are_trimmed(ids: [Name]) -> Bool {
 }
 
 // The services are in order of customer, and then of their sections' ids.
-spec fn are_in_order(by_id: Map<Text, Section>, services: [Service]) -> Bool {
+spec fn are_in_order(by_id: Sections, services: [Service]) -> Bool {
   every i, service in services {
     every j in 0..i {
       services[j].customer < service.customer
@@ -133,7 +113,7 @@ spec fn are_in_order(by_id: Map<Text, Section>, services: [Service]) -> Bool {
   }
 }
 
-spec fn is_row_for(by_id: Map<Text, Section>, listed: snapshot.Customer, row: Row) -> Bool {
+spec fn is_row_for(by_id: Sections, listed: snapshot.Customer, row: Row) -> Bool {
   row.id == listed.id
     and row.section == listed.section
     and row.phases == listed.phases
@@ -142,7 +122,7 @@ spec fn is_row_for(by_id: Map<Text, Section>, listed: snapshot.Customer, row: Ro
     and row.node == section.node
 }
 
-spec fn are_rows_for(by_id: Map<Text, Section>, listed: [snapshot.Customer], rows: [Row]) -> Bool {
+spec fn are_rows_for(by_id: Sections, listed: [snapshot.Customer], rows: [Row]) -> Bool {
   rows.size == listed.size and every i, row in rows { is_row_for(by_id, listed[i], row) }
 }
 
@@ -170,7 +150,7 @@ spec fn has_row_marks(customers: Customers, rows: [Row]) -> Bool {
 
 spec fn is_service_for(
   ids: [Name],
-  by_id: Map<Text, Section>,
+  by_id: Sections,
   row: snapshot.Customer,
   service: Service,
 ) -> Bool {
@@ -181,11 +161,7 @@ spec fn is_service_for(
 }
 
 // Each row is a service of the customer who has its id, and no two customers have the same id.
-spec fn has_customers(
-  customers: Customers,
-  by_id: Map<Text, Section>,
-  rows: [snapshot.Customer],
-) -> Bool {
+spec fn has_customers(customers: Customers, by_id: Sections, rows: [snapshot.Customer]) -> Bool {
   Customers { ids, is_critical: _, services } = customers
   services.size == rows.size
     and are_ascending(ids)

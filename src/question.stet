@@ -2,8 +2,9 @@
 import json { Json }
 import ./changes { Action, Change, move_poles_once }
 import ./listing { ListRequest }
-import ./network { Network, Section }
+import ./network { Network }
 import ./phases { Phase, Phases }
+import ./sections { Section }
 import ./snapshot { Name }
 
 // Each change can cost a trace of the whole network, so this bounds a request's work.

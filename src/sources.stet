@@ -1,7 +1,8 @@
 // Names the sources that feed a section, on one phase.
 part sources_terms, proofs/sources
 
-import ./network { Network, grid }
+import ./network { Network }
+import ./sections { grid }
 import ./snapshot { Name }
 import ./supply { Position, Supply, closed, not_open, supply_at, trace_from }
 import ./wiring { Link, Steps, is_joined, is_within, link_joins, start_is_joined }
