@@ -13,6 +13,28 @@ pub const town_json: Str = embed "../demo/town.json"
 
 pub fn network_from(text: Str) -> Network { Network.new(json.decode_strict<Snapshot>(text)) }
 
+// Loads three sections, which carry ABC, AB and C, with these other lists.
+pub fn small_network(
+  sources: Str = `{"id":"g","section":"abc"}`,
+  switches: Str = `{"id":"s","from":"abc","to":"ab","position":"open"}`,
+  joints: Str = "",
+  customers: Str = `{"id":"ann","section":"c","phases":"C"}`,
+) -> Network {
+  sections = `{"id":"abc"},{"id":"ab","phases":"AB"},{"id":"c","phases":"C"}`
+  lists = `"sections":[`
+    + sections
+    + `],"sources":[`
+    + sources
+    + `],"switches":[`
+    + switches
+    + `],"joints":[`
+    + joints
+    + `],"customers":[`
+    + customers
+    + "]"
+  network_from(`{"name":"test",` + lists + "}")
+}
+
 // Replaces some of the town's text. Each edit has to match, or a test would pass on the plain town.
 pub fn edited_town_json(edits: [(Str, Str)]) -> Text {
   var text = copy town_json

@@ -3,13 +3,13 @@
 // Each section is a node. So is the grid behind the sources, and each source is a link from there.
 part network_terms
 
-import ./customers { Customers, Service }
+import ./customers { Customers, has_customers, has_marks }
 import ./faults { BadSnapshot, EmptyList, Fault }
 import ./phases { Phase, Phases }
 import ./sections {
   Section, Sections, are_numbered, chosen_phases, grid, has_sections, id_at, numbered_sections,
 }
-import ./snapshot { CustomerId, Name, Poles, Snapshot }
+import ./snapshot { Name, Poles, Snapshot }
 import ./supply { Position }
 import ./wiring { Link, Wiring }
 
@@ -17,7 +17,7 @@ pub type Network {
   pub readonly name: Text,
   pub readonly wiring: Wiring,
   pub readonly devices: List<Device> = [],  // what each link is
-  pub readonly customers: Customers = Customers {},
+  pub readonly customers: Customers,
   sections: Sections = Map(),
   switches: Map<Text, Switch> = Map(),
 
@@ -42,17 +42,10 @@ pub type Network {
   claim every id, switch in @switches {
     switch.link < @devices.size and @devices[switch.link] is :switch(name) and name == id
   }
-  claim @customers.is_critical.size == @customers.count()
-  claim every service in @customers.services {
-    service.customer < @customers.count() and grid < service.node < @wiring.node_count()
-  }
 
-  // The sections are in the order of their nodes, and the customers in the order of their ids.
+  // The sections are in the order of their nodes, and the customers take supply from them.
   claim are_numbered(@sections) and @sections.size + 1 == @wiring.node_count()
-  claim are_ascending(@customers.ids) and are_in_order(@sections, @customers.services)
-
-  // No customer is another's double because of a stray space.
-  claim are_trimmed(@customers.ids)
+  claim @customers.are_served_from(@sections)
 
 pub type Device = source(Name) | switch(Name) | joint
 pub data Switch { link: Size, phases: Phases }
@@ -88,13 +81,14 @@ pub fn Network.new(snapshot: Snapshot) -> Network {
   var network = Network {
     name: snapshot.name,
     wiring: Wiring.new(snapshot.sections.size + 1),
+    customers: Customers.empty(),
     sections: numbered_sections(snapshot.sections),
   }
 
   network.add_sources(snapshot.sources)
   network.add_switches(snapshot.switches)
   network.add_joints(snapshot.joints)
-  network.customers = numbered_customers(network.sections, snapshot.customers)
+  network.customers = Customers.new(network.sections, snapshot.customers)
 
   // Each list's first row is in the network.
   prove network.wires()[0] == source_wire(network.sections, snapshot.sources[0])
@@ -142,76 +136,6 @@ fn Network.add_joints(edit self, joints: [snapshot.Joint]) {
   for index, joint in joints {
     @add_joint(joint) catch fault { fail BadSnapshot { list: "joints", index, fault } }
   }
-}
-
-// A customer's row, with its section looked up.
-data Row { id: read CustomerId, section: Str, node: Size, phases: Phases, is_critical: Bool }
-
-fn checked_rows(sections: Sections, listed: [snapshot.Customer]) -> List<Row> {
-  claim if succeeds { are_rows_for(sections, listed, result) }
-
-  var rows = List<Row>()
-  for index, row in listed {
-    section = sections.get(row.section)
-      else fail BadSnapshot { list: "customers", index, fault: :unknown_section }
-    phases = chosen_phases(row.phases, section.phases) catch fault {
-      fail BadSnapshot { list: "customers", index, fault }
-    }
-
-    is_critical = row.is_critical else false
-    rows.push(Row { id: row.id, section: row.section, node: section.node, phases, is_critical })
-  }
-
-  rows
-}
-
-// Two stable sorts by text take half as long as one by a pair.
-fn sort_rows(edit rows: List<Row>) {
-  claim rows.size == old rows.size and are_sorted(rows)
-  claim (every row in rows { (old rows).has(row) }) and every row in old rows { rows.has(row) }
-
-  rows.sort_by(row => row.section)
-  rows.sort_by(row => row.id[..])
-}
-
-fn customers_in(rows: [Row]) -> Customers {
-  proved require are_sorted(rows)
-  claim are_ascending(result.ids) and has_rows(result, rows)
-  claim has_row_marks(result, rows) and are_trimmed(result.ids)
-
-  var customers = Customers {}
-  for at, row in rows {
-    invariant if at == 0 {
-      customers.ids.is_empty()
-    } else {
-      customers.ids.last() == rows[at - 1].id
-    }
-
-    invariant are_ascending(customers.ids) and has_rows(customers, rows[..at])
-
-    if customers.ids.last() != row.id {
-      customers.ids.push(row.id)
-      customers.is_critical.push(false)
-    }
-
-    customer = customers.count() - 1
-    if row.is_critical { customers.is_critical[customer] = true }
-    customers.services.push(Service { customer, node: row.node, phases: row.phases })
-  }
-
-  customers
-}
-
-// The rows are sorted once here, so that no page of customers has to sort anything.
-fn numbered_customers(sections: Sections, listed: [snapshot.Customer]) -> Customers {
-  proved require are_numbered(sections)
-  claim if succeeds { has_customers(result, sections, listed) }
-  claim if succeeds { has_marks(result, listed) and are_trimmed(result.ids) }
-  claim if succeeds { are_in_order(sections, result.services) }
-
-  var rows = checked_rows(sections, listed)
-  sort_rows(edit rows)
-  customers_in(rows)
 }
 
 fn Network.add_source(edit self, source: snapshot.Source) {
