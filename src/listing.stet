@@ -122,22 +122,26 @@ fn entry_of(network: Network, losses: Losses, customer: Size, risk: CustomerRisk
   }
 }
 
-// Returns the number from which the critical customers come after a name in the list, and the
-// number from which the others do. A name that's nobody's id is in neither group, so both begin at
-// the next id.
-fn starts_after(network: Network, after: Name?) -> (Size, Size) {
+// A list has two groups: the critical customers, and then the others. Returns the number from which
+// one group's customers come after a name, or none if that whole group is before it.
+fn first_after(network: Network, after: Name?, is_critical: Bool) -> Size? {
   claim never panics
-  claim result.0 <= network.customers.count() and result.1 <= network.customers.count()
+  claim if result is some(first) { first <= network.customers.count() }
   claim every customer, id in network.customers.ids {
-    first = if network.customers.is_critical[customer] { result.0 } else { result.1 }
-    (customer >= first) == if after is some(name) { is_after(network, name, id) }
+    if network.customers.is_critical[customer] == is_critical {
+      (result is some(first) and customer >= first)
+        == if after is some(name) { is_after(network, name, id) }
+    }
   }
 
-  name = after else return (0, 0)
+  name = after else return 0
   ids = network.customers.ids
   next = ids.partition_point(id => id <= name)
-  if next == 0 or ids[next - 1] != name { return (next, next) }
-  if network.customers.is_critical[next - 1] { (next, 0) } else { (ids.size, next) }
+  is_made_up = next == 0 or ids[next - 1] != name
+  if is_made_up or network.customers.is_critical[next - 1] == is_critical { return next }
+
+  // The name is that of a customer in the other group.
+  if is_critical { none } else { 0 }
 }
 
 // Returns the numbers of the customers that a request selects, with the critical ones first.
@@ -157,9 +161,9 @@ fn selection(
   claim result == selected(network, losses, asked.only, asked.after)
 
   is_affected = network.customers.who_takes_flagged(losses.at_risk)
-  (first_critical, first_other) = starts_after(network, asked.after)
   var chosen = List<Size>()
-  for (is_critical, first) in [(true, first_critical), (false, first_other)] {
+  for is_critical in [true, false] {
+    first = first_after(network, asked.after, is_critical) else continue
     spec earlier = chosen
     for customer in first..network.customers.count() {
       invariant chosen
