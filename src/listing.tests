@@ -1,6 +1,7 @@
 import json
 import ./helpers {
-  answer_to, close, customer_row, network_from, open, town, town_json_with_customers, town_marking,
+  answer_to, close, crowded_town_json, customer_row, ids_in, marked, network_from, open,
+  remaining_in, reply_to, town, town_json_with_customers, town_marking,
 }
 import ./question { ChangeRequest }
 
@@ -51,9 +52,68 @@ test "a page begins after any name, and says how many remain" {
   expect ids_for(ListRequest { limit: 2, after: each("flat", "zoo") }) == " +0"
 }
 
+test "a page has a hundred customers by default" {
+  reply = reply_to(network_from(crowded_town_json()), [open("N2")], ListRequest {})
+  expect ids_in(reply).size == 100 and remaining_in(reply) == 2903
+}
+
 test "a page can have just the customers in one count" {
   expect ids_for(ListRequest { limit: 2, only: :will_lose, after: "bakery" }) == "clinic farm +1"
   expect ids_for(ListRequest { only: :may_lose }) == "crusher +0"
+}
+
+test "a critical customer is first and has the mark, and nothing else changes" {
+  network = town_marking(["clinic"])
+  reply = reply_to(network, [open("N1")], ListRequest {})
+  expect ids_in(reply) == ["clinic", "bakery", "crusher", "farm", "flat"]
+  expect reply.count("is_critical") == 1 and reply.ends_with(`"remaining":0}}`)
+  expect reply.contains(
+    `"customers":{"affected":5,"will_lose":4,"may_lose":1},`
+      + `"list":{"customers":[{"id":"clinic","is_critical":true,"risk":"will_lose","sections":[`
+      + `{"section":"high-st","will_lose":"BC"},{"section":"market","will_lose":"A"}]},`
+  )
+  expect reply_to(network, [open("N1")]) == reply_to(town(), [open("N1")])
+}
+
+test "a customer is critical even if the marked row keeps its supply" {
+  network = town([
+    (`"clinic", "section": "market"`, `"clinic", "is_critical": true, "section": "market"`),
+    (`"clinic", "section": "high-st"`, `"clinic", "is_critical": false, "section": "high-st"`),
+  ])
+  reply = reply_to(network, [open("N1", "B")], ListRequest {})
+  expect ids_in(reply) == ["clinic", "bakery", "crusher", "farm"]
+  expect reply.contains(
+    `{"id":"clinic","is_critical":true,"risk":"will_lose",`
+      + `"sections":[{"section":"high-st","will_lose":"B"}]}`
+  )
+}
+
+test "a critical customer is only listed if they're affected" {
+  network = town_marking(["ice-house"])
+  expect reply_to(network, [open("N1")], ListRequest {})
+    == reply_to(town(), [open("N1")], ListRequest {})
+  expect reply_to(network, [open("S1")], ListRequest {}).ends_with(
+    `"list":{"customers":[{"id":"ice-house","is_critical":true,"risk":"will_lose",`
+      + `"sections":[{"section":"pier","will_lose":"ABC"}]}],"remaining":0}}`
+  )
+}
+
+test "a critical customer with the last id is on the first page" {
+  ids = List.filled_by(2999, i => "z{i.zero_pad(4)}")
+  rows =
+    ids.map(id => customer_row(id, "market", "A")) + [marked(customer_row("z2999", "market", "A"))]
+  reply = reply_to(network_from(town_json_with_customers(rows)), [open("N2")], ListRequest {})
+  expect ids_in(reply) == ["z2999", "clinic", "crusher", "flat"] + ids[..96]
+  expect reply.ends_with(`"remaining":2903}}`)
+}
+
+test "a mark that's false or null changes nothing" {
+  network = town([
+    (`"flat",`, `"flat", "is_critical": false,`),
+    (`"farm",`, `"farm", "is_critical": null,`),
+  ])
+  expect reply_to(network, [open("N1")], ListRequest {})
+    == reply_to(town(), [open("N1")], ListRequest {})
 }
 
 test "critical customers come first whatever their risk, unless `only` leaves them out" {

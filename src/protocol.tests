@@ -200,12 +200,6 @@ fn size_with(reply: Reply, next: Entry) -> Size {
   json.encode(Reply { ..reply, list: longer }).size
 }
 
-test "a page has a hundred customers by default" {
-  reply = reply_to(network_from(crowded_town_json()), [open("N2")], ListRequest {})
-  page = page_in(json.decode<Reply>(reply))
-  expect page.customers.size == 100 and page.remaining == 2903
-}
-
 test "pages are shortened to fit a datagram, and together list everyone" {
   network = network_from(crowded_town_json())
   var ids = List<Text>(), asked = ListRequest { limit: 1000 }, earlier: Reply? = none
@@ -227,60 +221,6 @@ test "pages are shortened to fit a datagram, and together list everyone" {
   }
 
   expect ids == ["clinic", "crusher", "flat"] + crowd_ids()
-}
-
-test "a critical customer is first and has the mark, and nothing else changes" {
-  network = town_marking(["clinic"])
-  reply = reply_to(network, [open("N1")], ListRequest {})
-  expect ids_in(reply) == ["clinic", "bakery", "crusher", "farm", "flat"]
-  expect reply.count("is_critical") == 1 and reply.ends_with(`"remaining":0}}`)
-  expect reply.contains(
-    `"customers":{"affected":5,"will_lose":4,"may_lose":1},`
-      + `"list":{"customers":[{"id":"clinic","is_critical":true,"risk":"will_lose","sections":[`
-      + `{"section":"high-st","will_lose":"BC"},{"section":"market","will_lose":"A"}]},`
-  )
-  expect reply_to(network, [open("N1")]) == reply_to(town(), [open("N1")])
-}
-
-test "a customer is critical even if the marked row keeps its supply" {
-  network = town([
-    (`"clinic", "section": "market"`, `"clinic", "is_critical": true, "section": "market"`),
-    (`"clinic", "section": "high-st"`, `"clinic", "is_critical": false, "section": "high-st"`),
-  ])
-  reply = reply_to(network, [open("N1", "B")], ListRequest {})
-  expect ids_in(reply) == ["clinic", "bakery", "crusher", "farm"]
-  expect reply.contains(
-    `{"id":"clinic","is_critical":true,"risk":"will_lose",`
-      + `"sections":[{"section":"high-st","will_lose":"B"}]}`
-  )
-}
-
-test "a critical customer is only listed if they're affected" {
-  network = town_marking(["ice-house"])
-  expect reply_to(network, [open("N1")], ListRequest {})
-    == reply_to(town(), [open("N1")], ListRequest {})
-  expect reply_to(network, [open("S1")], ListRequest {}).ends_with(
-    `"list":{"customers":[{"id":"ice-house","is_critical":true,"risk":"will_lose",`
-      + `"sections":[{"section":"pier","will_lose":"ABC"}]}],"remaining":0}}`
-  )
-}
-
-test "a critical customer with the last id is on the first page" {
-  ids = List.filled_by(2999, i => "z{i.zero_pad(4)}")
-  rows =
-    ids.map(id => customer_row(id, "market", "A")) + [marked(customer_row("z2999", "market", "A"))]
-  reply = reply_to(network_from(town_json_with_customers(rows)), [open("N2")], ListRequest {})
-  expect ids_in(reply) == ["z2999", "clinic", "crusher", "flat"] + ids[..96]
-  expect reply.ends_with(`"remaining":2903}}`)
-}
-
-test "a mark that's false or null changes nothing" {
-  network = town([
-    (`"flat",`, `"flat", "is_critical": false,`),
-    (`"farm",`, `"farm", "is_critical": null,`),
-  ])
-  expect reply_to(network, [open("N1")], ListRequest {})
-    == reply_to(town(), [open("N1")], ListRequest {})
 }
 
 // The feeders that `ask_with_ties` needs.
