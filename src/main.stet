@@ -10,6 +10,7 @@ import json
 import net
 import serving
 import tasks
+import ./fitting { max_datagram_size }
 import ./network { Network }
 import ./protocol
 import ./snapshot { Snapshot }
@@ -33,7 +34,7 @@ data Datagram { sender: net.Peer, bytes: List<u8> }
 
 fn next_datagram(socket: net.Socket) -> tasks.Next<Datagram> {
   var bytes = List<u8>()
-  match Udp.receive(socket, edit bytes, protocol.max_datagram_size) {
+  match Udp.receive(socket, edit bytes, max_datagram_size) {
     :ok(_, sender) => :ok(Datagram { sender, bytes })
     :refused | :timed_out => :not_yet
     :closed | :canceled | :malformed => :done

@@ -82,7 +82,7 @@ fn ask_from_elsewhere(request: Str) -> Text {
     :ok(socket) = Udp.connect("10.0.0.1", 8090) else panic("no socket")
     _ = Udp.write(socket, request)
     var reply = List<u8>()
-    _ = tasks.limit_waits(1s, () => Udp.receive(socket, edit reply, protocol.max_datagram_size))
+    _ = tasks.limit_waits(1s, () => Udp.receive(socket, edit reply, max_datagram_size))
     reply.utf8_lossy()
   })
 }
