@@ -12,7 +12,9 @@ import serving
 import tasks
 import ./fitting { max_datagram_size }
 import ./network { Network }
+import ./padding
 import ./protocol
+import ./refusals
 import ./snapshot { Snapshot }
 import ./turns { Turns, in_turn }
 
@@ -48,7 +50,7 @@ fn is_on_this_machine(sender: net.Peer) -> Bool {
 // Whether `bytes` were written while handling this datagram, and not kept from another.
 spec fn is_own_reply(bytes: [u8]) -> Bool {
   (any protocol.respond(_, _, _, _) returned text { bytes == text.bytes })
-    or any protocol.busy_reply(_) returned text { bytes == text.bytes }
+    or any refusals.busy_reply(_) returned text { bytes == text.bytes }
 }
 
 spec fn is_own_id(id: Str) -> Bool {
@@ -61,7 +63,7 @@ fn handle_datagram(socket: net.Socket, network: Network, datagram: Datagram) {
     is_on_this_machine(to) or bytes.size <= 3 * datagram.bytes.size
   }
 
-  claim before protocol.limit_growth(_, _, size) { size == datagram.bytes.size }
+  claim before padding.limit_growth(_, _, size) { size == datagram.bytes.size }
 
   // It sends one reply at most, to whoever asked, and works that out from their datagram alone.
   claim Udp.reply.calls.size <= 1
@@ -75,13 +77,13 @@ fn handle_datagram(socket: net.Socket, network: Network, datagram: Datagram) {
   // A display matches replies to questions by their id, so each carries this datagram's.
   claim before protocol.request_id(asked) { asked == datagram.bytes }
   claim before protocol.respond(_, id, _, _) { is_own_id(id) }
-  claim before protocol.busy_reply(id) { is_own_id(id) }
-  claim before protocol.limit_growth(_, id, _) { is_own_id(id) }
+  claim before refusals.busy_reply(id) { is_own_id(id) }
+  claim before padding.limit_growth(_, id, _) { is_own_id(id) }
 
-  claim before protocol.limit_growth(reply, _, _) { is_own_reply(reply.bytes) }
+  claim before padding.limit_growth(reply, _, _) { is_own_reply(reply.bytes) }
   claim before Udp.reply(_, _, bytes) {
     is_own_reply(bytes)
-      or any protocol.limit_growth(_, _, _) returned some(text) { bytes == text.bytes }
+      or any padding.limit_growth(_, _, _) returned some(text) { bytes == text.bytes }
   }
 
   id = protocol.request_id(datagram.bytes) else return
@@ -94,9 +96,9 @@ fn handle_datagram(socket: net.Socket, network: Network, datagram: Datagram) {
     )
   })
 
-  var reply = answer else protocol.busy_reply(id)
+  var reply = answer else refusals.busy_reply(id)
   if is_remote {
-    reply = protocol.limit_growth(reply, id, datagram.bytes.size) else return
+    reply = padding.limit_growth(reply, id, datagram.bytes.size) else return
   }
 
   // A display asks again if its reply is lost.

@@ -6,31 +6,19 @@ import ./fitting { Reply, is_sent_as, listed_count, max_datagram_size, reply_is_
 import ./listing
 import ./loops { NewLoop, are_listed_once }
 import ./network { Network }
-import ./question { Question, Reason, Request }
+import ./padding { room_for }
+import ./question { Question, Request }
+import ./refusals { ErrorReply, error_reply }
 import ./snapshot { Name }
 import ./sources { Feed }
 import ./study { Answer, PhaseAnswer }
 
 data Envelope is Json { id: Name }
 
-data ErrorReply is Json { reply_to: Name, error: Reason, detail: Text }
-
 // Returns none if the datagram isn't a request. No reply has an `id`, so two servers can't be made
 // to answer each other forever.
 pub fn request_id(datagram: [u8]) -> Name? {
   json.decode<Envelope>(datagram).id catch _ { none }
-}
-
-fn error_reply(id: Name, error: Reason, detail: Str) -> Text {
-  json.encode(ErrorReply { reply_to: id, error, detail: detail.first_bytes(200) })
-}
-
-pub fn busy_reply(id: Name) -> Text {
-  claim any sent: ErrorReply {
-    json.spells(result, sent) and sent.reply_to == id and sent.error == :busy
-  }
-
-  error_reply(id, :busy, "ask again later")
 }
 
 // `is_remote` says that the datagram came from another machine, whose pages may have to be shorter.
@@ -80,14 +68,6 @@ pub fn respond(network: Network, id: Name, datagram: [u8], is_remote: Bool = fal
   reply.encoded_to_fit(room_for(datagram.size, is_remote))
 }
 
-// A sender's address can be forged, so a server whose replies are much larger than its requests can
-// be used to flood someone else.
-pub const max_growth = 3
-
-fn room_for(request_size: Size, is_remote: Bool) -> Size {
-  if is_remote { min(max_growth * request_size, max_datagram_size) } else { max_datagram_size }
-}
-
 // README.md tells displays to pad this far for a list, so that its pages are full from anywhere.
 pub proof fn full_padding_is_enough(network: Network, id: Name, datagram: [u8]) {
   require datagram.size >= 21_836
@@ -95,22 +75,4 @@ pub proof fn full_padding_is_enough(network: Network, id: Name, datagram: [u8]) 
       and respond(network, id, datagram, false) returns local {
     remote == local
   }
-}
-
-data PaddingReply is Json { reply_to: Name, error: Text = "needs_padding", min_size: Int }
-
-// Returns what may be sent to another machine for a request of this size. That's the reply if it's
-// small enough, and otherwise a note of how large the request has to be.
-pub fn limit_growth(take reply: Text, id: Name, request_size: Size) -> Text? {
-  claim if result is some(text) { text.size <= max_growth * request_size }
-  claim if reply.size <= max_growth * request_size { result == reply }
-  claim if result is some(text) and text != reply {
-    any note: PaddingReply {
-      json.spells(text, note) and note.reply_to == id and max_growth * note.min_size >= reply.size
-    }
-  }
-
-  if reply.size <= max_growth * request_size { return reply }
-  note = json.encode(PaddingReply { reply_to: id, min_size: reply.size.ceil_div(max_growth) })
-  if note.size <= max_growth * request_size { note } else { none }
 }

@@ -10,22 +10,6 @@ test "a damaged request gets a reply that isn't itself a request" (at: u8, byte:
   }
 }
 
-test "a short request from another machine is told how far to pad, and is then answered" {
-  request = `{"id":"1","section":"pier"}`
-  reply = respond(town(), "1", request)
-  note = limit_growth(reply, "1", request.size) else panic("no note")
-  expect note.starts_with(`{"reply_to":"1","error":"needs_padding","min_size":`)
-
-  min_size = json.decode<PaddingReply>(note).min_size
-  padded = request.pad_end(min_size)
-  expect limit_growth(respond(town(), "1", padded), "1", padded.size) == reply
-  expect limit_growth(reply, "1", min_size - 1) == note
-}
-
-test "a datagram that's too short even for that gets nothing" {
-  expect limit_growth(respond(town(), "1", `{"id":"1"}`), "1", 10) is none
-}
-
 // Asks about the town with `list` written as it is, so it needn't be a valid one.
 fn reply_to_raw_list(list: Str, changes: [ChangeRequest] = [open("N1")]) -> Text {
   request = json.encode(request_for(changes))

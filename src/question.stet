@@ -4,6 +4,7 @@ import ./changes { Action, Change, move_poles_once }
 import ./listing { ListRequest }
 import ./network { Network }
 import ./phases { Phase, Phases }
+import ./refusals { Reason, Refusal }
 import ./sections { Section }
 import ./snapshot { Name }
 
@@ -21,17 +22,6 @@ pub data Request is Json {
 pub data ChangeRequest { switch: Name, action: Action, phases: Phases? = none }
 
 pub data Question { section: Section, changes: List<Change> }
-
-pub data Refusal { reason: Reason, detail: Text }
-
-pub type Reason =
-  | bad_request
-  | too_many_changes
-  | unknown_section
-  | unknown_switch
-  | unknown_pole
-  | repeated_pole
-  | busy
 
 // Whether `asked` names this pole of its switch.
 spec fn names_pole(network: Network, asked: ChangeRequest, phase: Phase) -> Bool {
