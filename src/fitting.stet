@@ -24,6 +24,66 @@ pub data Reply is Json {
   list: Page? = none,
 }
 
+// A reply as it's sent. Claims can read the reply that `text` was written from.
+pub type Encoded { pub readonly text: Text, pub readonly reply: ProofOnly<Reply> }
+  claim @text == json.encode(@reply)
+
+fn Reply.encoded(self) -> Encoded { Encoded { text: json.encode(self), reply: proof_only(self) } }
+
+pub fn reply_is_too_large() -> never { panic("the limits on names and changes make a reply fit") }
+
+// Adds `page`, if there is one, to a reply that has none yet. The names are cut for a whole
+// datagram, whatever `room` is. The page then has its first customer, and as many more as fit in
+// `room` bytes.
+pub fn Reply.fitted(take self, page: Page? = none, room: Size = max_datagram_size) -> Encoded {
+  proved require @lists_cut_to is none, @list is none, room <= max_datagram_size
+  proved require if page is some(whole) { whole.customers.size + whole.remaining <= Size.largest() }
+  claim never panics except [reply_is_too_large]
+  claim result.text.size <= max_datagram_size
+  claim is_sent_as(Reply { ..self, list: page }, result.reply)
+  claim result.text.size <= room or listed_count(result.reply) <= 1
+  claim if page is some(whole) { has_all_that_fit(whole, room, result.reply) }
+
+  // If it's the datagram that shortens a page, the rest of the reply has made way for it.
+  claim if page is some(whole) and listed_count(result.reply) < whole.customers.size {
+    room < max_datagram_size or gives_way_to_page(result.reply)
+  }
+
+  var reply = self
+  reply.cut_to_fit(page)
+  reply.list = page
+  var sent = reply.encoded()
+  if sent.text.size > room and page is some(whole) { sent = reply.with_start_of(whole, room) }
+  if sent.text.size > max_datagram_size { reply_is_too_large() }
+  sent
+}
+
+// Shortens the lists of names for as long as that's needed and possible. It keeps each phase's
+// supply and first sources, each loop and the counts.
+fn Reply.cut_to_fit(edit self, page: Page?) {
+  proved require @lists_cut_to is none, @list is none
+  claim is_sent_as(old self, self) and @list is none
+  claim @lists_cut_to == 0 or not @needs_cutting(page)
+
+  for size in [256, 64, 16, 4, 0] {
+    invariant is_sent_as(old self, self) and @list is none
+
+    if not @needs_cutting(page) { return }
+    @cut_lists(size)
+  }
+}
+
+// Any reply is cut if it's too large by itself. One that's to have a page is also cut if it takes
+// over half of the datagram, and the page wouldn't fit in the rest.
+fn Reply.needs_cutting(self, page: Page?) -> Bool {
+  size = json.encode(self).size
+  if size > max_datagram_size { return true }
+
+  page is not none
+    and size > max_datagram_size / 2
+    and json.encode(Reply { ..self, list: page }).size > max_datagram_size
+}
+
 // Even the largest reply has room for this many in each of a phase's lists.
 const min_sources_kept = 4
 
@@ -48,87 +108,38 @@ fn Reply.cut_lists(edit self, size: Size) {
   }
 }
 
-pub fn reply_is_too_large() -> never { panic("the limits on names and changes make a reply fit") }
-
-const half_datagram_size = max_datagram_size / 2
-
-// Whether this reply, which has no page yet, fits in a datagram with all of `page`, or else leaves
-// half of the datagram for it.
-fn Reply.has_room_for(self, page: Page?) -> Bool {
-  size = json.encode(self).size
-  size <= half_datagram_size
-    or size <= max_datagram_size
-      and json.encode(Reply { ..self, list: page }).size <= max_datagram_size
-}
-
-// Shortens the lists of names until there's room for `page`, or they can't be cut further. It keeps
-// each phase's supply and first sources, each loop and the counts.
-fn Reply.cut_to_fit(edit self, page: Page?) {
-  proved require @lists_cut_to is none, @list is none
-  claim is_sent_as(old self, self) and @list is none
-  claim @lists_cut_to == 0 or @has_room_for(page)
-
-  for size in [256, 64, 16, 4, 0] {
-    invariant is_sent_as(old self, self) and @list is none
-
-    if @has_room_for(page) { return }
-    @cut_lists(size)
-  }
-}
-
-// The other lists are cut for a whole datagram, whatever `room` is. The page then has its first
-// customer, and as many more as fit in `room` bytes.
-pub fn Reply.encoded_to_fit(take self, room: Size = max_datagram_size) -> Text {
-  proved require @lists_cut_to is none
-  proved require room <= max_datagram_size
-  proved require if @list is some(page) { page.customers.size + page.remaining <= Size.largest() }
-  claim never panics except [reply_is_too_large]
-  claim result.size <= max_datagram_size
-  claim any sent: Reply {
-    result == json.encode(sent)
-      and is_sent_as(self, sent)
-      and (result.size <= room or listed_count(sent) <= 1)
-      and if @list is some(page) and listed_count(sent) < page.customers.size {
-        json.encode(Reply { ..sent, list: page.shortened(listed_count(sent) + 1) }).size > room
-          and (room < max_datagram_size
-            or json.encode(Reply { ..sent, list: none }).size <= half_datagram_size
-            or sent.lists_cut_to == 0)
-      }
-  }
+// Gives the reply the first customer of `page`, and as many more as fit in `room` bytes.
+fn Reply.with_start_of(take self, page: Page, room: Size) -> Encoded {
+  proved require page.customers.size + page.remaining <= Size.largest()
+  claim never panics
+  claim result.reply == Reply { ..self, list: result.reply.list }
+  claim is_page_within(page, result.reply.list)
+  claim result.text.size <= room or listed_count(result.reply) <= 1
+  claim has_all_that_fit(page, room, result.reply)
 
   var reply = self
-  asked = reply.list.take()
-  reply.cut_to_fit(asked)
-  whole = json.encode(Reply { ..reply, list: asked })
-  if whole.size <= room { return whole }
-
-  reply.list = asked.map(page => page.shortened(1))
-  var text = json.encode(reply)
-  if text.size > max_datagram_size { reply_is_too_large() }
-  page = asked else return text
+  reply.list = page.shortened(1)
+  var best = reply.encoded()
 
   // A customer adds more bytes than `remaining` loses digits, so a longer page is always larger.
   var kept: Size = 1, too_many = page.customers.size + 1
-  spec cut = reply
   while too_many - kept > 1 {
     invariant 1 <= kept <= too_many <= page.customers.size + 1
-      and (kept < too_many or page.customers.size == 0)
-    invariant text == json.encode(Reply { ..cut, list: page.shortened(kept) })
-    invariant text.size <= (if kept == 1 { max_datagram_size } else { room })
-    invariant if too_many <= page.customers.size {
-      json.encode(Reply { ..cut, list: page.shortened(too_many) }).size > room
-    }
+    invariant kept < too_many or page.customers.size == 0
+    invariant best.reply == Reply { ..old self, list: page.shortened(kept) }
+    invariant kept == 1 or best.text.size <= room
+    invariant too_many > page.customers.size or size_with_first(old self, page, too_many) > room
 
     count = kept + (too_many - kept) / 2
     reply.list = page.shortened(count)
-    longer = json.encode(reply)
-    if longer.size <= room {
+    longer = reply.encoded()
+    if longer.text.size <= room {
       kept = count
-      text = longer
+      best = longer
     } else {
       too_many = count
     }
   }
 
-  text
+  best
 }

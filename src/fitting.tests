@@ -6,6 +6,11 @@ import ./phases { Phases }
 import ./question { max_changes }
 import ./snapshot { Customer, Section, Snapshot, Source, Switch }
 
+// The text that's sent for a reply, which is given here with all of its page.
+fn Reply.as_sent(self, room: Size = max_datagram_size) -> Text {
+  Reply { ..self, list: none }.fitted(@list, room).text
+}
+
 // The longest that a name can be in JSON.
 const long_name: Name = "\"".repeat(64)
 
@@ -35,7 +40,7 @@ fn large_reply(size: Size) -> Reply {
 
 test "the largest reply fits in a datagram, with every loop and count" {
   whole = large_reply(300)
-  text = whole.encoded_to_fit()
+  text = whole.as_sent()
   cut = json.decode<Reply>(text)
   expect text.size <= max_datagram_size and cut.lists_cut_to == 0
   expect cut.loops.size == whole.loops.size and cut.customers == whole.customers
@@ -45,16 +50,16 @@ test "a section's source is still named when the loops' names fill the datagram"
   var reply = large_reply(4)
   feed = Feed { supply: :live, sources: ["north"], possible_sources: ["south"] }
   reply.phases = [PhaseAnswer { phase: :a, before: feed, after: feed }]
-  expect json.decode<Reply>(reply.encoded_to_fit()).phases == reply.phases
+  expect json.decode<Reply>(reply.as_sent()).phases == reply.phases
 }
 
 test "lists are only cut if they have to be, and the reply says so" {
   var reply = large_reply(20)
   reply.loops.truncate(1)
-  expect json.decode<Reply>(reply.encoded_to_fit()) == reply
+  expect json.decode<Reply>(reply.as_sent()) == reply
 
   reply.loops[0].switches = List.filled(1000, long_name)
-  cut = json.decode<Reply>(reply.encoded_to_fit())
+  cut = json.decode<Reply>(reply.as_sent())
   expect cut.lists_cut_to == 64 and cut.loops[0].switches.size == 64 and cut.phases == reply.phases
 }
 
@@ -168,9 +173,9 @@ fn large_entry() -> Entry {
 test "the largest reply has room for a customer, and what's left after the cut is filled" {
   whole = large_reply(300)
   page = Page { customers: List.filled(1000, large_entry()), remaining: Size.max_items() }
-  text = Reply { ..whole, list: page }.encoded_to_fit()
+  text = Reply { ..whole, list: page }.as_sent()
   sent = json.decode<Reply>(text)
-  expect Reply { ..sent, list: none } == json.decode<Reply>(whole.encoded_to_fit())
+  expect Reply { ..sent, list: none } == json.decode<Reply>(whole.as_sent())
   expect text.size <= max_datagram_size < size_with(sent, large_entry())
 
   kept = page_in(sent).customers
@@ -190,9 +195,9 @@ fn nearly_full_reply(page: Page, spare: Int) -> Reply {
 test "other lists are cut only if the page wouldn't fit, even an empty one" {
   page = Page { customers: List.filled(each(0, 1, 3), large_entry()), remaining: 0 }
   snug = nearly_full_reply(page, spare: 0)
-  expect snug.encoded_to_fit() == json.encode(snug)
+  expect snug.as_sent() == json.encode(snug)
 
-  sent = json.decode<Reply>(nearly_full_reply(page, spare: -1).encoded_to_fit())
+  sent = json.decode<Reply>(nearly_full_reply(page, spare: -1).as_sent())
   expect sent.lists_cut_to == 256 and sent.list == page
 }
 
@@ -209,23 +214,23 @@ fn reply_cut_to_size(page: Page, size: Int) -> Reply {
 test "for a page that doesn't fit, the cutting stops at 32,753 bytes" {
   page = Page { customers: List.filled(1000, large_entry()), remaining: 0 }
   (size, cut_to) = each((32_753, 256), (32_754, 64))
-  expect json.decode<Reply>(reply_cut_to_size(page, size).encoded_to_fit()).lists_cut_to == cut_to
+  expect json.decode<Reply>(reply_cut_to_size(page, size).as_sent()).lists_cut_to == cut_to
 }
 
 test "a page that fits to the byte is whole, though its remaining has one digit less" {
   page = Page { customers: List.filled(20, large_entry()), remaining: 9 }
   var reply = Reply { ..large_reply(0), snapshot: "", loops: [], list: page }
   reply.snapshot = "x".repeat(max_datagram_size - json.encode(reply).size)
-  expect reply.encoded_to_fit() == json.encode(reply)
+  expect reply.as_sent() == json.encode(reply)
 
   reply.snapshot += "x"
-  expect reply.encoded_to_fit() == json.encode(Reply { ..reply, list: page.shortened(19) })
+  expect reply.as_sent() == json.encode(Reply { ..reply, list: page.shortened(19) })
 }
 
 test "a small room shortens the page to one customer, and cuts no other list" {
   page = Page { customers: List.filled(3, large_entry()), remaining: 0 }
   whole = Reply { ..nearly_full_reply(page, spare: 0), list: page }
-  expect whole.encoded_to_fit(room: 3600) == json.encode(Reply { ..whole, list: page.shortened(1) })
+  expect whole.as_sent(room: 3600) == json.encode(Reply { ..whole, list: page.shortened(1) })
 }
 
 // The least cut that leaves room for the whole page or half of a datagram, or else the greatest.
@@ -256,7 +261,7 @@ test "lists are cut just as far as a page needs, whatever the room, and the page
     whole.list = page
 
     room = [max_datagram_size, rng.below(max_datagram_size)][rng.below(2)]
-    text = whole.encoded_to_fit(room)
+    text = whole.as_sent(room)
     sent = json.decode<Reply>(text)
     count = page_in(sent).customers.size
     expect sent == Reply { ..expected_cut(whole), list: page.shortened(count) }

@@ -58,3 +58,23 @@ pub spec fn is_sent_as(whole: Reply, sent: Reply) -> Bool {
     and (every i, given in whole.phases { is_phase_within(limit, given, sent.phases[i]) })
     and every i, made in whole.loops { is_loop_within(limit, made, sent.loops[i]) }
 }
+
+// The size of `reply` if its page were the first `count` customers of `whole`.
+spec fn size_with_first(reply: Reply, whole: Page, count: Int) -> Int {
+  json.encode(Reply { ..reply, list: whole.shortened(count) }).size
+}
+
+// Whether `sent` has all of the page's customers, or would take over `room` bytes with the next.
+spec fn has_all_that_fit(whole: Page, room: Size, sent: Reply) -> Bool {
+  count = listed_count(sent)
+  count >= whole.customers.size or size_with_first(sent, whole, count + 1) > room
+}
+
+// The most that one UDP datagram holds. The claims have their own copy, so that they'd catch a slip
+// in the code's.
+const udp_limit = 65_507
+
+// Whether the rest of the reply takes at most half of a datagram, or can't be cut further.
+pub spec fn gives_way_to_page(sent: Reply) -> Bool {
+  2 * json.encode(Reply { ..sent, list: none }).size <= udp_limit or sent.lists_cut_to == 0
+}

@@ -62,10 +62,10 @@ pub fn respond(network: Network, id: Name, datagram: [u8], is_remote: Bool = fal
     phases: answer.phases,
     loops: answer.loops,
     customers: answer.customers,
-    list: request.list.map(asked => listing.page(network, answer.losses, asked)),
   }
 
-  reply.encoded_to_fit(room_for(datagram.size, is_remote))
+  page = request.list.map(asked => listing.page(network, answer.losses, asked))
+  reply.fitted(page, room_for(datagram.size, is_remote)).text
 }
 
 // README.md tells displays to pad this far for a list, so that its pages are full from anywhere.
