@@ -1,5 +1,4 @@
-// Fits a reply into a datagram, first by cutting its lists of names and then by shortening its
-// page.
+// Fits a reply into a datagram, by cutting its lists of names and then shortening its page.
 part fitting_terms
 
 import json { Json }
@@ -25,8 +24,7 @@ pub data Reply is Json {
 }
 
 // A reply as it's sent. Claims can read the reply that `text` was written from.
-pub type Encoded { pub readonly text: Text, pub readonly reply: ProofOnly<Reply> }
-  claim @text == json.encode(@reply)
+pub data Encoded { text: Text, reply: ProofOnly<Reply> }
 
 fn Reply.encoded(self) -> Encoded { Encoded { text: json.encode(self), reply: proof_only(self) } }
 
@@ -39,6 +37,7 @@ pub fn Reply.fitted(take self, page: Page? = none, room: Size = max_datagram_siz
   proved require @lists_cut_to is none, @list is none, room <= max_datagram_size
   proved require if page is some(whole) { whole.customers.size + whole.remaining <= Size.largest() }
   claim never panics except [reply_is_too_large]
+  claim result.text == json.encode(result.reply)
   claim result.text.size <= max_datagram_size
   claim is_sent_as(Reply { ..self, list: page }, result.reply)
   claim result.text.size <= room or listed_count(result.reply) <= 1
@@ -112,6 +111,7 @@ fn Reply.cut_lists(edit self, size: Size) {
 fn Reply.with_start_of(take self, page: Page, room: Size) -> Encoded {
   proved require page.customers.size + page.remaining <= Size.largest()
   claim never panics
+  claim result.text == json.encode(result.reply)
   claim result.reply == Reply { ..self, list: result.reply.list }
   claim is_page_within(page, result.reply.list)
   claim result.text.size <= room or listed_count(result.reply) <= 1
@@ -126,6 +126,7 @@ fn Reply.with_start_of(take self, page: Page, room: Size) -> Encoded {
   while too_many - kept > 1 {
     invariant 1 <= kept <= too_many <= page.customers.size + 1
     invariant kept < too_many or page.customers.size == 0
+    invariant best.text == json.encode(best.reply)
     invariant best.reply == Reply { ..old self, list: page.shortened(kept) }
     invariant kept == 1 or best.text.size <= room
     invariant too_many > page.customers.size or size_with_first(old self, page, too_many) > room

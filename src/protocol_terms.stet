@@ -1,6 +1,10 @@
 // The terms in which protocol.stet's claims say that a reply carries its answer.
 part of protocol
 
+// A third of the largest datagram, rounded up. Another machine may be sent three times what it
+// sent, so a request of this size has room for any reply.
+const full_padding = 21_836
+
 // Whether the page has fewer customers than its request allows, though more remain.
 spec fn is_short_page(request: Request, sent: Reply) -> Bool {
   request.list is some(asked)
