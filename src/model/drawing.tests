@@ -5,7 +5,7 @@ import ../phases { Phase, Phases, all_phases }
 import ../question { ChangeRequest, Request }
 import ../snapshot { Customer, Joint, Name, Poles, Section, Snapshot, Source, Switch }
 import ../supply { Position }
-import ./messages { letter }
+import ./messages { Selection, letter }
 import ./worlds { is_carried }
 
 const section_count = 6
@@ -121,4 +121,26 @@ pub fn some_request(edit rng: random.Rng, plan: Snapshot) -> Request {
 
   rng.shuffle(edit changes)
   Request { id: "1", section: "n{rng.below(section_count)}", changes }
+}
+
+pub fn with_some_marks(edit rng: random.Rng, take plan: Snapshot) -> Snapshot {
+  share = 1 + rng.below(4)
+  for edit row in plan.customers {
+    if rng.below(6) < share {
+      row.is_critical = true
+    } else if rng.below(2) == 0 {
+      row.is_critical = false
+    }
+  }
+
+  plan
+}
+
+pub fn some_limit(edit rng: random.Rng) -> Int { 1 + rng.below(4) }
+
+// Its `after` may be a customer's id or a made-up name.
+pub fn some_selection(edit rng: random.Rng) -> Selection {
+  only = ["will_lose", "may_lose"][rng.below(2)]
+  after = "c{rng.below(8)}{["", "x"][rng.below(2)]}"
+  Selection { limit: some_limit(edit rng), only, after }
 }

@@ -48,7 +48,7 @@ fn check_lasting_loops(loops: [Loop], changes: [ChangeRequest], wires: [Wire], p
 }
 
 // Steps through the changes, and looks again at each closing that makes no lasting loop.
-pub fn check_loops(reply: Reply, plan: Snapshot, changes: [ChangeRequest], phase: Phase) {
+fn check_loops_on(reply: Reply, plan: Snapshot, changes: [ChangeRequest], phase: Phase) {
   loops = reply.loops.filter(made => made.phases.contains(letter(phase)))
   lasting = loops.filter(made => made.is_temporary is none)
   wires = wires_on(plan, changes, phase)
@@ -77,7 +77,7 @@ pub fn check_loops(reply: Reply, plan: Snapshot, changes: [ChangeRequest], phase
 }
 
 // Each entry is in the place of its first phase, and a phase's loops are in the request's order.
-pub fn check_listed_once(changes: [ChangeRequest], loops: [Loop]) {
+fn check_listed_once(changes: [ChangeRequest], loops: [Loop]) {
   var places = List<(Int, Int)>()
   for i, made in loops {
     expect loops[..i].all(other => Loop { ..other, phases: made.phases } != made)
@@ -89,4 +89,9 @@ pub fn check_listed_once(changes: [ChangeRequest], loops: [Loop]) {
   }
 
   expect places.is_sorted()
+}
+
+pub fn check_loops(reply: Reply, plan: Snapshot, changes: [ChangeRequest]) {
+  check_listed_once(changes, reply.loops)
+  for phase in Phase.all { check_loops_on(reply, plan, changes, phase) }
 }

@@ -91,12 +91,20 @@ fn snapshot_json(plan: Snapshot) -> Text {
   )
 }
 
-pub fn request_json(request: Request, more: Str = "") -> Text {
+// A request's `list`.
+pub data Selection { limit: Int, only: Text? = none, after: Text? = none }
+
+fn selection_json(asked: Selection) -> Text {
+  json.object().put("limit", asked.limit).put("only", asked.only).put("after", asked.after).finish()
+}
+
+fn request_json(request: Request, selection: Selection?) -> Text {
   changes = request.changes.map(change => object([
     ("switch", change.switch),
     ("action", change.action.name),
     ("phases", change.phases.map(letters)),
   ]))
+  more = selection.map(asked => `,"list":` + selection_json(asked)) else ""
   object([("id", request.id), ("section", request.section)], list("changes", changes) + more)
 }
 
@@ -104,7 +112,8 @@ pub fn load(plan: Snapshot) -> Network {
   Network.new(json.decode_strict<Snapshot>(snapshot_json(plan)))
 }
 
-pub fn ask(network: Network, datagram: Str) -> Reply {
+pub fn ask(network: Network, request: Request, selection: Selection? = none) -> Reply {
+  datagram = request_json(request, selection)
   id = protocol.request_id(datagram) else panic("the request got no reply")
   json.decode_strict<Reply>(protocol.respond(network, id, datagram))
 }

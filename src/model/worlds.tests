@@ -102,7 +102,7 @@ fn routes(wires: [Wire], from: Str, to: Str, passed: [Text] = []) -> List<List<W
 }
 
 // Whether the changes cut a route that could be feeding the section, and leave it no sure one.
-pub fn is_route_cut(wires: [Wire], section: Str) -> Bool {
+fn is_route_cut(wires: [Wire], section: Str) -> Bool {
   not is_joined(wires.filter(wire => wire.after == :closed), "grid", section)
     and routes(wires.filter(wire => wire.before != :open), "grid", section)
       .any(route => route.any(wire => wire.after == :open))
@@ -179,3 +179,30 @@ pub fn closes(change: ChangeRequest, wire: Wire, phase: Phase) -> Bool {
 pub data Tap { customer: Text, section: Text, phase: Phase }
 
 pub fn customer_count(taps: Set<Tap>) -> Int { Set.of(taps.map(tap => copy tap.customer)).size }
+
+pub data Losses {
+  will_lose: Set<Tap> = Set(),      // lost in every world
+  could_lose: Set<Tap> = Set(),     // lost in some world
+  has_route_cut: Set<Tap> = Set(),  // those, and any that a second route would always save
+}
+
+pub fn expected_losses(plan: Snapshot, changes: [ChangeRequest]) -> Losses {
+  var losses = Losses {}
+  for phase in Phase.all {
+    wires = wires_on(plan, changes, phase)
+    worlds = worlds_of(wires)
+    for customer in plan.customers.filter(customer => customer.phases.has(phase)) {
+      lost_in = worlds.count(world => {
+        is_joined(world.before, "grid", customer.section)
+          and not is_joined(world.after, "grid", customer.section)
+      })
+
+      tap = Tap { customer: customer.id, section: customer.section, phase }
+      if lost_in == worlds.size { losses.will_lose.add(tap) }
+      if lost_in > 0 { losses.could_lose.add(tap) }
+      if is_route_cut(wires, customer.section) { losses.has_route_cut.add(tap) }
+    }
+  }
+
+  losses
+}
