@@ -50,8 +50,7 @@ pub fn Reply.fitted(take self, page: Page? = none, room: Size = max_datagram_siz
 
   var reply = self
   reply.cut_to_fit(page)
-  reply.list = page
-  var sent = reply.encoded()
+  var sent = Reply { ..reply, list: page }.encoded()
   if sent.text.size > room and page is some(whole) { sent = reply.with_start_of(whole, room) }
   if sent.text.size > max_datagram_size { reply_is_too_large() }
   sent

@@ -161,16 +161,17 @@ fn selection(
   claim result == selected(network, losses, asked.only, asked.after)
 
   is_affected = network.customers.who_takes_flagged(losses.at_risk)
+  marks = network.customers.is_critical[..]
   var chosen = List<Size>()
   for is_critical in [true, false] {
     first = first_after(network, asked.after, is_critical) else continue
     spec earlier = chosen
-    for customer in first..network.customers.count() {
+    for customer in first..marks.size {
       invariant chosen
         == earlier
           + selected_in_group(network, losses, asked.only, asked.after, is_critical, customer)
 
-      if network.customers.is_critical[customer] != is_critical { continue }
+      if marks[customer] != is_critical { continue }
       is_chosen = match asked.only {
         none => is_affected[customer]
         some(:will_lose) => will_lose[customer]
