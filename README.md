@@ -1,112 +1,134 @@
 # Feeder Supply Trace
 
-A UDP server that tells control room displays what feeds a section of power line, and who would lose
-supply if certain switches changed. It traces a snapshot of the network separately for phases A, B
-and C. Its answers are for planning, and it operates no equipment.
+This UDP server tells control room displays what feeds a stretch of power line, and who would lose
+supply if certain switches changed. It works from a snapshot, which is a file that describes the
+network at one moment. Its answers are for planning, and it operates no equipment.
+
+- A **section** is a stretch of line. Switches and permanent joints connect sections, and customers
+  take supply from them.
+- A **phase** is one of the three conductors, A, B and C, and each is traced separately. A switch
+  has a pole for each of its phases, which may be open, closed or unknown.
+- A **source** is a place where power enters a section from the grid.
+- A **loop** is made by closing a switch between two points that are already joined. Joining two
+  sources is a loop too, since the grid behind them completes it.
+
+## An example
+Build the server, and start it on the demo town:
 
     stet build
     tmp/main --listen 127.0.0.1:7400 --snapshot demo/town.json
 
-The snapshot is read once, so restart the server to load another. SIGTERM stops it. It exits with 2
-for a bad option or snapshot, and 1 if the socket fails. There's no sign-in or encryption, so listen
-only on a network that you trust.
-
-## Asking
-A request is one datagram of JSON, and so is its reply. In bash:
+In a second terminal that runs bash, ask about the section farm-spur, and who loses supply if the
+switch N1 opens:
 
     exec 3<>/dev/udp/127.0.0.1/7400
-    echo '{"id":"7","section":"farm-spur","changes":[{"switch":"N1","action":"open","phases":"B"},
-      {"switch":"TIE","action":"close","phases":"A"}]}' | dd bs=64k iflag=fullblock status=none >&3
+    echo '{"id":"7","section":"farm-spur","changes":[{"switch":"N1","action":"open"}],"list":{}}' >&3
     dd bs=64k count=1 status=none <&3
 
-The reply, with line breaks added:
+This is the reply, with line breaks added:
 
     {"reply_to":"7","snapshot":"town-0600","section":"farm-spur",
      "phases":[{"phase":"B",
        "before":{"supply":"live","sources":["north"],"possible_sources":[]},
        "after":{"supply":"disconnected","sources":[],"possible_sources":[]}}],
-     "loops":[{"closed_by":"TIE","phases":"A","is_certain":true,
-       "sources":["north","south"],"switches":["N2","N1","S1"]}],
-     "customers":{"affected":4,"will_lose":3,"may_lose":1}}
+     "loops":[],
+     "customers":{"affected":5,"will_lose":4,"may_lose":1},
+     "list":{"customers":[
+       {"id":"bakery","risk":"will_lose","sections":[{"section":"high-st","will_lose":"ABC"}]},
+       {"id":"clinic","risk":"will_lose","sections":[
+         {"section":"high-st","will_lose":"BC"},{"section":"market","will_lose":"A"}]},
+       {"id":"crusher","risk":"may_lose","sections":[{"section":"quarry","may_lose":"ABC"}]},
+       {"id":"farm","risk":"will_lose","sections":[{"section":"farm-spur","will_lose":"B"}]},
+       {"id":"flat","risk":"will_lose","sections":[{"section":"market","will_lose":"A"}]}],
+      "remaining":0}}
 
-A request may have up to 64 `changes`, or none. Each `action` is `open` or `close`, and without
-`phases` it moves all of the switch's poles. If no reply comes, it's safe to ask again.
+The spur carries only phase B. The source north feeds it now, and opening N1 would disconnect it.
+That makes no loop. Across the town, four customers would lose supply. A fifth, the crusher, only
+may, because a switch of unknown position leads to it, so it might have none now.
+
+## Requests
+A request is one datagram of JSON, and so is its reply. It has an `id`, a `section`, and optionally
+a `list` and up to 64 `changes`. A change's `action` is `open` or `close`, and it moves all of its
+switch's poles unless it gives `phases`, as in `"phases":"AC"`.
 
 | In the reply | Meaning |
 |-|-|
-| `phases` | Each phase that the section carries, `before` the changes and `after` them |
-| `supply` | `live`, `disconnected`, or `uncertain` if it depends on a switch of unknown position |
+| `phases` | Each phase that the section carries, `before` the changes and `after` them all |
+| `supply` | `live`, `disconnected`, or `uncertain` if it depends on an unknown switch |
 | `possible_sources` | The sources that feed it only if some unknown switch is closed |
-| `loops` | The loops that the changes make, anywhere in the network, with each one's other `switches`, and its `sources` if it joins two. One that needs an unknown switch has `"is_certain":false` |
-| `is_temporary` | Only there, as `true`, on a loop that a later change in the request opens again. So closing a tie and then opening the old feed lists one, and the other order doesn't. Its certainty and names are for the switches as they stand at its closing |
+| `loops` | The loops that the changes make, anywhere in the network |
 | `will_lose` | Customers, anywhere in the network, with a phase that's live and would be disconnected |
-| `may_lose` | Other customers who could lose a phase, depending on unknown switches. It's never too low. It can include some who'd be safe, but only if a route to them is cut and their other routes all need an unknown switch |
+| `may_lose` | Other customers who could lose a phase, depending on unknown switches |
 | `affected` | Those two added together |
-| `lists_cut_to` | Only there if the reply wouldn't fit in a datagram, with any page as long as its `limit` allows. Each list of names then has at most this many, except that those in `phases` always keep their first four. The counts are whole, and every loop is still there |
 
-**An uncertain loop might also join sources that it doesn't name,** since it gives one shortest
-route. And a closing has at most one loop on each phase, so an uncertain one that lasts is listed in
-place of a temporary one, even if that's certain. To see a closing as it would stand when it's made,
-ask about it with just the changes before it.
+A loop gives the switch that it's `closed_by`, its `phases`, its other `switches`, and its `sources`
+if it joins two. Its `is_certain` is false if it needs an unknown switch. It has
+`"is_temporary":true` if a later change opens it again, and its certainty and names are then those
+at its closing. So closing a tie and then opening the old feed lists a loop, and the other order
+doesn't.
 
 A refusal looks like `{"reply_to":"7","error":"unknown_switch","detail":"N9"}`. The other errors are
 `bad_request`, `unknown_section`, `unknown_pole`, `repeated_pole`, `too_many_changes` and `busy`. A
-datagram gets no reply unless it's a JSON object whose `id` is a name, as defined below.
+datagram gets no reply unless it's a JSON object whose `id` is a name (see "Snapshots"). If no reply
+comes, it's safe to ask again.
 
-**A display on another machine should pad its requests with spaces.** It's never sent more than
-three times what it sent, so that a forged address can't be used for a flood.
-- **With a `list`, always pad to 21,836 bytes.** That's a third of the largest datagram, so it's
-  enough for any reply, and each page is full. With less, pages get shorter without any warning, and
-  the server traces the network again for each one.
-- Without one, 1,200 bytes or so is usually enough.
+### Padding
+Another machine is never sent more than three times what it sent, so that a forged address can't be
+used for a flood. A display there should pad its requests with spaces, or it may get
+`{"reply_to":"7","error":"needs_padding","min_size":132}`.
 
-A request that's too short gets `{"reply_to":"7","error":"needs_padding","min_size":132}`. Don't go
-by `min_size` for a list, since it only makes room for one customer.
+Without a `list`, about 1,200 bytes is usually enough. With one, always pad to 21,836 bytes, which
+is enough for any reply. With less, pages get shorter without warning, and the server traces the
+network again for each. A list's `min_size` only makes room for one customer.
 
-## Listing the customers
-To see who is in those counts, add a `list` object to the request. Its fields are optional, and a
-`null` for it or for one of them is as if it were left out.
+### What an answer doesn't tell you
+- An outage partway through the changes isn't counted or listed.
+- Only the section that you ask about has its supply given. Nothing says that a plan would make
+  another section live, though a crew could be there.
+- `may_lose` can include customers who'd be safe, but only if a route to them is cut and their other
+  routes all need an unknown switch. So a closed bypass may not clear one whose supply is already
+  uncertain.
+- A loop gives one shortest route, so an uncertain one might also join sources that it doesn't name.
+- A closing has at most one loop on each phase. An uncertain one that lasts is listed in place of a
+  temporary one, even if that's certain.
+- An unknown switch that the request closes counts as open until then, so a loop that might run
+  through it earlier isn't reported.
+
+To see each step of a plan as it would stand when it's made, ask about it with just the changes
+before it.
+
+## Lists
+A request with a `list` object also gets a page of the affected customers. The object's fields are
+optional, and a `null` for it or for one of them is as if it were left out.
 
 | In `list` | Meaning |
 |-|-|
 | `limit` | The most customers wanted, from 1 to 1,000. The default is 100 |
 | `only` | `will_lose` or `may_lose`, for just the customers in that count. The default is both |
-| `after` | A name. If it's a customer's id, only those who come after them in the list's order are listed. If it's nobody's, those whose ids come after it are, with the critical ones first |
+| `after` | The name after which the page begins |
 
-The reply then also has a page of them. **Critical customers come first,** whatever their `risk`,
-and then the others. Each group is in the order of its ids' UTF-8 bytes.
-
-    "list":{"customers":[{"id":"clinic","is_critical":true,"risk":"will_lose","sections":[
-      {"section":"market","will_lose":"A"},{"section":"quarry","may_lose":"AC"}]}],"remaining":2}
+Critical customers come first, whatever their `risk`, and then the others. Each group is in the
+order of its ids' UTF-8 bytes.
 
 | In the page | Meaning |
 |-|-|
-| `is_critical` | Only there, as `true`, for a customer whom the snapshot marks as critical |
+| `is_critical` | Only there, as `true`, for a critical customer |
 | `risk` | The count that the customer is in |
-| `sections` | Each section at which they're affected, once. Those with a `will_lose` come first, and each group is in order of id. Only the first ten are given |
+| `sections` | The first ten sections at which they're affected. Those with a `will_lose` come first, and each group is in order of id |
 | `will_lose` | The phases that they take there which are live and would be disconnected, if any |
-| `may_lose` | The others that they take there and could lose, by the same rule as the count, if any |
-| `more_sections` | Only there if they have over ten sections. It's how many were left out |
+| `may_lose` | The others that they take there and could lose, if any |
+| `more_sections` | How many sections were left out, if any |
 | `remaining` | How many more customers the request selects |
 
-A page has as many customers as fit in a datagram and, for another machine, in three times the
-request's size. So it may have fewer than `limit`, but it has one if any is selected. Only to make
-room for that one is more padding needed.
+If `after` is a customer's id, the page begins after their place in the list's order, whether or not
+the request selects them. A made-up name selects the customers with later ids, critical ones first,
+and only applies to its own page. So a page that then follows a critical customer may have ids from
+before that name, and more may remain than the last page said.
 
-If the customers that `limit` allows wouldn't all fit in a datagram, the other lists are cut to 256
-names, and then to 64, 16, 4 and 0. That stops as soon as they do fit, or the reply without its
-`list` takes at most 32,753 bytes, which is half of a datagram. So to see more of the loops' names,
-ask without `list`. Where the request came from and its padding make no difference to the cut, and
-`lists_cut_to` never applies to the page.
-
-**A made-up `after` only applies to its own page.** Everyone who isn't critical comes after everyone
-who is. So a page that follows a critical customer may have ids from before the made-up name, and
-more may remain than the last page said.
-
-**To fetch a whole list,** ask without `after`. Then repeat the request with the page's last id as
-`after`, until `remaining` is 0. **Begin again if `snapshot` changes between pages,** since they're
-then about different networks. The server keeps nothing between pages, so they may be asked for in
-any order, or twice. In Python:
+To fetch a whole list, ask without `after`. Then repeat the request with the page's last id as
+`after`, until `remaining` is 0. Begin again if `snapshot` changes between pages. The server keeps
+nothing between pages, so they may be asked for in any order, or twice. This Python client fetches a
+whole list:
 
     import json, socket
 
@@ -136,152 +158,122 @@ any order, or twice. In Python:
 
     print([customer["id"] for customer in customers])
 
-## The snapshot
+### When a reply is too large
+If a reply wouldn't fit in a datagram, with any page as long as its `limit` allows, its lists of
+sources and switches are cut to 256 names, and then to 64, 16, 4 and 0. That stops as soon as it
+fits, or takes at most 32,753 bytes (half of a datagram) without its page. `lists_cut_to` then gives
+the size. The lists in `phases` always keep their first four names, and every loop and count is
+kept. Where the request came from and its padding make no difference to the cut. To see more of the
+loops' names, ask without `list`.
+
+The page then has as many customers as fit in the datagram and in what padding allows. So it may
+have fewer than `limit`, but it has one if any is selected.
+
+## Snapshots
 [demo/town.json](demo/town.json) is a sample. A name or id is 1 to 64 bytes of text with no control
 characters (U+0000 to U+001F, and U+007F to U+009F), and `phases` is some of the letters `ABC`.
 Fields in brackets are optional.
 
 | Field | What it holds |
 |-|-|
-| `name` | A label, which every answer repeats. Give each snapshot its own, so that a display can tell when it changes |
+| `name` | A label, which every answer repeats |
 | `sections` | `id`, [`phases`], which are all three by default |
 | `sources` | `id`, `section`, [`phases`], which are the section's by default |
 | `switches` | `id`, `from`, `to`, `position` (`open`, `closed` or `unknown`), [`phases`], which by default are all that both ends carry, and [`poles`] for those that differ, as in `{"B":"open"}` |
-| [`joints`] | Permanent connections: `from`, `to`, [`phases`] |
+| [`joints`] | `from`, `to`, [`phases`] |
 | `customers` | `id`, `section`, `phases`, [`is_critical`]. Rows with the same id are one customer |
 
-**A snapshot needs at least one source, one switch and one customer.** Otherwise the server doesn't
-start, and names a list that's empty or missing. **Other lost rows can't be noticed,** unless they're
-sections that another row names. If an export drops just some of the sources, switches or joints, a
-live line may be called disconnected, and a customer whom it drops is never counted or listed.
+Write a lost reading as `unknown`, for a switch or for one pole.
 
-**A customer's id can't begin or end with a space** (U+0020). The server doesn't start if one does,
-and says which row it is. Ids are otherwise compared byte for byte, so `clinic` and `Clinic` are two
-customers, and so are two that differ only in a no-break space or in how an accent is encoded.
+Mark a customer who must be phoned first, such as a hospital, with `"is_critical":true` on any of
+their rows, whether or not that row would lose supply. Left out or `null`, it's `false`. The mark
+only moves an affected customer up the list.
 
-**Mark a customer who must be phoned first,** such as a hospital or someone on life support, with
-`"is_critical":true` on any of their rows, whether or not that row would lose supply. Left out or
-`null`, it's `false`, and with any other value the server doesn't start. The mark only moves an
-affected customer up the list. It changes no count, and adds nobody.
+Give each snapshot its own `name`, so that a display can tell when it changes. That includes one in
+which only the marks differ, or a list that's being fetched could skip critical customers.
 
-**Write a lost reading as `unknown`,** for a switch or for one pole. The server doesn't start if any
-pole is `null`, and says which row and pole it is.
+The server doesn't start, and says which list or row is at fault, if:
+- The snapshot has no source, no switch or no customer.
+- A customer's id begins or ends with a space (U+0020).
+- A mark isn't `true`, `false` or `null`.
+- A pole is `null`.
+
+Ids are otherwise compared byte for byte. So `clinic` and `Clinic` are two customers, and so are two
+that differ only in a no-break space or in how an accent is encoded.
+
+Other lost rows can't be noticed, unless they're sections that another row names. If an export drops
+just some of the sources, switches or joints, a live line may be called disconnected. A customer
+whom it drops is never counted or listed.
+
+## Running the server
+There's no sign-in or encryption, so listen only on a network that you trust. The snapshot is read
+once, so restart the server to load another. SIGTERM stops it. It exits with 2 for a bad option or
+snapshot, and with 1 if the socket fails.
 
 With 200,000 sections and a million customers, it starts in a second or less and uses 290 MB at its
-peak. A usual request then takes about 80 ms, and a page of customers adds 10 to 40. One that makes
-64 loops takes 2 to 3 seconds, for each page. So can one with that many closings and a later opening,
-even if they make no loop. That depends on the machine and on the order of the snapshot's rows, and
-has been as much as 18 seconds. At 30, a request gets `busy`.
+peak. A usual request takes about 80 ms, and a page adds 10 to 40. One that makes 64 loops takes 2
+to 3 seconds for each page, and so can one with that many closings and a later opening, even if they
+make no loop. That depends on the machine and on the order of the snapshot's rows, and has been as
+much as 18 seconds. A request that takes 30 seconds gets `busy`, so on a larger network the heaviest
+may never be answered.
 
 ## What's proved, and what's tested
-The proofs run from the snapshot and the request, once they've been read as JSON, to the reply
-that's handed to the JSON writer. The numbers in brackets are those of the rules in NOTES.md.
+Run the checks with these commands. The scripts need python3.
 
-**Loading,** for any snapshot that's accepted:
-- It has a source, a switch and a customer, and the server answers from no network without them.
-  (7)
-- The network has just the snapshot's sections, sources, switches and joints, with the same ends.
-  Each pole has the position that it was given, and one that isn't there conducts nothing. (1, 2)
-- Every customer's row is kept, and two rows are one customer exactly when they have the same id.
-  (4)
-- No customer's id begins or ends with a space. (7)
-- A customer is critical exactly when one of their rows says `true`.
+    stet prove --thorough
+    stet test --thorough --scripts
 
-**Looking up a request:**
-- It's accepted exactly when its section, switches and poles are there, it moves no pole twice, and
-  it has at most 64 changes. Each change then opens or closes just the poles that it names.
-
-**Supply and the counts,** for any accepted request. These compare the snapshot with the state after
-all of the changes, so an outage partway through them isn't counted or listed.
-- A phase is called live exactly when closed switches join it to a source, and disconnected exactly
-  when no source would reach it even if every unknown switch were closed. (1, 2)
-- `sources` names just those that closed switches join to the section, and `possible_sources` just
-  those that need an unknown switch. So a live phase has a source, an uncertain one has only
-  possible ones, and a disconnected one has neither.
-- However the unknown switches really stand, `affected` is at least the number of customers who
-  would lose supply. It's at most the number with a phase that may be fed now and wouldn't be live.
-  (3)
-- `will_lose` is exact. Both counts are of customers, so nobody is counted twice for their phases.
-  (4)
-
-**Loops,** for any accepted request, on each phase. A closing is a change that closes an open or
-unknown switch. If the request closes an unknown switch, it counts as open until then, so a loop
-that might run through it earlier isn't reported.
-- Make the changes in order. If closed switches join a closing's ends just then, a loop is reported
-  for it. That may be an uncertain one by another route, as "Asking" warns. (5)
-- If its ends are joined by a route that the request leaves as it is, the loop isn't called
-  temporary, and it's called certain if that route is closed all the way. (5)
-- A loop that's called temporary has a switch that's open once all of the changes are made. (5)
-- A closing has a lasting loop exactly when its ends may be joined once the earlier closings and all
-  of the openings are made. Failing that, it has a temporary one exactly when they may be joined
-  with just the earlier changes made. (5)
-- A loop is called certain exactly when closed switches join those ends, in that same state. Its
-  `switches` and `sources` are those on one route between them, in order. (5)
-- No two loops differ only in their phases. That holds of a reply too, unless its lists are cut. (8)
-
-**The list,** for any accepted request that has one. Following the pages means beginning without
-`after`, and getting them all from the same snapshot.
-- A page has the first customers that the request selects, at most `limit` and at least one if
-  there's any, and `remaining` counts the rest.
-- Following the pages always ends, whatever their sizes. It lists each selected customer once, and
-  nobody else. Those with each `risk` are as many as its count. (9)
-- The critical customers come first on any page, and each group is in order of id. A display that
-  follows the pages gets every selected critical customer before anyone else. An entry has the mark
-  exactly when its customer is critical. (11)
-- A display that begins after a name that's nobody's id instead, and goes on until `remaining` is 0,
-  gets every selected customer whose id comes after that name. (10)
-- A customer's `sections` are the first ten at which they're affected, in the order given above,
-  and `more_sections` counts the rest. At each, `will_lose` is exact. `may_lose` has every other
-  phase that they could really lose there, and none that's disconnected now or would be live.
-- A page of more than one customer fits in a datagram and, for another machine, in three times the
-  request's size, so it needs no more padding.
-- If a page has fewer customers than `limit` though more remain, the rest of the reply takes at most
-  half of a datagram, or its lists are cut to 0. That's for a request from this machine, or one of
-  21,836 bytes or more. (13)
-- A request of 21,836 bytes or more has the same answer worked out for another machine as for this
-  one.
-
-**The reply:**
-- An accepted request's reply has its supply, counts and loops, less only the names that
-  `lists_cut_to` says were cut, and it names a source for each phase that has one. It has a page
-  just if one was asked for. Any other request's is a refusal.
-- Working it out can't panic while memory lasts, unless it can't be cut to fit in a datagram. That
+The proofs run from an accepted snapshot and a request, once they've been read as JSON, to the reply
+that's handed to the JSON writer. They're subject to "What an answer doesn't tell you". The numbers
+are those of the rules in [NOTES.md](NOTES.md).
+- The network has just the snapshot's rows, positions and marks. It has a source, a switch and a
+  customer, and no customer's id has a space at an end. (7)
+- A request is accepted exactly when its section, switches and poles are there, it moves no pole
+  twice, and it has at most 64 changes.
+- Each phase's supply and sources are right. One that an unknown switch could feed is never called
+  disconnected. (1, 2)
+- `will_lose` is exact. `affected` is never too low, however the unknown switches really stand, and
+  nobody is counted twice. (3, 4)
+- Closing a switch across what closed switches join is reported as a loop. Its certainty and names
+  are right, and one that lasts is never called temporary. No two loops differ only in their phases,
+  unless names were cut. (5, 8)
+- Following the pages from the first always ends. It lists each selected customer once, in order,
+  and agrees with the counts. Following them from a made-up name skips no selected customer whose id
+  comes after it. (9, 10, 11)
+- At each section that a page gives, `will_lose` is exact and `may_lose` leaves out no other phase
+  that could be lost.
+- A reply leaves out only what it says was cut or remains. If the datagram shortens a page, the rest
+  takes at most half of it or is cut to 0. That's for a request from this machine or one padded to
+  21,836 bytes, which gets the same answer from anywhere. (13)
+- A datagram gets at most one reply, which goes to its sender and has its id. No other request can
+  alter its answer, and the server sends nothing else. (6)
+- No reply to another machine is more than three times the size of its request.
+- Working out a reply can't panic while memory lasts, unless it can't be cut to fit a datagram. That
   it fits is checked on every call, and tested on the largest reply that there can be.
-- A datagram gets at most one reply, which goes to its sender. That's worked out from that datagram,
-  whether it came from this machine, and the loaded network, or else is `busy` or `needs_padding`.
-  Each has that datagram's id. (6)
-- No reply to another machine is more than three times the size of its request. Telling another
-  machine from this one is only tested, and so is that this one never gets `needs_padding`.
 
-The compiler checks that working out an answer only reads the network and can't reach anything
-outside, and that the server sends nothing but replies. (6) Tests also have displays ask, and follow
-pages, at once.
+The rest is only tested, including:
+- Reading and writing JSON, which snapshots are refused, and which error a refusal gives.
+- That no source is listed twice, that a closing has at most one loop on each phase, the loops'
+  order, that a route is a shortest one, and that nobody is in `may_lose` unless a route is cut.
+- That lists are only cut when they have to be, that less padding gives the same cut, and that a
+  page has as many customers as fit.
+- That marks change nothing but a list's order and its `is_critical` fields. (12)
+- That the server uses the snapshot that it read, tells another machine from this one, never asks
+  this one for padding, replies in time, and takes turns under load.
+- The Python client, which a script runs against the built server.
 
-**The rest is only tested:**
-- Reading and writing JSON, including the fields' names, the phases' letters, a request's id and
-  what a name may be.
-- That a good snapshot is accepted and a bad one is refused, such as one with a `null` pole (7), and
-  which error a refusal gives.
-- That no source is listed twice, that a closing has at most one loop on each phase, the order of
-  the loops, that a loop's route is a shortest one, that nobody is in `may_lose` unless a route to
-  them is cut, and that lists are only cut when they have to be.
-- That a page has as many customers as fit, up to `limit`, and that a request with less padding has
-  the same cut.
-- That marks change nothing but the list's order and its `is_critical` fields. (12) What's proved
-  above of the counts, `risk` and `sections` holds whatever the marks are.
-- That main serves the snapshot that it read, that the work ends in time and a reply is sent, and
-  taking turns under load.
-- The Python client above, which a script runs against the built server.
-
-On 3,000 small random networks, the reply's JSON and its list's pages are compared with a model that
-tries every state of the unknown switches. Their sections may lack phases, any pole may differ from
-its switch, and a request may move one switch's poles in separate changes. Each is then asked
-again with some rows marked, and has to give the same reply and the same entries, reordered.
+The tests also compare the replies and pages on 3,000 small random networks with those of a model
+that tries every state of the unknown switches.
 
 ## The code
-In src/, wiring.stet has the search, and supply.stet, loss.stet and loops.stet use it on one phase.
-gates.stet tells loss.stet which way power could flow. study.stet puts the three phases together,
-and listing.stet makes a page of the customers that it counted. network.stet loads a snapshot,
-question.stet and protocol.stet read requests and write replies, and main.stet and turns.stet serve
-them. The `_terms` files define the words that the claims use, and src/proofs has the lemmas.
-`stet prove` keeps the proofs that were slow to find in proofs/found.
+| Job | Modules in src/ |
+|-|-|
+| Loading a snapshot | snapshot, network, sections, customers, faults |
+| Tracing one phase | phases, wiring, supply, changes, loss, gates |
+| Answering a question | question, sources, loops and counts, which study puts together, and listing |
+| Making the reply | protocol, fitting, padding, refusals |
+| Serving | main, turns |
+
+Each module's tests are beside it, and src/model.tests uses the model in src/model. The `_terms`
+files define the words that the claims use, and src/proofs has the lemmas. `stet prove` keeps the
+proofs that were slow to find in proofs/found.
