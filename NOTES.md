@@ -24,38 +24,24 @@
     datagram, unless it can't be cut further.
 
 ## Other rules
-- `phases` and `customers` compare the snapshot with the state after all of the changes, whatever
-  their order, so an outage partway through a switching sequence isn't counted. To check for one,
-  ask about each of its steps along with those before it.
-- Customers are counted across the whole network. One is affected if they lose any phase at any of
-  their sections, even if they have it at another. One who had no supply there, or gains it, isn't.
-- A customer whose supply is already uncertain may be in `may_lose` despite a closed bypass.
-- `only` goes by a customer's `risk`, and doesn't filter their `sections`. So one who will lose a
-  phase is never listed under `may_lose`, and is listed with the phases that they may lose too.
-- A customer is critical if any of their rows says so, even one that wouldn't lose supply.
-- An `after` that's a customer's id is a place in the list's order, or rule 9 would break. After a
-  critical customer come the critical ones with later ids, and then all of the others. After any
-  other customer come just the others with later ids. That's so whether or not the request selects
-  the customer who's named.
-- Joining two sources is a loop, since the grid behind them closes it.
+- A customer is affected if they lose any phase at any of their sections, even if they have it at
+  another. One who had no supply there, or gains it, isn't.
+- `only` doesn't filter a customer's `sections`. One who will lose a phase is listed with those that
+  they may lose too.
 - A loop through several switches that are being closed is listed once, under the last of them in
-  the request. Its route is a shortest one, and uses only closed switches if the loop is certain.
-- A closing has at most one loop on each phase. It's looked for with all of the request's openings
-  made. Only if there's none is a temporary one looked for, with just the earlier changes made.
-  Either way, an open or unknown switch that's closed later counts as open.
+  the request. Its route uses only closed switches if the loop is certain.
+- A closing's lasting loop is looked for with all of the request's openings made, even later ones.
 - Closing an unknown switch can make a loop. Closing one that's already closed makes none.
 - A loop is listed even if it has no supply.
-- Loops are listed by phase, and then in the request's order. Those that would differ only in their
-  phases, going by their whole lists of names, are one entry in the place of the first.
-- One bad change, or a field that isn't known, refuses the whole request. A request may move each
-  pole only once.
+- Loops are listed by phase, and then in the request's order. An entry for several phases is in the
+  place of the first.
+- One bad change, or a field that isn't known, refuses the whole request. Only the first fault is
+  reported: the section is checked, then the number of changes, and then each change in turn.
 - A list's `limit` is written in plain digits, so `100.0` and `1e2` are refused.
-- The server doesn't start if the snapshot has an unknown field, repeats the id of a section, a
-  source or a switch, names a section that isn't listed, links a section to itself, or uses a phase
-  or a pole that isn't there.
-- Each address has two requests worked on at a time. A request gets `busy` if its address already
-  has 100 in progress, if it waits 5 seconds for its turn, if it takes 30 seconds in all, or if the
-  whole server has too much work waiting. So one that needs over 30 seconds is always `busy`, and a
-  short one can wait behind other addresses' long ones.
-- Lists are cut to fit a datagram, and never to spare another machine from padding.
-- A request from another machine that's too short even for `needs_padding` gets no reply.
+- `changes` and `joints` may be left out, but can't be `null`.
+- The server doesn't start if the snapshot has an unknown field, gives two sections, two sources or
+  two switches the same id, names a section that isn't listed, links a section to itself, or uses a
+  phase or a pole that isn't there.
+- Each address has two requests worked on at a time, and a short request can wait behind long ones,
+  even from other addresses. It gets `busy` if its address already has 100 in progress, if it waits
+  5 seconds for its turn, or if the whole server has too much work waiting.
