@@ -123,9 +123,7 @@ fn Reply.with_start_of(take self, page: Page, room: Size) -> Encoded {
   // A customer adds more bytes than `remaining` loses digits, so a longer page is always larger.
   var kept: Size = 1, too_many = page.customers.size + 1
   while too_many - kept > 1 {
-    invariant 1 <= kept <= too_many <= page.customers.size + 1
-    invariant kept < too_many or page.customers.size == 0
-    invariant best.text == json.encode(best.reply)
+    // `best` has `kept` customers, who fit unless there's just one, and `too_many` don't.
     invariant best.reply == Reply { ..old self, list: page.shortened(kept) }
     invariant kept == 1 or best.text.size <= room
     invariant too_many > page.customers.size or size_with_first(old self, page, too_many) > room

@@ -3,12 +3,9 @@ part proofs/loss
 
 import ./gates { are_gates, gate_comes_first, gates_of, no_gates }
 import ./supply {
-  Position, Supply, closed, closing_keeps_joined, could_be, not_open, supply_at,
-  supply_never_misleads, trace_from,
+  Position, Supply, closed, could_be, not_open, supply_at, supply_never_misleads, trace_from,
 }
-import ./wiring {
-  Link, Steps, Wiring, is_joined, is_within, link_joins, start_is_joined, within_is_joined,
-}
+import ./wiring { Link, Steps, Wiring, is_joined, is_within, link_joins, start_is_joined }
 
 // What the changes would do to one phase's supply at one node.
 pub type NodeRisk = safe | may_lose | will_lose

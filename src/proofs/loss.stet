@@ -128,7 +128,6 @@ proof fn losses_are_flagged(
           steps - 1,
         )
         link_joins(links, real.after, origin, i)
-        link_joins(links, not_open(after), origin, i)
 
         // If the other end really has supply, it isn't called disconnected.
         supply_never_misleads(links, after, real.after, origin, other)
